@@ -1,0 +1,27 @@
+const header = "sample,tag,volume_ul,target_reads\n"
+
+test "a spreadsheet's export is read despite its case, spaces, extra columns and blank rows" {
+  text =
+    "\u{feff}Plate\t Sample\tTAG\tvolume_ul\ttarget_reads\r\n1\toak \tacgt\t2.5\t90\r\n\t\t\t\t\r\n"
+  rows = read_samples(text).values()
+  expect rows.map(row => "{row.sample} {row.tag} {row.volume_ul} {row.target_reads}")
+    == ["oak ACGT 2.50 90"]
+}
+
+test "a cell that's out of range is refused with its column" {
+  (row, column) = each(
+    (" ,ACGT,5,9", "sample"),
+    ("\"a\nb\",ACGT,5,9", "sample"),
+    ("oak,ACNT,5,9", "tag"),
+    ("oak,ACGT,-1,9", "volume_ul"),
+    ("oak,ACGT,1.005,9", "volume_ul"),
+    ("oak,ACGT,5,0", "target_reads"),
+    ("oak,ACGT,5,99999999999999999999", "target_reads"),
+  )
+
+  expect read_samples(header + row) fails csv.RecordError { column, line: 2, .. }
+}
+
+test "a sheet with no rows is refused" {
+  expect read_samples(each("", header)) fails Problem.no_rows
+}
