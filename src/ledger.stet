@@ -19,16 +19,41 @@ pub data Library { tag: Tag, left: Volume }
 // `preparation` numbers a sample's libraries from 1. Only the latest is ever pipetted.
 pub data Sample { target: PositiveReads, library: Library, preparation: Int = 1 }
 
-pub type Ledger { pub settings: Settings, pub readonly samples: Map<Name, Sample> = Map() }
+// What was pipetted from one of a sample's libraries.
+pub data Draw { preparation: Int, volume: PositiveVolume }
+
+// One pool, from the moment that it's pipetted.
+pub data Run { draws: Map<Name, Draw> }
+
+pub type Ledger {
+  pub settings: Settings,
+  pub readonly samples: Map<Name, Sample> = Map(),
+  pub readonly runs: Map<Name, Run> = Map(),
+}
 
 pub Ledger is Json { is_saved = true }
 
-pub type Refusal = | sample_exists(Name)
+pub type Refusal =
+  | sample_exists(Name)
+  | unknown_sample(Name)
+  | run_exists(Name)
+  | below_minimum(sample: Name, volume: Volume, minimum: Volume)
+  | overdrawn(sample: Name, volume: Volume, left: Volume)
+  | tags_too_close(first: Name, second: Name, distance: Int, required: Int)
 
 pub Refusal is Shown {
   fn text(self) -> Text {
     match self {
       :sample_exists(sample) => "there is already a sample called {sample}"
+      :unknown_sample(sample) => "there is no sample called {sample}"
+      :run_exists(run) => "there is already a run called {run}"
+      :below_minimum(sample, volume, minimum) =>
+        "{volume} µl of {sample} is below the pipette's minimum of {minimum} µl"
+      :overdrawn(sample, volume, left) =>
+        "{volume} µl of {sample} is more than the {left} µl left in its tube"
+      :tags_too_close(first, second, distance, required) =>
+        "the tags of {first} and {second} differ in {distance.with_noun("position")}, "
+          + "and a pool needs {required}"
     }
   }
 }
@@ -42,4 +67,47 @@ pub fn Ledger.add_sample(edit self, name: Name, target: PositiveReads, library: 
 
   if @samples.has(name) { fail Refusal.sample_exists(name) }
   @samples[name] = Sample { target, library }
+}
+
+// Records a pool that has been pipetted, and takes its liquid out of the tubes.
+pub fn Ledger.mix(edit self, run_name: Name, volumes: Map<Name, PositiveVolume>) {
+  claim if fails { identical(self, old self) }
+
+  // No run takes its liquid twice.
+  claim if (old @runs).has(run_name) { fails }
+
+  if @runs.has(run_name) { fail Refusal.run_exists(run_name) }
+  @check_volumes(volumes)
+  @check_tags(volumes.keys())
+
+  var draws = Map<Name, Draw>()
+  for name, volume in volumes {
+    edit sample = @samples.get(name) else panic("the samples were checked")
+    sample.library.left -= volume
+    draws[name] = Draw { preparation: sample.preparation, volume }
+  }
+
+  @runs[run_name] = Run { draws }
+}
+
+fn Ledger.check_volumes(self, volumes: Map<Name, PositiveVolume>) {
+  minimum = @settings.min_volume
+  for name, volume in volumes {
+    sample = @samples.get(name) else fail Refusal.unknown_sample(name)
+    if volume < minimum { fail Refusal.below_minimum(name, volume, minimum) }
+    if volume > sample.library.left { fail Refusal.overdrawn(name, volume, sample.library.left) }
+  }
+}
+
+fn Ledger.check_tags(self, names: [Name]) {
+  required = @settings.min_distance
+  tags = names.map(name => @samples[name].library.tag)
+  for later in 0..tags.size {
+    for earlier in 0..later {
+      distance = tags[earlier].distance(tags[later])
+      if distance < required {
+        fail Refusal.tags_too_close(names[earlier], names[later], distance, required)
+      }
+    }
+  }
 }

@@ -6,7 +6,7 @@ import ./ledger { Distance, Ledger, Library, Percent, Refusal, Settings }
 import ./report
 import ./sheets
 import ./storage
-import ./units { PositiveReads, PositiveVolume }
+import ./units { Name, PositiveReads, PositiveVolume }
 
 // Adds up each sample's usable reads across sequencing runs, and plans the next pools.
 data Options {
@@ -15,9 +15,10 @@ data Options {
 }
 
 type Command =
-  | init(InitOptions)        // start a project
-  | samples(file: cli.File)  // add samples from a CSV: sample, tag, volume_ul, target_reads
-  | status                   // print every sample's totals
+  | init(InitOptions)               // start a project
+  | samples(file: cli.File)         // add samples from a CSV: sample, tag, volume_ul, target_reads
+  | mix(run: Name, file: cli.File)  // record a pool that you pipetted: sample, volume_ul
+  | status                          // print every sample's totals
 
 data InitOptions {
   run_reads: PositiveReads,        // how many reads one sequencing run gives
@@ -58,11 +59,18 @@ fn add_samples(state: Path, file: cli.File) -> Text {
   "Added {rows.size.with_noun("sample")}.\n"
 }
 
+fn mix(state: Path, run_name: Name, file: cli.File) -> Text {
+  volumes = read_sheet(file, sheets.read_volumes)
+  _ = storage.change(state, (edit ledger) => ledger.mix(run_name, volumes))
+  "Recorded the pool for {run_name}, with {volumes.size.with_noun("sample")}.\n"
+}
+
 // Returns what to print.
 fn run(state: Path, command: Command) -> Text {
   match command {
     :init(options) => init(state, options)
     :samples(file) => add_samples(state, file)
+    :mix(run_name, file) => mix(state, run_name, file)
     :status => report.status(storage.load(state))
   }
 }

@@ -14,6 +14,7 @@ const samples_sheet = """
 const files: [(Str, [u8])] = [
   ("samples.csv", samples_sheet),
   ("more.csv", "sample,tag,volume_ul,target_reads\nfir,AAAAAC,20,1000000\n"),
+  ("pool.csv", "sample,volume_ul\noak,12\nash,1.5\n"),
 ]
 
 // Runs a command that has to succeed, and returns what it printed.
@@ -83,8 +84,32 @@ test "damaged records are reported and never overwritten" with scenarios {
   })
 }
 
+test "mixing takes the liquid once, and no more than there is" with scenarios {
+  with_project(() => {
+    expect output_of("mix run1 pool.csv") == "Recorded the pool for run1, with 2 samples.\n"
+    expect refusal_of("mix run1 pool.csv") == "there is already a run called run1"
+    expect refusal_of("mix run2 pool.csv")
+      == "12.00 µl of oak is more than the 8.00 µl left in its tube"
+  })
+}
+
+test "a pool that breaks a rule is refused" with scenarios {
+  (rows, reason) = each(
+    ("oak,2\nbay,2", "there is no sample called bay"),
+    ("oak,2\nash,0.99", "0.99 µl of ash is below the pipette's minimum of 1.00 µl"),
+    ("oak,2\nash,2\nfir,2", "the tags of oak and fir differ in 1 position, and a pool needs 3"),
+  )
+
+  with_project(() => {
+    _ = output_of("samples more.csv")
+    write_file("p.csv", "sample,volume_ul\n{rows}")
+    expect refusal_of("mix run1 p.csv") == reason
+  })
+}
+
 table Step | arguments: Str {
   samples  | "samples more.csv"
+  mix      | "mix run2 pool.csv"
   status   | "status"
 }
 
@@ -93,5 +118,5 @@ test "two commands at once act as if one ran after the other" with scenarios {
 }
 
 test "whatever fails, the records are the old ones or the new ones" with scenarios {
-  with_project(() => check_all_or_nothing("samples more.csv", reads: ["status"]))
+  with_project(() => check_all_or_nothing(each(Step.all).arguments))
 }

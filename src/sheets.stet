@@ -1,7 +1,7 @@
 // Reads the lab's CSV files.
 import csv
 import ./tags { Tag }
-import ./units { Name, PositiveReads, Volume }
+import ./units { Name, PositiveReads, PositiveVolume, Volume }
 
 pub type Problem = no_rows | repeated_sample(line: Int, sample: Name)
 
@@ -19,6 +19,14 @@ SampleRow is csv.Csv
 
 pub fn read_samples(text: Str) -> Map<Name, SampleRow> {
   read_by_sample<SampleRow>(text, row => row.sample)
+}
+
+data VolumeRow { sample: Name, volume_ul: PositiveVolume }
+VolumeRow is csv.Csv
+
+pub fn read_volumes(text: Str) -> Map<Name, PositiveVolume> {
+  rows = read_by_sample<VolumeRow>(text, row => row.sample)
+  Map.of(rows.values(), row => (row.sample, row.volume_ul))
 }
 
 fn read_by_sample<Row: csv.Csv + Owned>(text: Str, name_of: fn(Row) -> Name) -> Map<Name, Row> {
