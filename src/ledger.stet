@@ -1,7 +1,7 @@
 // All that the lab has recorded, and the only ways to change it.
 import json { Json }
 import ./tags { Tag }
-import ./units { Name, PositiveReads, PositiveVolume, Volume }
+import ./units { Name, PositiveReads, PositiveVolume, Reads, Volume }
 
 pub type Distance = Int where it >= 1, "has to be at least 1"
 pub type Percent = Int where 1 <= it <= 99
@@ -22,8 +22,24 @@ pub data Sample { target: PositiveReads, library: Library, preparation: Int = 1 
 // What was pipetted from one of a sample's libraries.
 pub data Draw { preparation: Int, volume: PositiveVolume }
 
+// What one run read of one sample. Reads that are neither duplicates nor usable were thrown away
+// for another reason, such as coming from the chloroplast.
+pub data Counts { reads: Reads, duplicates: Reads, usable: Reads }
+  where duplicates + usable <= reads
+
+pub type Outcome = waiting | counted(Map<Name, Counts>)
+
 // One pool, from the moment that it's pipetted.
-pub data Run { draws: Map<Name, Draw> }
+pub data Run { draws: Map<Name, Draw>, outcome: Outcome }
+
+pub fn Run.counts_of(self, name: Name) -> Counts? {
+  match @outcome {
+    :counted(counts) => counts.get(name)
+    :waiting => none
+  }
+}
+
+pub fn Run.usable_reads(self, name: Name) -> Reads { @counts_of(name)?.usable else 0 }
 
 pub type Ledger {
   pub settings: Settings,
@@ -37,6 +53,11 @@ pub type Refusal =
   | sample_exists(Name)
   | unknown_sample(Name)
   | run_exists(Name)
+  | unknown_run(Name)
+  | already_counted(run: Name)
+  | not_in_pool(run: Name, sample: Name)
+  | counts_missing(run: Name, sample: Name)
+  | other_volume(run: Name, sample: Name, mixed: Volume)
   | below_minimum(sample: Name, volume: Volume, minimum: Volume)
   | overdrawn(sample: Name, volume: Volume, left: Volume)
   | tags_too_close(first: Name, second: Name, distance: Int, required: Int)
@@ -47,6 +68,12 @@ pub Refusal is Shown {
       :sample_exists(sample) => "there is already a sample called {sample}"
       :unknown_sample(sample) => "there is no sample called {sample}"
       :run_exists(run) => "there is already a run called {run}"
+      :unknown_run(run) => "no pool has been recorded for {run}"
+      :already_counted(run) => "the reads of {run} have already been added"
+      :not_in_pool(run, sample) => "{sample} wasn't in the pool for {run}"
+      :counts_missing(run, sample) => "{sample} was in the pool for {run}, but has no counts"
+      :other_volume(run, sample, mixed) =>
+        "the pool for {run} was recorded with {mixed} µl of {sample}"
       :below_minimum(sample, volume, minimum) =>
         "{volume} µl of {sample} is below the pipette's minimum of {minimum} µl"
       :overdrawn(sample, volume, left) =>
@@ -59,6 +86,13 @@ pub Refusal is Shown {
 }
 
 pub fn Ledger.new(settings: Settings) -> Ledger { Ledger { settings } }
+
+// A sample's total over all of its libraries.
+pub fn Ledger.usable_reads(self, name: Name) -> Int {
+  var total = 0
+  for _, run in @runs { total += run.usable_reads(name) }
+  total
+}
 
 pub fn Ledger.add_sample(edit self, name: Name, target: PositiveReads, library: Library) {
   // Listing a sample again can't refill its tube.
@@ -87,7 +121,7 @@ pub fn Ledger.mix(edit self, run_name: Name, volumes: Map<Name, PositiveVolume>)
     draws[name] = Draw { preparation: sample.preparation, volume }
   }
 
-  @runs[run_name] = Run { draws }
+  @runs[run_name] = Run { draws, outcome: :waiting }
 }
 
 fn Ledger.check_volumes(self, volumes: Map<Name, PositiveVolume>) {
@@ -110,4 +144,37 @@ fn Ledger.check_tags(self, names: [Name]) {
       }
     }
   }
+}
+
+// Like `mix`, but a pool that's already recorded is only compared with these volumes.
+pub fn Ledger.mix_or_confirm(edit self, run_name: Name, volumes: Map<Name, PositiveVolume>) {
+  claim if (old @runs).has(run_name) { identical(self, old self) }
+
+  run = @runs.get(run_name) else return @mix(run_name, volumes)
+  for name, volume in volumes {
+    draw = run.draws.get(name) else fail Refusal.not_in_pool(run_name, name)
+    if draw.volume != volume { fail Refusal.other_volume(run_name, name, draw.volume) }
+  }
+}
+
+// Adds the reads that came back for a pool. Every sample in it needs counts, since one that a
+// cut-off file left out would look like a dead library.
+pub fn Ledger.add_counts(edit self, run_name: Name, counts: Map<Name, Counts>) {
+  claim if fails { identical(self, old self) }
+  claim identical(@samples, old @samples)
+
+  // No run is counted twice.
+  claim if (old @runs).get(run_name) is some(run) and run.outcome is :counted(_) { fails }
+
+  edit run = @runs.get(run_name) else fail Refusal.unknown_run(run_name)
+  if run.outcome is :counted(_) { fail Refusal.already_counted(run_name) }
+  for name, _ in counts {
+    if not run.draws.has(name) { fail Refusal.not_in_pool(run_name, name) }
+  }
+
+  for name, _ in run.draws {
+    if not counts.has(name) { fail Refusal.counts_missing(run_name, name) }
+  }
+
+  run.outcome = :counted(counts)
 }

@@ -18,6 +18,7 @@ type Command =
   | init(InitOptions)               // start a project
   | samples(file: cli.File)         // add samples from a CSV: sample, tag, volume_ul, target_reads
   | mix(run: Name, file: cli.File)  // record a pool that you pipetted: sample, volume_ul
+  | add(run: Name, file: cli.File)  // add a run's counts: sample, reads, duplicates, usable_reads
   | status                          // print every sample's totals
 
 data InitOptions {
@@ -65,12 +66,24 @@ fn mix(state: Path, run_name: Name, file: cli.File) -> Text {
   "Recorded the pool for {run_name}, with {volumes.size.with_noun("sample")}.\n"
 }
 
+fn add(state: Path, run_name: Name, file: cli.File) -> Text {
+  sheet = read_sheet(file, sheets.read_counts)
+  _ = storage.change(state, (edit ledger) => {
+    if not sheet.volumes.is_empty() { ledger.mix_or_confirm(run_name, sheet.volumes) }
+    ledger.add_counts(run_name, sheet.counts)
+  })
+
+  usable = sheet.counts.values().sum(counts => counts.usable)
+  "Added {usable.with_noun("usable read")} from {run_name}.\n"
+}
+
 // Returns what to print.
 fn run(state: Path, command: Command) -> Text {
   match command {
     :init(options) => init(state, options)
     :samples(file) => add_samples(state, file)
     :mix(run_name, file) => mix(state, run_name, file)
+    :add(run_name, file) => add(state, run_name, file)
     :status => report.status(storage.load(state))
   }
 }
@@ -99,7 +112,7 @@ fn main() -> u8 {
     }
   }
 
-  io.with_stdout(add => add(output)) catch e {
+  io.with_stdout(write => write(output)) catch e {
     return stop(lost_output, "the command was carried out, but its output was lost: {e}")
   }
 

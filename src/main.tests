@@ -11,10 +11,25 @@ const samples_sheet = """
   yew,TTTTTT,20,1000000
   """
 
+const first_run = """
+  sample,volume_ul,reads,duplicates,usable_reads
+  oak,2,400000,8000,380000
+  ash,2,800000,16000,760000
+  elm,2,1900000,40000,1800000
+  yew,2,900000,500000,390000
+  """
+
+const counts_header = "sample,reads,duplicates,usable_reads\n"
+
 const files: [(Str, [u8])] = [
   ("samples.csv", samples_sheet),
   ("more.csv", "sample,tag,volume_ul,target_reads\nfir,AAAAAC,20,1000000\n"),
   ("pool.csv", "sample,volume_ul\noak,12\nash,1.5\n"),
+  ("run1.csv", first_run),
+  (
+    "counts.csv",
+    "sample,reads,duplicates,usable_reads\noak,800000,50000,700000\nash,200000,9000,180000\n",
+  ),
 ]
 
 // Runs a command that has to succeed, and returns what it printed.
@@ -33,6 +48,13 @@ fn refusal_of(arguments: Str) -> Text {
   outcome.stderr.trim_prefix("topup: ").trim()
 }
 
+// Returns the line of `status` for a sample or a run, with one space between its columns.
+fn status_of(name: Str) -> Text {
+  status = output_of("status")
+  line = status.lines().first_where(each => each.starts_with("{name} ")) else panic("no {name}")
+  line.words().list().join(" ")
+}
+
 // Runs the scene in a project that has four samples and no runs.
 fn with_project(scene: fn()) {
   scenarios.run(main, autostart: false, files: files, () => {
@@ -45,7 +67,7 @@ fn with_project(scene: fn()) {
 test "samples are saved, and a second init can't erase them" with scenarios {
   with_project(() => {
     expect refusal_of("init --run-reads 5") == "topup.json already exists"
-    expect output_of("status").contains("oak     AAAAAA  1,000,000    20.00\n")
+    expect status_of("oak") == "oak AAAAAA 0 1,000,000 20.00"
   })
 }
 
@@ -107,9 +129,42 @@ test "a pool that breaks a rule is refused" with scenarios {
   })
 }
 
+test "reads add up across runs, whether or not the pool was recorded first" with scenarios {
+  with_project(() => {
+    expect output_of("add run1 run1.csv").starts_with("Added 3,330,000 usable reads from run1.\n")
+    _ = output_of("mix run2 pool.csv")
+    expect status_of("run2") == "run2 2 13.50 waiting for counts"
+    _ = output_of("add run2 counts.csv")
+    expect status_of("oak").starts_with("oak AAAAAA 1,080,000 1,000,000 6.00")
+    expect status_of("run2") == "run2 2 13.50 880,000 usable reads"
+    expect refusal_of("add run1 run1.csv") == "the reads of run1 have already been added"
+  })
+}
+
+test "volumes beside the counts of a recorded pool aren't taken again" with scenarios {
+  with_project(() => {
+    _ = output_of("mix run1 run1.csv")
+    _ = output_of("add run1 run1.csv")
+    expect status_of("oak").starts_with("oak AAAAAA 380,000 1,000,000 18.00")
+  })
+}
+
+test "counts have to match their pool" with scenarios {
+  with_project(() => {
+    expect refusal_of("add run1 counts.csv") == "no pool has been recorded for run1"
+    _ = output_of("mix run1 pool.csv")
+    expect refusal_of("add run1 run1.csv") == "the pool for run1 was recorded with 12.00 µl of oak"
+    write_file("c.csv", counts_header + "oak,9,0,9")
+    expect refusal_of("add run1 c.csv") == "ash was in the pool for run1, but has no counts"
+    write_file("c.csv", counts_header + "oak,9,0,9\nash,9,0,9\nelm,9,0,9")
+    expect refusal_of("add run1 c.csv") == "elm wasn't in the pool for run1"
+  })
+}
+
 table Step | arguments: Str {
   samples  | "samples more.csv"
   mix      | "mix run2 pool.csv"
+  add      | "add run1 run1.csv"
   status   | "status"
 }
 

@@ -1,6 +1,6 @@
 // Words and tables for the person at the bench.
 import unicode
-import ./ledger { Ledger, Settings }
+import ./ledger { Ledger, Outcome, Settings }
 
 pub fn settings(chosen: Settings) -> Text {
   """
@@ -13,10 +13,39 @@ pub fn settings(chosen: Settings) -> Text {
 }
 
 pub fn status(ledger: Ledger) -> Text {
-  var rows: List<List<Text>> = [["sample", "tag", "target", "left µl"]]
+  [settings(ledger.settings), sample_table(ledger), run_table(ledger)].join("\n")
+}
+
+fn sample_table(ledger: Ledger) -> Text {
+  var rows: List<List<Text>> = [["sample", "tag", "usable", "target", "left µl"]]
   for name, sample in ledger.samples {
-    rows.push([name, "{sample.library.tag}", sample.target.with_commas(), "{sample.library.left}"])
+    rows.push([
+      name,
+      "{sample.library.tag}",
+      ledger.usable_reads(name).with_commas(),
+      sample.target.with_commas(),
+      "{sample.library.left}",
+    ])
   }
 
-  settings(ledger.settings) + "\n" + unicode.format_table(rows, [:left, :left, :right, :right])
+  unicode.format_table(rows, [:left, :left, :right, :right, :right])
+}
+
+fn run_table(ledger: Ledger) -> Text {
+  if ledger.runs.is_empty() { return "No runs yet.\n" }
+
+  var rows: List<List<Text>> = [["run", "samples", "used µl", "outcome"]]
+  for name, run in ledger.runs {
+    used = run.draws.values().sum(draw => draw.volume)
+    rows.push([name, run.draws.size.with_commas(), "{used}", describe_outcome(run.outcome)])
+  }
+
+  unicode.format_table(rows, [:left, :right, :right, :left])
+}
+
+fn describe_outcome(outcome: Outcome) -> Text {
+  match outcome {
+    :waiting => "waiting for counts"
+    :counted(counts) => counts.values().sum(each => each.usable).with_noun("usable read")
+  }
 }

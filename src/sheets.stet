@@ -1,15 +1,17 @@
 // Reads the lab's CSV files.
 import csv
+import ./ledger { Counts }
 import ./tags { Tag }
-import ./units { Name, PositiveReads, PositiveVolume, Volume }
+import ./units { Name, PositiveReads, PositiveVolume, Reads, Volume }
 
-pub type Problem = no_rows | repeated_sample(line: Int, sample: Name)
+pub type Problem = no_rows | repeated_sample(line: Int, sample: Name) | volume_missing(sample: Name)
 
 pub Problem is Shown {
   fn text(self) -> Text {
     match self {
       :no_rows => "it lists no samples"
       :repeated_sample(line, sample) => "line {line}: {sample} is listed twice"
+      :volume_missing(sample) => "{sample} has no volume_ul, though other samples do"
     }
   }
 }
@@ -29,14 +31,54 @@ pub fn read_volumes(text: Str) -> Map<Name, PositiveVolume> {
   Map.of(rows.values(), row => (row.sample, row.volume_ul))
 }
 
-fn read_by_sample<Row: csv.Csv + Owned>(text: Str, name_of: fn(Row) -> Name) -> Map<Name, Row> {
+data CountRow {
+  sample: Name,
+  volume_ul: PositiveVolume?,
+  reads: Reads,
+  duplicates: Reads,
+  usable_reads: Reads,
+} where duplicates + usable_reads <= reads, "duplicates and usable_reads add up to more than reads"
+
+CountRow is csv.Csv
+
+// `volumes` has either every sample or none of them.
+pub data CountSheet { counts: Map<Name, Counts>, volumes: Map<Name, PositiveVolume> }
+
+pub fn read_counts(text: Str) -> CountSheet {
+  rows = read_by_sample<CountRow>(text, row => row.sample, optional_columns: ["volume_ul"])
+  has_volumes = rows.any((_, row) => row.volume_ul is not none)
+  var sheet = CountSheet { counts: Map(), volumes: Map() }
+  for name, row in rows {
+    sheet.counts[name] = Counts {
+      reads: row.reads,
+      duplicates: row.duplicates,
+      usable: row.usable_reads,
+    }
+
+    if has_volumes {
+      sheet.volumes[name] = row.volume_ul else fail Problem.volume_missing(name)
+    }
+  }
+
+  sheet
+}
+
+fn read_by_sample<Row: csv.Csv + Owned>(
+  text: Str,
+  name_of: fn(Row) -> Name,
+  optional_columns: [Str] = [],
+) -> Map<Name, Row> {
   var reader = csv.named_reader(text, csv.guess_separator(text)), rows = Map<Name, Row>()
   reader.rename_columns(column => column.trim().lower_ascii())
   while reader.next() {
     // A spreadsheet saves a blank row as `,,`.
     if reader.row.all(cell => cell.is_blank()) { continue }
 
-    row = reader.decode<Row>(csv.RecordOptions { trim_cells: true })
+    row = reader.decode<Row>(csv.RecordOptions {
+      trim_cells: true,
+      allow_missing: optional_columns,
+    })
+
     name = name_of(row)
     if rows.has(name) { fail Problem.repeated_sample(reader.line, name) }
     rows[name] = row

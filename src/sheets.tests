@@ -25,3 +25,15 @@ test "a cell that's out of range is refused with its column" {
 test "a sheet with no rows is refused" {
   expect read_samples(each("", header)) fails Problem.no_rows
 }
+
+const counts_header = "sample,volume_ul,reads,duplicates,usable_reads\n"
+
+test "a sample can't have more duplicates and usable reads than reads" {
+  expect read_counts(counts_header + "oak,2,10,4,6").counts["oak"].usable == 6
+  expect read_counts(counts_header + "oak,2,10,5,6") fails csv.RecordError { line: 2, .. }
+}
+
+test "volumes are given for every sample or for none" {
+  expect read_counts(counts_header + "oak,,9,0,9\nash,,9,0,9").volumes.is_empty()
+  expect read_counts(counts_header + "oak,,9,0,9\nash,2,9,0,9") fails Problem.volume_missing("oak")
+}
