@@ -27,7 +27,7 @@ pub data Draw { preparation: Int, volume: PositiveVolume }
 pub data Counts { reads: Reads, duplicates: Reads, usable: Reads }
   where duplicates + usable <= reads
 
-pub type Outcome = waiting | counted(Map<Name, Counts>)
+pub type Outcome = waiting | counted(Map<Name, Counts>) | withdrawn
 
 // One pool, from the moment that it's pipetted.
 pub data Run { draws: Map<Name, Draw>, outcome: Outcome }
@@ -35,7 +35,7 @@ pub data Run { draws: Map<Name, Draw>, outcome: Outcome }
 pub fn Run.counts_of(self, name: Name) -> Counts? {
   match @outcome {
     :counted(counts) => counts.get(name)
-    :waiting => none
+    :waiting | :withdrawn => none
   }
 }
 
@@ -55,6 +55,7 @@ pub type Refusal =
   | run_exists(Name)
   | unknown_run(Name)
   | already_counted(run: Name)
+  | already_withdrawn(run: Name)
   | not_in_pool(run: Name, sample: Name)
   | counts_missing(run: Name, sample: Name)
   | other_volume(run: Name, sample: Name, mixed: Volume)
@@ -70,6 +71,7 @@ pub Refusal is Shown {
       :run_exists(run) => "there is already a run called {run}"
       :unknown_run(run) => "no pool has been recorded for {run}"
       :already_counted(run) => "the reads of {run} have already been added"
+      :already_withdrawn(run) => "{run} has already been withdrawn"
       :not_in_pool(run, sample) => "{sample} wasn't in the pool for {run}"
       :counts_missing(run, sample) => "{sample} was in the pool for {run}, but has no counts"
       :other_volume(run, sample, mixed) =>
@@ -87,8 +89,18 @@ pub Refusal is Shown {
 
 pub fn Ledger.new(settings: Settings) -> Ledger { Ledger { settings } }
 
+spec fn usable_in(run: Run, name: Name) -> Int {
+  if run.outcome is :counted(counts) and counts.has(name) { counts[name].usable } else { 0 }
+}
+
+pub spec fn total_usable(runs: Map<Name, Run>, name: Name) -> Int {
+  runs.values().sum(run => usable_in(run, name))
+}
+
 // A sample's total over all of its libraries.
 pub fn Ledger.usable_reads(self, name: Name) -> Int {
+  claim result == total_usable(@runs, name)
+
   var total = 0
   for _, run in @runs { total += run.usable_reads(name) }
   total
@@ -158,13 +170,19 @@ pub fn Ledger.mix_or_confirm(edit self, run_name: Name, volumes: Map<Name, Posit
 }
 
 // Adds the reads that came back for a pool. Every sample in it needs counts, since one that a
-// cut-off file left out would look like a dead library.
+// cut-off file left out would look like a dead library. A withdrawn run can be given
+// new counts, for when the same pool has been sequenced or analyzed again.
 pub fn Ledger.add_counts(edit self, run_name: Name, counts: Map<Name, Counts>) {
   claim if fails { identical(self, old self) }
   claim identical(@samples, old @samples)
 
   // No run is counted twice.
   claim if (old @runs).get(run_name) is some(run) and run.outcome is :counted(_) { fails }
+  claim if succeeds {
+    every name: Name {
+      total_usable(@runs, name) == total_usable(old @runs, name) + (counts.get(name)?.usable else 0)
+    }
+  }
 
   edit run = @runs.get(run_name) else fail Refusal.unknown_run(run_name)
   if run.outcome is :counted(_) { fail Refusal.already_counted(run_name) }
@@ -177,4 +195,28 @@ pub fn Ledger.add_counts(edit self, run_name: Name, counts: Map<Name, Counts>) {
   }
 
   run.outcome = :counted(counts)
+}
+
+// Forgets a failed run's reads. Its pool stays on record, since that liquid is gone.
+pub fn Ledger.withdraw(edit self, run_name: Name) {
+  claim succeeds == ((old @runs).get(run_name) is some(run) and run.outcome is not :withdrawn)
+  claim if fails { identical(self, old self) }
+
+  // Every total loses exactly what this run gave it.
+  claim if succeeds {
+    every name: Name {
+      total_usable(@runs, name)
+        == total_usable(old @runs, name) - usable_in((old @runs)[run_name], name)
+    }
+  }
+
+  // No liquid comes back, and no other run is touched.
+  claim identical(@samples, old @samples)
+  claim every other: Name {
+    other == run_name or identical(@runs.get(other), (old @runs).get(other))
+  }
+
+  edit run = @runs.get(run_name) else fail Refusal.unknown_run(run_name)
+  if run.outcome is :withdrawn { fail Refusal.already_withdrawn(run_name) }
+  run.outcome = :withdrawn
 }

@@ -19,6 +19,7 @@ type Command =
   | samples(file: cli.File)         // add samples from a CSV: sample, tag, volume_ul, target_reads
   | mix(run: Name, file: cli.File)  // record a pool that you pipetted: sample, volume_ul
   | add(run: Name, file: cli.File)  // add a run's counts: sample, reads, duplicates, usable_reads
+  | withdraw(run: Name)             // take back a failed run's reads, but not its liquid
   | status                          // print every sample's totals
 
 data InitOptions {
@@ -77,6 +78,11 @@ fn add(state: Path, run_name: Name, file: cli.File) -> Text {
   "Added {usable.with_noun("usable read")} from {run_name}.\n"
 }
 
+fn withdraw(state: Path, run_name: Name) -> Text {
+  _ = storage.change(state, (edit ledger) => ledger.withdraw(run_name))
+  "Withdrew {run_name}. Its reads no longer count, and its liquid stays used.\n"
+}
+
 // Returns what to print.
 fn run(state: Path, command: Command) -> Text {
   match command {
@@ -84,6 +90,7 @@ fn run(state: Path, command: Command) -> Text {
     :samples(file) => add_samples(state, file)
     :mix(run_name, file) => mix(state, run_name, file)
     :add(run_name, file) => add(state, run_name, file)
+    :withdraw(run_name) => withdraw(state, run_name)
     :status => report.status(storage.load(state))
   }
 }

@@ -161,17 +161,45 @@ test "counts have to match their pool" with scenarios {
   })
 }
 
+test "withdrawing takes back a run's reads and not its liquid" with scenarios {
+  with_project(() => {
+    for step in ["add run1 run1.csv", "mix run2 pool.csv", "add run2 counts.csv", "withdraw run1"] {
+      _ = output_of(step)
+    }
+
+    expect status_of("oak").starts_with("oak AAAAAA 700,000 1,000,000 6.00")
+    expect status_of("elm").starts_with("elm GGGGGG 0 1,000,000 18.00")
+    expect status_of("run1") == "run1 4 8.00 withdrawn"
+    expect refusal_of("withdraw run1") == "run1 has already been withdrawn"
+    expect refusal_of("withdraw run3") == "no pool has been recorded for run3"
+  })
+}
+
+test "a withdrawn pool can be sequenced again without more liquid" with scenarios {
+  with_project(() => {
+    for step in ["mix run1 run1.csv", "withdraw run1", "add run1 run1.csv"] { _ = output_of(step) }
+    expect status_of("oak").starts_with("oak AAAAAA 380,000 1,000,000 18.00")
+  })
+}
+
 table Step | arguments: Str {
   samples  | "samples more.csv"
   mix      | "mix run2 pool.csv"
   add      | "add run1 run1.csv"
+  withdraw | "withdraw run0"
   status   | "status"
 }
 
 test "two commands at once act as if one ran after the other" with scenarios {
-  with_project(() => check_concurrent(each(Step.all).arguments, each(Step.all).arguments))
+  with_project(() => {
+    _ = output_of("add run0 run1.csv")
+    check_concurrent(each(Step.all).arguments, each(Step.all).arguments)
+  })
 }
 
 test "whatever fails, the records are the old ones or the new ones" with scenarios {
-  with_project(() => check_all_or_nothing(each(Step.all).arguments))
+  with_project(() => {
+    _ = output_of("add run0 run1.csv")
+    check_all_or_nothing(each(Step.all).arguments)
+  })
 }

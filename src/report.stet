@@ -46,6 +46,7 @@ fn run_table(ledger: Ledger) -> Text {
 fn describe_outcome(outcome: Outcome) -> Text {
   match outcome {
     :waiting => "waiting for counts"
+    :withdrawn => "withdrawn"
     :counted(counts) => counts.values().sum(each => each.usable).with_noun("usable read")
   }
 }
