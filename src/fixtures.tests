@@ -1,7 +1,7 @@
 // Builds ledgers for the other modules' tests.
-import ./ledger { Ledger, Library, Settings }
+import ./ledger { Counts, Ledger, Library, Settings }
 import ./tags { Tag }
-import ./units { PositiveReads, Volume }
+import ./units { Name, PositiveReads, PositiveVolume, Reads, Volume }
 
 pub const usual_settings = Settings {
   run_reads: 10_000,
@@ -23,3 +23,13 @@ pub fn four_samples(target: PositiveReads = 1000, left: Volume = 20) -> Ledger {
 
   ledger
 }
+
+// Records a run from each sample's volume and reads, all of which are usable.
+pub fn sequence(edit ledger: Ledger, run: Name, rows: [(Name, PositiveVolume, Reads)]) {
+  ledger.mix(run, Map.of(rows, ((name, volume, _)) => (name, volume)))
+  counts =
+    Map.of(rows, ((name, _, reads)) => (name, Counts { reads, duplicates: 0, usable: reads }))
+  ledger.add_counts(run, counts)
+}
+
+pub fn is_near(actual: F64, expected: F64) -> Bool { (actual - expected).abs() <= 0.001 * expected }

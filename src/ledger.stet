@@ -30,7 +30,12 @@ pub data Counts { reads: Reads, duplicates: Reads, usable: Reads }
 pub type Outcome = waiting | counted(Map<Name, Counts>) | withdrawn
 
 // One pool, from the moment that it's pipetted.
-pub data Run { draws: Map<Name, Draw>, outcome: Outcome }
+pub type Run { pub readonly draws: Map<Name, Draw>, pub readonly outcome: Outcome }
+  claim if @outcome is :counted(counts) {
+    every name, _ in @draws { counts.has(name) }
+  }
+
+pub Run is Json
 
 pub fn Run.counts_of(self, name: Name) -> Counts? {
   match @outcome {

@@ -1,6 +1,7 @@
 // Words and tables for the person at the bench.
 import unicode
 import ./ledger { Ledger, Outcome, Settings }
+import ./yields
 
 pub fn settings(chosen: Settings) -> Text {
   """
@@ -17,7 +18,8 @@ pub fn status(ledger: Ledger) -> Text {
 }
 
 fn sample_table(ledger: Ledger) -> Text {
-  var rows: List<List<Text>> = [["sample", "tag", "usable", "target", "left µl"]]
+  learned = yields.learn(ledger)
+  var rows: List<List<Text>> = [["sample", "tag", "usable", "target", "left µl", "reads/µl"]]
   for name, sample in ledger.samples {
     rows.push([
       name,
@@ -25,10 +27,11 @@ fn sample_table(ledger: Ledger) -> Text {
       ledger.usable_reads(name).with_commas(),
       sample.target.with_commas(),
       "{sample.library.left}",
+      learned.get(name).map(whole_number) else "-",
     ])
   }
 
-  unicode.format_table(rows, [:left, :left, :right, :right, :right])
+  unicode.format_table(rows, [:left, :left, :right, :right, :right, :right])
 }
 
 fn run_table(ledger: Ledger) -> Text {
@@ -50,3 +53,5 @@ fn describe_outcome(outcome: Outcome) -> Text {
     :counted(counts) => counts.values().sum(each => each.usable).with_noun("usable read")
   }
 }
+
+fn whole_number(estimate: F64) -> Text { estimate.to_fixed(0).with_commas() }
