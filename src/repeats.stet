@@ -1,0 +1,66 @@
+// Forecasts how much of a library's further sequencing would repeat what's already been read.
+//
+// This is the Lander-Waterman model: reads are drawn at random from a fixed stock of molecules.
+// Once each molecule has been read `coverage` times on average, a share of e^-coverage is still
+// unread, and that's the chance that the next read is new.
+import ./ledger { Ledger, Percent }
+import ./units { Name, PositiveReads }
+
+// What all of its runs have read of one library.
+pub data History { reads: Int = 0, duplicates: Int = 0, usable: Int = 0 }
+
+// A fresh library has new molecules, so only the sample's latest one is looked at.
+pub fn history(ledger: Ledger, name: Name) -> History {
+  preparation = ledger.samples[name].preparation
+  var total = History {}
+  for _, run in ledger.runs {
+    counts = run.counts_of(name) else continue
+    if run.draws[name].preparation != preparation { continue }
+
+    total.reads += counts.reads
+    total.duplicates += counts.duplicates
+    total.usable += counts.usable
+  }
+
+  total
+}
+
+// The share of the very next reads that would be duplicates. It's well above the share so far,
+// which includes the early reads that had nothing to repeat.
+pub fn History.next_duplicate_share(self) -> F64 { 1.0 - (-@coverage()).exp() }
+
+pub fn History.is_exhausted(self, max_duplicates: Percent) -> Bool {
+  @next_duplicate_share() > F64(max_duplicates) / 100.0
+}
+
+// How many more reads should give `shortfall` usable ones.
+pub fn History.reads_needed(self, shortfall: PositiveReads, max_duplicates: Percent) -> F64 {
+  require @usable > 0
+
+  distinct = F64(@reads - @duplicates)
+  wanted = F64(shortfall) * distinct / F64(@usable)
+  if @duplicates == 0 { return wanted }
+
+  // The curve isn't trusted beyond the point where we'd give up on the library. A few optical
+  // duplicates in a shallow run would otherwise make its target look out of reach.
+  at_worst = wanted / (1.0 - F64(max_duplicates) / 100.0)
+  molecules = F64(@reads) / @coverage()
+  unread = molecules - distinct
+  if wanted >= unread { return at_worst }
+  min(-molecules * (-wanted / unread).log1p(), at_worst)
+}
+
+// Solves `distinct / reads = (1 - e^-coverage) / coverage` by bisection.
+fn History.coverage(self) -> F64 {
+  if @duplicates == 0 { return 0.0 }
+  if @duplicates == @reads { return F64.infinity() }
+
+  distinct_share = F64(@reads - @duplicates) / F64(@reads)
+  var low = 0.0, high = 1.0 / distinct_share
+  for _ in 0..64 {
+    middle = (low + high) / 2.0
+    if -(-middle).expm1() / middle > distinct_share { low = middle } else { high = middle }
+  }
+
+  high
+}
