@@ -67,7 +67,7 @@ fn with_project(scene: fn()) {
 test "samples are saved, and a second init can't erase them" with scenarios {
   with_project(() => {
     expect refusal_of("init --run-reads 5") == "topup.json already exists"
-    expect status_of("oak") == "oak AAAAAA 0 1,000,000 20.00 -"
+    expect status_of("oak") == "oak AAAAAA 0 1,000,000 20.00 - sequence"
   })
 }
 
@@ -145,7 +145,7 @@ test "volumes beside the counts of a recorded pool aren't taken again" with scen
   with_project(() => {
     _ = output_of("mix run1 run1.csv")
     _ = output_of("add run1 run1.csv")
-    expect status_of("oak") == "oak AAAAAA 380,000 1,000,000 18.00 200,000"
+    expect status_of("oak") == "oak AAAAAA 380,000 1,000,000 18.00 200,000 sequence"
   })
 }
 

@@ -1,7 +1,7 @@
 // Words and tables for the person at the bench.
 import unicode
 import ./ledger { Ledger, Outcome, Settings }
-import ./yields
+import ./triage { Forecast, Standing, standing }
 
 pub fn settings(chosen: Settings) -> Text {
   """
@@ -18,8 +18,10 @@ pub fn status(ledger: Ledger) -> Text {
 }
 
 fn sample_table(ledger: Ledger) -> Text {
-  learned = yields.learn(ledger)
-  var rows: List<List<Text>> = [["sample", "tag", "usable", "target", "left µl", "reads/µl"]]
+  forecast = Forecast(ledger)
+  var rows: List<List<Text>> = [
+    ["sample", "tag", "usable", "target", "left µl", "reads/µl", "next"],
+  ]
   for name, sample in ledger.samples {
     rows.push([
       name,
@@ -27,11 +29,21 @@ fn sample_table(ledger: Ledger) -> Text {
       ledger.usable_reads(name).with_commas(),
       sample.target.with_commas(),
       "{sample.library.left}",
-      learned.get(name).map(whole_number) else "-",
+      forecast.yields.get(name).map(whole_number) else "-",
+      next_step(standing(ledger, forecast, name)),
     ])
   }
 
   unicode.format_table(rows, [:left, :left, :right, :right, :right, :right])
+}
+
+fn next_step(now: Standing) -> Text {
+  match now {
+    :finished => "finished"
+    :waiting(run) => "wait for {run}"
+    :prepare_afresh(_) => "prepare afresh"
+    :top_up(_) => "sequence"
+  }
 }
 
 fn run_table(ledger: Ledger) -> Text {

@@ -1,0 +1,82 @@
+// Decides what each sample needs next.
+import ./ledger { Ledger, total_usable }
+import ./repeats
+import ./units { Name, PositiveReads }
+import ./yields
+
+// Why a library can't finish its sample.
+pub type Fault = tube_empty | no_usable_reads | exhausted(next_duplicate_share: F64) | too_weak
+
+// `reads` is how many a sample needs, including those that won't be usable.
+pub data Need { reads: F64, reads_per_ul: F64 }
+
+pub type Standing = finished | waiting(run: Name) | prepare_afresh(Fault) | top_up(Need)
+
+// The yields that we've learned, and those of a typical library. Until something has been
+// sequenced, all libraries are taken to be alike, and the unit doesn't matter.
+pub type Forecast {
+  pub readonly yields: Map<Name, F64>,
+  typical_yield: F64,
+  typical_usable_yield: F64,
+}
+
+pub fn Forecast.new(ledger: Ledger) -> Forecast {
+  learned = yields.learn(ledger)
+  var all_reads = List<F64>(), usable_reads = List<F64>()
+  for name, reads_per_ul in learned {
+    history = repeats.history(ledger, name)
+    if history.usable == 0 { continue }
+
+    all_reads.push(reads_per_ul)
+    usable_reads.push(reads_per_ul * F64(history.usable) / F64(history.reads))
+  }
+
+  Forecast {
+    yields: learned,
+    typical_yield: median(all_reads) else 1.0,
+    typical_usable_yield: median(usable_reads) else 1.0,
+  }
+}
+
+fn median(values: [F64]) -> F64? {
+  if values.is_empty() { return none }
+  sorted = values.sorted_by(value => value)
+  (sorted[(sorted.size - 1) / 2] + sorted[sorted.size / 2]) / 2.0
+}
+
+pub fn standing(ledger: Ledger, forecast: Forecast, name: Name) -> Standing {
+  require ledger.samples.has(name)
+  claim (result is :finished) == (total_usable(ledger.runs, name) >= ledger.samples[name].target)
+  claim if result is :top_up(_) {
+    ledger.samples[name].library.left >= ledger.settings.min_volume
+  }
+
+  sample = ledger.samples[name]
+  settings = ledger.settings
+  usable = ledger.usable_reads(name)
+  if usable >= sample.target { return :finished }
+
+  for run_name, run in ledger.runs {
+    if run.outcome is :waiting and run.draws.has(name) { return :waiting(run_name) }
+  }
+
+  if sample.library.left < settings.min_volume { return :prepare_afresh(:tube_empty) }
+
+  shortfall = PositiveReads(sample.target - usable)
+  reads_per_ul = forecast.yields.get(name)
+    else return :top_up(Need { reads: F64(shortfall), reads_per_ul: forecast.typical_yield })
+
+  history = repeats.history(ledger, name)
+  if history.usable == 0 { return :prepare_afresh(:no_usable_reads) }
+  if history.is_exhausted(settings.max_duplicates) {
+    return :prepare_afresh(:exhausted(history.next_duplicate_share()))
+  }
+
+  // Picture a pool in which a typical library would reach this target from the pipette's minimum.
+  // If the whole tube falls short even there, it could only be finished by wasting a run on it.
+  reads = history.reads_needed(shortfall, settings.max_duplicates)
+  depth = F64(sample.target) / (F64(settings.min_volume) * forecast.typical_usable_yield)
+  if F64(sample.library.left) * reads_per_ul * depth < reads { return :prepare_afresh(:too_weak) }
+
+  :top_up(Need { reads, reads_per_ul })
+}
