@@ -1,0 +1,57 @@
+// Works out the volumes for one pool.
+//
+// Ideally each library's share of the reads matches its need, which fixes the ratios of the volumes
+// and leaves their scale to choose. A library whose volume would be too small to pipette is raised
+// to the minimum, and gets more reads than it needs.
+import ./ledger { Settings }
+import ./units { Microliters, Volume }
+
+// A library that has to give `reads` in this pool.
+pub data Ingredient { reads: F64, reads_per_ul: F64, left: Volume }
+
+pub data Mixture {
+  volumes: List<Volume>,
+  shares: List<F64>,  // each ingredient's expected share of the run's reads
+  reads: F64,         // how deeply to sequence the pool for all of them to get what they need
+}
+
+pub fn Mixture.fits_in_run(self, settings: Settings) -> Bool { @reads <= F64(settings.run_reads) }
+
+// Keeps half of every tube for another try if the pipette and the size of a run allow it.
+pub fn mix(ingredients: [Ingredient], settings: Settings) -> Mixture {
+  proved require every each in ingredients { each.left >= settings.min_volume }
+  claim result.volumes.size == ingredients.size and result.shares.size == ingredients.size
+  claim every at, volume in result.volumes { settings.min_volume <= volume <= ingredients[at].left }
+
+  // The scale at which nothing has to be raised to the minimum, and the one that empties a tube.
+  var exact = 0.0, emptying = F64.infinity()
+  for each in ingredients {
+    exact = max(exact, F64(settings.min_volume) / each.ideal_volume())
+    emptying = min(emptying, F64(each.left) / each.ideal_volume())
+  }
+
+  thrifty = mix_at(min(exact, emptying / 2.0), ingredients, settings)
+  if thrifty.fits_in_run(settings) { return thrifty }
+  mix_at(min(exact, emptying), ingredients, settings)
+}
+
+fn Ingredient.ideal_volume(self) -> F64 { @reads / @reads_per_ul }
+
+fn mix_at(scale: F64, ingredients: [Ingredient], settings: Settings) -> Mixture {
+  volumes =
+    ingredients.map(each => pipettable(scale * each.ideal_volume(), settings.min_volume, each.left))
+  amounts = List.filled_by(ingredients.size, at => F64(volumes[at]) * ingredients[at].reads_per_ul)
+  total = amounts.sum()
+  shares = amounts.map(amount => amount / total)
+
+  var reads = 0.0
+  for at, each in ingredients { reads = max(reads, each.reads / shares[at]) }
+  Mixture { volumes, shares, reads: reads.round() }
+}
+
+// Returns the nearest volume that can be measured out of the tube.
+fn pipettable(microliters: F64, minimum: Volume, left: Volume) -> Volume {
+  require minimum <= left
+
+  Microliters.units((microliters * 100.0).round().to_int_clamped(minimum.units, left.units))
+}

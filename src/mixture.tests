@@ -1,0 +1,30 @@
+import ./fixtures { is_near, usual_settings }
+
+fn wants(reads: F64, reads_per_ul: F64, left: Volume = 20) -> Ingredient {
+  Ingredient { reads, reads_per_ul, left }
+}
+
+test "volumes follow need over yield, with the smallest at the pipette's minimum" {
+  mixture = mix([wants(1000.0, 500.0), wants(2000.0, 500.0), wants(1000.0, 100.0)], usual_settings)
+  expect mixture.volumes == [1, 2, 5]
+  expect mixture.reads == 4000.0 and is_near(mixture.shares[1], 0.5)
+}
+
+test "a sample that's all but finished doesn't drain the other tubes" {
+  mixture = mix([wants(1.0, 100.0), wants(2000.0, 100.0)], usual_settings)
+  expect mixture.volumes == [1, 10] and mixture.reads == 2200.0
+}
+
+test "a whole tube is used if the pool wouldn't fit in a run otherwise" {
+  mixture = mix([wants(1.0, 100.0), wants(9500.0, 100.0)], usual_settings)
+  expect mixture.volumes == [1, 20] and mixture.fits_in_run(usual_settings)
+}
+
+test "a strong library at the minimum can crowd out a weak one" {
+  expect not mix([wants(10.0, 1000.0), wants(5000.0, 10.0)], usual_settings)
+    .fits_in_run(usual_settings)
+}
+
+test "a tube that holds just the minimum gives all of it" {
+  expect mix([wants(500.0, 3.0, left: 1)], usual_settings).volumes == [1]
+}
