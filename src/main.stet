@@ -3,6 +3,7 @@ import cli
 import io
 import system
 import ./ledger { Distance, Ledger, Library, Percent, Refusal, Settings }
+import ./plan { make_plan }
 import ./report
 import ./sheets
 import ./storage
@@ -20,6 +21,7 @@ type Command =
   | mix(run: Name, file: cli.File)  // record a pool that you pipetted: sample, volume_ul
   | add(run: Name, file: cli.File)  // add a run's counts: sample, reads, duplicates, usable_reads
   | withdraw(run: Name)             // take back a failed run's reads, but not its liquid
+  | plan                            // print the next pools, and the samples to prepare afresh
   | status                          // print every sample's totals
 
 data InitOptions {
@@ -42,6 +44,8 @@ fn read_sheet<T: Owned, E: Shown>(file: cli.File, parse: pure fn(Str) -> T fails
   text = io.read_text(file.path())
   parse(text) catch e { fail BadSheet { message: "{file.text()}: {e}" } }
 }
+
+fn next_steps(ledger: Ledger) -> Text { report.instructions(ledger, make_plan(ledger)) }
 
 fn init(state: Path, options: InitOptions) -> Text {
   InitOptions { run_reads, min_distance, min_volume, max_duplicates } = options
@@ -69,18 +73,19 @@ fn mix(state: Path, run_name: Name, file: cli.File) -> Text {
 
 fn add(state: Path, run_name: Name, file: cli.File) -> Text {
   sheet = read_sheet(file, sheets.read_counts)
-  _ = storage.change(state, (edit ledger) => {
+  changed = storage.change(state, (edit ledger) => {
     if not sheet.volumes.is_empty() { ledger.mix_or_confirm(run_name, sheet.volumes) }
     ledger.add_counts(run_name, sheet.counts)
   })
 
   usable = sheet.counts.values().sum(counts => counts.usable)
-  "Added {usable.with_noun("usable read")} from {run_name}.\n"
+  "Added {usable.with_noun("usable read")} from {run_name}.\n" + next_steps(changed)
 }
 
 fn withdraw(state: Path, run_name: Name) -> Text {
-  _ = storage.change(state, (edit ledger) => ledger.withdraw(run_name))
+  changed = storage.change(state, (edit ledger) => ledger.withdraw(run_name))
   "Withdrew {run_name}. Its reads no longer count, and its liquid stays used.\n"
+    + next_steps(changed)
 }
 
 // Returns what to print.
@@ -91,6 +96,7 @@ fn run(state: Path, command: Command) -> Text {
     :mix(run_name, file) => mix(state, run_name, file)
     :add(run_name, file) => add(state, run_name, file)
     :withdraw(run_name) => withdraw(state, run_name)
+    :plan => next_steps(storage.load(state))
     :status => report.status(storage.load(state))
   }
 }

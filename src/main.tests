@@ -182,6 +182,39 @@ test "a withdrawn pool can be sequenced again without more liquid" with scenario
   })
 }
 
+// By Lander-Waterman, oak needs 689,589 more reads and ash 259,522. Oak has half of ash's yield.
+test "adding a run prints the next pool and what to prepare afresh" with scenarios {
+  plan = """
+    1 finished, 2 to sequence, 0 waiting for counts, 1 to prepare afresh.
+
+    Pool 1: 6.31 µl. Sequence at least 949,321 reads (24% of a run).
+    sample  tag     pipette µl  leaves µl  short by  share
+    oak     AAAAAA        5.31      12.69   620,000  72.6%
+    ash     CCCCCC        1.00      17.00   240,000  27.4%
+
+    Prepare afresh:
+    sample  short by  why
+    yew      610,000  85% of its next reads would be duplicates
+
+    """
+
+  with_project(() => {
+    expect output_of("add run1 run1.csv") == "Added 3,330,000 usable reads from run1.\n" + plan
+    before = read_file("topup.json")
+    expect output_of("plan") == plan
+    expect read_file("topup.json") == before
+  })
+}
+
+test "samples that are out being sequenced aren't pooled again" with scenarios {
+  with_project(() => {
+    _ = output_of("mix run1 run1.csv")
+    expect output_of("plan")
+      == "0 finished, 0 to sequence, 4 waiting for counts, 0 to prepare afresh.\n"
+    expect output_of("withdraw run1").contains("0 finished, 4 to sequence, 0 waiting")
+  })
+}
+
 table Step | arguments: Str {
   samples  | "samples more.csv"
   mix      | "mix run2 pool.csv"

@@ -1,7 +1,9 @@
 // Words and tables for the person at the bench.
 import unicode
 import ./ledger { Ledger, Outcome, Settings }
-import ./triage { Forecast, Standing, standing }
+import ./plan { Plan, Pool, Spent }
+import ./triage { Fault, Forecast, Standing, standing }
+import ./units { Name }
 
 pub fn settings(chosen: Settings) -> Text {
   """
@@ -65,5 +67,69 @@ fn describe_outcome(outcome: Outcome) -> Text {
     :counted(counts) => counts.values().sum(each => each.usable).with_noun("usable read")
   }
 }
+
+pub fn instructions(ledger: Ledger, plan: Plan) -> Text {
+  if ledger.samples.is_empty() { return "No samples yet.\n" }
+
+  var sections: List<Text> = [summary(plan)]
+  for at, pool in plan.pools { sections.push(pool_table(ledger, at + 1, pool)) }
+  if not plan.oversized.is_empty() {
+    sections.push("Will need more than one run: {plan.oversized.join(", ")}\n")
+  }
+
+  if not plan.afresh.is_empty() { sections.push(afresh_table(ledger, plan.afresh)) }
+  sections.join("\n")
+}
+
+fn summary(plan: Plan) -> Text {
+  pooled = plan.pools.sum(pool => pool.portions.size)
+  "{plan.finished.size.with_commas()} finished, {pooled.with_commas()} to sequence, "
+    + "{plan.waiting.size.with_commas()} waiting for counts, "
+    + "{plan.afresh.size.with_commas()} to prepare afresh.\n"
+}
+
+fn pool_table(ledger: Ledger, number: Int, pool: Pool) -> Text {
+  var rows: List<List<Text>> = [["sample", "tag", "pipette µl", "leaves µl", "short by", "share"]]
+  for portion in pool.portions {
+    library = ledger.samples[portion.sample].library
+    rows.push([
+      portion.sample,
+      "{library.tag}",
+      "{portion.volume}",
+      "{library.left - portion.volume}",
+      shortfall(ledger, portion.sample),
+      percent(portion.share, places: 1),
+    ])
+  }
+
+  volume = pool.portions.sum(portion => portion.volume)
+  "Pool {number}: {volume} µl. Sequence at least {whole_number(pool.reads)} reads "
+    + "({percent(pool.reads / F64(ledger.settings.run_reads))} of a run).\n"
+    + unicode.format_table(rows, [:left, :left, :right, :right, :right, :right])
+}
+
+fn afresh_table(ledger: Ledger, afresh: [Spent]) -> Text {
+  var rows: List<List<Text>> = [["sample", "short by", "why"]]
+  for spent in afresh {
+    rows.push([spent.sample, shortfall(ledger, spent.sample), describe_fault(spent.fault)])
+  }
+
+  "Prepare afresh:\n" + unicode.format_table(rows, [:left, :right, :left])
+}
+
+fn describe_fault(fault: Fault) -> Text {
+  match fault {
+    :tube_empty => "less than the pipette's minimum is left"
+    :no_usable_reads => "it gave no usable reads"
+    :exhausted(share) => "{percent(share)} of its next reads would be duplicates"
+    :too_weak => "what's left in the tube is too little for its yield"
+  }
+}
+
+fn shortfall(ledger: Ledger, name: Name) -> Text {
+  (ledger.samples[name].target - ledger.usable_reads(name)).with_commas()
+}
+
+fn percent(share: F64, places: u8 = 0) -> Text { "{(100.0 * share).to_fixed(places)}%" }
 
 fn whole_number(estimate: F64) -> Text { estimate.to_fixed(0).with_commas() }
