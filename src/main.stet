@@ -16,12 +16,13 @@ data Options {
 }
 
 type Command =
-  | init(InitOptions)               // start a project
-  | samples(file: cli.File)         // add samples from a CSV: sample, tag, volume_ul, target_reads
-  | mix(run: Name, file: cli.File)  // record a pool that you pipetted: sample, volume_ul
+  | init(InitOptions)        // start a project
+  | samples(file: cli.File)  // add samples from a CSV: sample, tag, volume_ul, target_reads
+  // record a pool that you pipetted: sample, volume_ul
+  | mix(run: Name, file: cli.File, MixOptions)
   | add(run: Name, file: cli.File)  // add a run's counts: sample, reads, duplicates, usable_reads
   | withdraw(run: Name)             // take back a failed run's reads, but not its liquid
-  | plan                            // print the next pools, and the samples to prepare afresh
+  | plan(PlanOptions)               // print the next pools, and the samples to prepare afresh
   | status                          // print every sample's totals
 
 data InitOptions {
@@ -29,6 +30,14 @@ data InitOptions {
   min_distance: Distance = 3,      // positions in which any two tags in a pool must differ
   min_volume: PositiveVolume = 1,  // the least that the pipette can measure, in µl
   max_duplicates: Percent = 50,    // give up on a library when its next reads would pass this
+}
+
+data MixOptions {
+  pool: Int?,  // which of the file's pools, if it has several
+}
+
+data PlanOptions {
+  csv: Bool,  // print just the pools, as a file for `mix`
 }
 
 Options is cli.Cli { state as "--state FILE", command as "COMMAND" }
@@ -65,8 +74,8 @@ fn add_samples(state: Path, file: cli.File) -> Text {
   "Added {rows.size.with_noun("sample")}.\n"
 }
 
-fn mix(state: Path, run_name: Name, file: cli.File) -> Text {
-  volumes = read_sheet(file, sheets.read_volumes)
+fn mix(state: Path, run_name: Name, file: cli.File, pool: Int?) -> Text {
+  volumes = read_sheet(file, text => sheets.read_volumes(text, pool))
   _ = storage.change(state, (edit ledger) => ledger.mix(run_name, volumes))
   "Recorded the pool for {run_name}, with {volumes.size.with_noun("sample")}.\n"
 }
@@ -93,10 +102,11 @@ fn run(state: Path, command: Command) -> Text {
   match command {
     :init(options) => init(state, options)
     :samples(file) => add_samples(state, file)
-    :mix(run_name, file) => mix(state, run_name, file)
+    :mix(run_name, file, options) => mix(state, run_name, file, options.pool)
     :add(run_name, file) => add(state, run_name, file)
     :withdraw(run_name) => withdraw(state, run_name)
-    :plan => next_steps(storage.load(state))
+    :plan(options) if options.csv => sheets.write_pools(make_plan(storage.load(state)))
+    :plan(_) => next_steps(storage.load(state))
     :status => report.status(storage.load(state))
   }
 }

@@ -215,6 +215,21 @@ test "samples that are out being sequenced aren't pooled again" with scenarios {
   })
 }
 
+test "a plan's pools can be recorded one at a time from its CSV" with scenarios {
+  with_project(() => {
+    _ = output_of("samples more.csv")
+    sheet = output_of("plan --csv")
+    expect sheet
+      == "pool,sample,volume_ul\n1,oak,1.00\n1,ash,1.00\n1,elm,1.00\n1,yew,1.00\n2,fir,1.00\n"
+    write_file("p.csv", sheet)
+    expect refusal_of("mix run1 p.csv") == "p.csv: it has several pools, so choose one with --pool"
+    expect refusal_of("mix run1 p.csv --pool 3") == "p.csv: it has no pool 3"
+    expect output_of("mix run1 p.csv --pool 1") == "Recorded the pool for run1, with 4 samples.\n"
+    expect output_of("mix run2 p.csv --pool 2") == "Recorded the pool for run2, with 1 sample.\n"
+    expect status_of("fir") == "fir AAAAAC 0 1,000,000 19.00 - wait for run2"
+  })
+}
+
 table Step | arguments: Str {
   samples  | "samples more.csv"
   mix      | "mix run2 pool.csv"

@@ -1,10 +1,16 @@
-// Reads the lab's CSV files.
+// Reads and writes the lab's CSV files.
 import csv
 import ./ledger { Counts }
+import ./plan { Plan }
 import ./tags { Tag }
 import ./units { Name, PositiveReads, PositiveVolume, Reads, Volume }
 
-pub type Problem = no_rows | repeated_sample(line: Int, sample: Name) | volume_missing(sample: Name)
+pub type Problem =
+  | no_rows
+  | repeated_sample(line: Int, sample: Name)
+  | volume_missing(sample: Name)
+  | several_pools
+  | no_such_pool(Int)
 
 pub Problem is Shown {
   fn text(self) -> Text {
@@ -12,6 +18,8 @@ pub Problem is Shown {
       :no_rows => "it lists no samples"
       :repeated_sample(line, sample) => "line {line}: {sample} is listed twice"
       :volume_missing(sample) => "{sample} has no volume_ul, though other samples do"
+      :several_pools => "it has several pools, so choose one with --pool"
+      :no_such_pool(number) => "it has no pool {number}"
     }
   }
 }
@@ -23,12 +31,33 @@ pub fn read_samples(text: Str) -> Map<Name, SampleRow> {
   read_by_sample<SampleRow>(text, row => row.sample)
 }
 
-data VolumeRow { sample: Name, volume_ul: PositiveVolume }
+data VolumeRow { pool: Int?, sample: Name, volume_ul: PositiveVolume }
 VolumeRow is csv.Csv
 
-pub fn read_volumes(text: Str) -> Map<Name, PositiveVolume> {
-  rows = read_by_sample<VolumeRow>(text, row => row.sample)
-  Map.of(rows.values(), row => (row.sample, row.volume_ul))
+// Writes the plan's pools in the form that `read_volumes` reads.
+pub fn write_pools(plan: Plan) -> Text {
+  var sheet = csv.Writer.for_programs(',', line_ending: :lf)
+  sheet.write_row(["pool", "sample", "volume_ul"])
+  for at, pool in plan.pools {
+    for portion in pool.portions {
+      sheet.write_row(["{at + 1}", portion.sample, "{portion.volume}"])
+    }
+  }
+
+  sheet.take_text()
+}
+
+// `pool` chooses one pool from a sheet that has several.
+pub fn read_volumes(text: Str, pool: Int?) -> Map<Name, PositiveVolume> {
+  var rows = read_by_sample<VolumeRow>(text, row => row.sample, optional_columns: ["pool"]).values()
+  if pool is some(number) {
+    rows.retain(row => row.pool == number)
+    if rows.is_empty() { fail Problem.no_such_pool(number) }
+  } else if rows.any(row => row.pool != rows[0].pool) {
+    fail Problem.several_pools
+  }
+
+  Map.of(rows, row => (row.sample, row.volume_ul))
 }
 
 data CountRow {

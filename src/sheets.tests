@@ -1,3 +1,5 @@
+import ./plan { Pool, Portion }
+
 const header = "sample,tag,volume_ul,target_reads\n"
 
 test "a spreadsheet's export is read despite its case, spaces, extra columns and blank rows" {
@@ -36,4 +38,10 @@ test "a sample can't have more duplicates and usable reads than reads" {
 test "volumes are given for every sample or for none" {
   expect read_counts(counts_header + "oak,,9,0,9\nash,,9,0,9").volumes.is_empty()
   expect read_counts(counts_header + "oak,,9,0,9\nash,2,9,0,9") fails Problem.volume_missing("oak")
+}
+
+test "a name that needs quoting survives the trip from a plan to a mix" {
+  name: Name = each("a,b", `say "x"`, "a;b;c;d", "=1+1", "Zea mays × 2")
+  pool = Pool { portions: [Portion { sample: name, volume: 1.25, share: 1.0 }], reads: 9.0 }
+  expect read_volumes(write_pools(Plan { pools: [pool] }), none) == Map.of_pairs([(name, 1.25)])
 }
