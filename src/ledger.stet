@@ -57,6 +57,7 @@ pub Ledger is Json { is_saved = true }
 pub type Refusal =
   | sample_exists(Name)
   | unknown_sample(Name)
+  | other_preparation(sample: Name, expected: Int)
   | run_exists(Name)
   | unknown_run(Name)
   | already_counted(run: Name)
@@ -73,6 +74,8 @@ pub Refusal is Shown {
     match self {
       :sample_exists(sample) => "there is already a sample called {sample}"
       :unknown_sample(sample) => "there is no sample called {sample}"
+      :other_preparation(sample, expected) =>
+        "the next preparation of {sample} is number {expected}"
       :run_exists(run) => "there is already a run called {run}"
       :unknown_run(run) => "no pool has been recorded for {run}"
       :already_counted(run) => "the reads of {run} have already been added"
@@ -118,6 +121,22 @@ pub fn Ledger.add_sample(edit self, name: Name, target: PositiveReads, library: 
 
   if @samples.has(name) { fail Refusal.sample_exists(name) }
   @samples[name] = Sample { target, library }
+}
+
+// Replaces a sample's library with a fresh one. The reads that it has so far still count.
+pub fn Ledger.prepare_afresh(edit self, name: Name, preparation: Int, library: Library) {
+  claim identical(@runs, old @runs)
+
+  // Giving the same sheet again can't refill a tube.
+  claim if (old @samples).get(name) is some(was) and preparation <= was.preparation { fails }
+  claim if succeeds { @samples[name].preparation == preparation }
+
+  edit sample = @samples.get(name) else fail Refusal.unknown_sample(name)
+  expected = sample.preparation + 1
+  if preparation != expected { fail Refusal.other_preparation(name, expected) }
+
+  sample.library = library
+  sample.preparation = preparation
 }
 
 // Records a pool that has been pipetted, and takes its liquid out of the tubes.

@@ -22,6 +22,7 @@ type Command =
   | mix(run: Name, file: cli.File, MixOptions)
   | add(run: Name, file: cli.File)  // add a run's counts: sample, reads, duplicates, usable_reads
   | withdraw(run: Name)             // take back a failed run's reads, but not its liquid
+  | reprep(file: cli.File)          // record fresh libraries: sample, preparation, tag, volume_ul
   | plan(PlanOptions)               // print the next pools, and the samples to prepare afresh
   | status                          // print every sample's totals
 
@@ -97,6 +98,17 @@ fn withdraw(state: Path, run_name: Name) -> Text {
     + next_steps(changed)
 }
 
+fn reprep(state: Path, file: cli.File) -> Text {
+  rows = read_sheet(file, sheets.read_libraries)
+  _ = storage.change(state, (edit ledger) => {
+    for name, row in rows {
+      ledger.prepare_afresh(name, row.preparation, Library { tag: row.tag, left: row.volume_ul })
+    }
+  })
+
+  "Recorded {rows.size.with_noun("fresh library", "fresh libraries")}.\n"
+}
+
 // Returns what to print.
 fn run(state: Path, command: Command) -> Text {
   match command {
@@ -105,6 +117,7 @@ fn run(state: Path, command: Command) -> Text {
     :mix(run_name, file, options) => mix(state, run_name, file, options.pool)
     :add(run_name, file) => add(state, run_name, file)
     :withdraw(run_name) => withdraw(state, run_name)
+    :reprep(file) => reprep(state, file)
     :plan(options) if options.csv => sheets.write_pools(make_plan(storage.load(state)))
     :plan(_) => next_steps(storage.load(state))
     :status => report.status(storage.load(state))

@@ -25,6 +25,7 @@ const files: [(Str, [u8])] = [
   ("samples.csv", samples_sheet),
   ("more.csv", "sample,tag,volume_ul,target_reads\nfir,AAAAAC,20,1000000\n"),
   ("pool.csv", "sample,volume_ul\noak,12\nash,1.5\n"),
+  ("fresh.csv", "sample,preparation,tag,volume_ul\nyew,2,ACACAC,15\n"),
   ("run1.csv", first_run),
   (
     "counts.csv",
@@ -230,11 +231,42 @@ test "a plan's pools can be recorded one at a time from its CSV" with scenarios 
   })
 }
 
+test "a fresh library keeps its sample's reads, and starts with a clean record" with scenarios {
+  with_project(() => {
+    _ = output_of("add run1 run1.csv")
+    expect status_of("yew") == "yew TTTTTT 390,000 1,000,000 18.00 450,000 prepare afresh"
+    expect output_of("reprep fresh.csv") == "Recorded 1 fresh library.\n"
+    expect status_of("yew") == "yew ACACAC 390,000 1,000,000 15.00 - sequence"
+    _ = output_of("withdraw run1")
+    expect status_of("yew") == "yew ACACAC 0 1,000,000 15.00 - sequence"
+  })
+}
+
+test "counts that arrive after a fresh library belong to the old one" with scenarios {
+  with_project(() => {
+    for step in ["mix run1 run1.csv", "reprep fresh.csv", "add run1 run1.csv"] {
+      _ = output_of(step)
+    }
+
+    expect status_of("yew") == "yew ACACAC 390,000 1,000,000 15.00 - sequence"
+  })
+}
+
+test "a fresh library is recorded once, and only for a known sample" with scenarios {
+  with_project(() => {
+    _ = output_of("reprep fresh.csv")
+    expect refusal_of("reprep fresh.csv") == "the next preparation of yew is number 3"
+    write_file("f.csv", "sample,preparation,tag,volume_ul\noak,2,ACGT,9\nfir,2,ACGT,9")
+    expect refusal_of("reprep f.csv") == "there is no sample called fir"
+  })
+}
+
 table Step | arguments: Str {
   samples  | "samples more.csv"
   mix      | "mix run2 pool.csv"
   add      | "add run1 run1.csv"
   withdraw | "withdraw run0"
+  reprep   | "reprep fresh.csv"
   status   | "status"
 }
 

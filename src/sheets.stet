@@ -31,6 +31,13 @@ pub fn read_samples(text: Str) -> Map<Name, SampleRow> {
   read_by_sample<SampleRow>(text, row => row.sample)
 }
 
+pub data LibraryRow { sample: Name, preparation: Int, tag: Tag, volume_ul: Volume }
+LibraryRow is csv.Csv
+
+pub fn read_libraries(text: Str) -> Map<Name, LibraryRow> {
+  read_by_sample<LibraryRow>(text, row => row.sample)
+}
+
 data VolumeRow { pool: Int?, sample: Name, volume_ul: PositiveVolume }
 VolumeRow is csv.Csv
 
