@@ -17,6 +17,7 @@ data Options {
 
 type Command =
   | init(InitOptions)        // start a project
+  | set(SetOptions)          // change the settings that init chose
   | samples(file: cli.File)  // add samples from a CSV: sample, tag, volume_ul, target_reads
   // record a pool that you pipetted: sample, volume_ul
   | mix(run: Name, file: cli.File, MixOptions)
@@ -33,6 +34,13 @@ data InitOptions {
   max_duplicates: Percent = 50,    // give up on a library when its next reads would pass this
 }
 
+data SetOptions {
+  run_reads: PositiveReads?,
+  min_distance: Distance?,
+  min_volume: PositiveVolume?,
+  max_duplicates: Percent?,
+}
+
 data MixOptions {
   pool: Int?,  // which of the file's pools, if it has several
 }
@@ -44,6 +52,10 @@ data PlanOptions {
 Options is cli.Cli { state as "--state FILE", command as "COMMAND" }
 
 InitOptions is cli.Cli {
+  min_volume as "--min-volume UL", max_duplicates as "--max-duplicates PERCENT"
+}
+
+SetOptions is cli.Cli {
   min_volume as "--min-volume UL", max_duplicates as "--max-duplicates PERCENT"
 }
 
@@ -62,6 +74,20 @@ fn init(state: Path, options: InitOptions) -> Text {
   settings = Settings { run_reads, min_distance, min_volume, max_duplicates }
   storage.create(state, Ledger.new(settings))
   report.settings(settings)
+}
+
+fn change_settings(state: Path, options: SetOptions) -> Text {
+  changed = storage.change(state, (edit ledger) => {
+    was = ledger.settings
+    ledger.settings = Settings {
+      run_reads: options.run_reads else was.run_reads,
+      min_distance: options.min_distance else was.min_distance,
+      min_volume: options.min_volume else was.min_volume,
+      max_duplicates: options.max_duplicates else was.max_duplicates,
+    }
+  })
+
+  report.settings(changed.settings)
 }
 
 fn add_samples(state: Path, file: cli.File) -> Text {
@@ -113,6 +139,7 @@ fn reprep(state: Path, file: cli.File) -> Text {
 fn run(state: Path, command: Command) -> Text {
   match command {
     :init(options) => init(state, options)
+    :set(options) => change_settings(state, options)
     :samples(file) => add_samples(state, file)
     :mix(run_name, file, options) => mix(state, run_name, file, options.pool)
     :add(run_name, file) => add(state, run_name, file)

@@ -261,12 +261,33 @@ test "a fresh library is recorded once, and only for a known sample" with scenar
   })
 }
 
+test "set changes only the settings that it names, and the plan follows" with scenarios {
+  with_project(() => {
+    _ = output_of("samples more.csv")
+    _ = output_of("set --run-reads 5000000 --max-duplicates 80")
+    expect output_of("set --min-distance 1 --min-volume 2.5") == """
+      A run gives 5,000,000 reads.
+      Tags in a pool differ in at least 1 position.
+      The pipette's minimum is 2.50 µl.
+      A library is exhausted once over 80% of its next reads would be duplicates.
+
+      """
+    expect output_of("plan --csv").ends_with("1,yew,2.50\n1,fir,2.50\n")
+  })
+}
+
+test "a setting that's out of range is a usage error" with scenarios {
+  option = each("--run-reads 0", "--min-distance 0", "--min-volume 0", "--max-duplicates 100")
+  with_project(() => { expect run_command("set {option}").exit_code == 2 })
+}
+
 table Step | arguments: Str {
   samples  | "samples more.csv"
   mix      | "mix run2 pool.csv"
   add      | "add run1 run1.csv"
   withdraw | "withdraw run0"
   reprep   | "reprep fresh.csv"
+  set      | "set --min-volume 2"
   status   | "status"
 }
 
