@@ -1,6 +1,6 @@
 // All that the lab has recorded, and the only ways to change it.
 import json { Json }
-import ./tags { Tag }
+import ./tags { Tag, positions_apart }
 import ./units { Name, PositiveReads, PositiveVolume, Reads, Volume }
 
 pub type Distance = Int where it >= 1, "has to be at least 1"
@@ -139,12 +139,47 @@ pub fn Ledger.prepare_afresh(edit self, name: Name, preparation: Int, library: L
   sample.preparation = preparation
 }
 
+spec fn are_available(
+  samples: Map<Name, Sample>,
+  volumes: Map<Name, PositiveVolume>,
+  minimum: Volume,
+) -> Bool {
+  every name, volume in volumes {
+    samples.get(name) is some(sample) and minimum <= volume <= sample.library.left
+  }
+}
+
+spec fn are_apart(samples: Map<Name, Sample>, names: [Name], required: Int) -> Bool {
+  every later in 0..names.size {
+    every earlier in 0..later {
+      samples.get(names[earlier]) is some(first)
+        and samples.get(names[later]) is some(second)
+        and positions_apart(first.library.tag, second.library.tag) >= required
+    }
+  }
+}
+
 // Records a pool that has been pipetted, and takes its liquid out of the tubes.
 pub fn Ledger.mix(edit self, run_name: Name, volumes: Map<Name, PositiveVolume>) {
   claim if fails { identical(self, old self) }
+  claim @settings == old @settings
 
   // No run takes its liquid twice.
   claim if (old @runs).has(run_name) { fails }
+
+  // Each tube goes down by just what was pipetted from it.
+  claim if succeeds {
+    every name, was in old @samples {
+      @samples.get(name) is some(now)
+        and now.library.left == was.library.left - (volumes.get(name) else 0)
+    }
+  }
+
+  // A new pool is recorded if and only if it keeps to the rules.
+  claim succeeds
+    == (not (old @runs).has(run_name)
+      and are_available(old @samples, volumes, @settings.min_volume)
+      and are_apart(old @samples, volumes.keys(), @settings.min_distance))
 
   if @runs.has(run_name) { fail Refusal.run_exists(run_name) }
   @check_volumes(volumes)
@@ -152,6 +187,12 @@ pub fn Ledger.mix(edit self, run_name: Name, volumes: Map<Name, PositiveVolume>)
 
   var draws = Map<Name, Draw>()
   for name, volume in volumes {
+    invariant every each, was in old @samples {
+      @samples.get(each) is some(now)
+        and now.library.left
+          == was.library.left - (if _rest.has(each) { 0 } else { volumes.get(each) else 0 })
+    }
+
     edit sample = @samples.get(name) else panic("the samples were checked")
     sample.library.left -= volume
     draws[name] = Draw { preparation: sample.preparation, volume }
@@ -161,6 +202,8 @@ pub fn Ledger.mix(edit self, run_name: Name, volumes: Map<Name, PositiveVolume>)
 }
 
 fn Ledger.check_volumes(self, volumes: Map<Name, PositiveVolume>) {
+  claim succeeds == are_available(@samples, volumes, @settings.min_volume)
+
   minimum = @settings.min_volume
   for name, volume in volumes {
     sample = @samples.get(name) else fail Refusal.unknown_sample(name)
@@ -170,6 +213,9 @@ fn Ledger.check_volumes(self, volumes: Map<Name, PositiveVolume>) {
 }
 
 fn Ledger.check_tags(self, names: [Name]) {
+  proved require every name in names { @samples.has(name) }
+  claim succeeds == are_apart(@samples, names, @settings.min_distance)
+
   required = @settings.min_distance
   tags = names.map(name => @samples[name].library.tag)
   for later in 0..tags.size {

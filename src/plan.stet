@@ -1,7 +1,8 @@
 // What to do next with every sample.
-import ./ledger { Ledger, Settings }
+import ./ledger { Ledger, Settings, total_usable }
 import ./mixture { Ingredient }
-import ./pools { Member }
+import ./pools { Member, times_in }
+import ./tags { positions_apart }
 import ./triage { Fault, Forecast, standing }
 import ./units { Name, Volume }
 
@@ -20,11 +21,70 @@ pub data Plan {
   oversized: List<Name> = [],  // those in `pools` that need more than a whole run
 }
 
+spec fn times_in_pool(pool: Pool, name: Name) -> Int {
+  pool.portions.count(portion => portion.sample == name)
+}
+
+spec fn times_listed(plan: Plan, name: Name) -> Int {
+  plan.pools.sum(pool => times_in_pool(pool, name))
+    + plan.afresh.count(spent => spent.sample == name)
+    + plan.waiting.count(each => each == name)
+    + plan.finished.count(each => each == name)
+}
+
+spec fn can_be_pipetted(ledger: Ledger, portion: Portion) -> Bool {
+  ledger.samples.get(portion.sample) is some(sample)
+    and ledger.settings.min_volume <= portion.volume <= sample.library.left
+}
+
+spec fn can_be_told_apart(ledger: Ledger, one: Name, other: Name) -> Bool {
+  ledger.samples.get(one) is some(first)
+    and ledger.samples.get(other) is some(second)
+    and positions_apart(first.library.tag, second.library.tag) >= ledger.settings.min_distance
+}
+
+spec fn is_current(ledger: Ledger, member: Member) -> Bool {
+  ledger.samples.get(member.sample) is some(sample)
+    and member.tag == sample.library.tag
+    and member.ingredient.left == sample.library.left
+    and member.ingredient.left >= ledger.settings.min_volume
+}
+
 pub fn make_plan(ledger: Ledger) -> Plan {
+  claim every pool in result.pools {
+    every portion in pool.portions { can_be_pipetted(ledger, portion) }
+  }
+
+  claim every pool in result.pools {
+    every one in pool.portions {
+      every other in pool.portions {
+        one.sample == other.sample or can_be_told_apart(ledger, one.sample, other.sample)
+      }
+    }
+  }
+
+  // No sample is forgotten, and no tube is drawn on twice, which could add up to more than it
+  // holds.
+  claim every name: Name {
+    times_listed(result, name) == if ledger.samples.has(name) { 1 } else { 0 }
+  }
+
+  // No sample is called finished too soon, and none that is finished uses up any more liquid.
+  claim every name, sample in ledger.samples {
+    result.finished.has(name) == (total_usable(ledger.runs, name) >= sample.target)
+  }
+
   forecast = Forecast(ledger)
   whole_run = F64(ledger.settings.run_reads)
   var plan = Plan {}, members = List<Member>()
   for name, sample in ledger.samples {
+    invariant every member in members { is_current(ledger, member) }
+    invariant plan.pools.is_empty()
+    invariant every each: Name {
+      times_listed(plan, each) + times_in(members, each)
+        == if ledger.samples.has(each) and not _rest.has(each) { 1 } else { 0 }
+    }
+
     match standing(ledger, forecast, name) {
       :finished => plan.finished.push(name)
       :waiting(_) => plan.waiting.push(name)
@@ -47,11 +107,24 @@ pub fn make_plan(ledger: Ledger) -> Plan {
     }
   }
 
-  plan.pools = pools.group(members, ledger.settings).map(pool => measure_out(pool, ledger.settings))
+  groups = pools.group(members, ledger.settings)
+  prove every group in groups {
+    every member in group { is_current(ledger, member) }
+  }
+
+  plan.pools = groups.map(group => measure_out(group, ledger.settings))
   plan
 }
 
 fn measure_out(members: [Member], settings: Settings) -> Pool {
+  proved require every member in members { member.ingredient.left >= settings.min_volume }
+  claim result.portions.size == members.size
+  claim every name: Name { times_in_pool(result, name) == times_in(members, name) }
+  claim every at, portion in result.portions {
+    portion.sample == members[at].sample
+      and settings.min_volume <= portion.volume <= members[at].ingredient.left
+  }
+
   mixed = mixture.mix(members.map(member => member.ingredient), settings)
   portions = List.filled_by(members.size, at => Portion {
     sample: members[at].sample,
