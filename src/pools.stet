@@ -60,9 +60,6 @@ fn first_fit(members: [Member], settings: Settings) -> List<List<Member>> {
   var pools = List<List<Member>>()
   for placed, member in members {
     invariant every pool in pools { are_apart(pool, settings.min_distance) }
-    invariant every pool in pools {
-      every each in pool { is_among(each, members) }
-    }
 
     invariant every name: Name {
       pools.sum(pool => times_in(pool, name)) == times_in(members[..placed], name)
