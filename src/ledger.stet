@@ -32,7 +32,8 @@ pub type Outcome = waiting | counted(Map<Name, Counts>) | withdrawn
 // One pool, from the moment that it's pipetted.
 pub type Run { pub readonly draws: Map<Name, Draw>, pub readonly outcome: Outcome }
   claim if @outcome is :counted(counts) {
-    every name, _ in @draws { counts.has(name) }
+    (every name, _ in @draws { counts.has(name) })
+      and (every name, _ in counts { @draws.has(name) })
   }
 
 pub Run is Json
@@ -166,6 +167,7 @@ pub fn Ledger.mix(edit self, run_name: Name, volumes: Map<Name, PositiveVolume>)
 
   // No run takes its liquid twice.
   claim if (old @runs).has(run_name) { fails }
+  claim if succeeds { @runs.has(run_name) }
 
   // Each tube goes down by just what was pipetted from it.
   claim if succeeds {
@@ -240,14 +242,17 @@ pub fn Ledger.mix_or_confirm(edit self, run_name: Name, volumes: Map<Name, Posit
 }
 
 // Adds the reads that came back for a pool. Every sample in it needs counts, since one that a
-// cut-off file left out would look like a dead library. A withdrawn run can be given
-// new counts, for when the same pool has been sequenced or analyzed again.
+// cut-off file left out would look like a dead library. A withdrawn run can be given new counts,
+// for when the same pool has been sequenced or analyzed again.
 pub fn Ledger.add_counts(edit self, run_name: Name, counts: Map<Name, Counts>) {
   claim if fails { identical(self, old self) }
   claim identical(@samples, old @samples)
 
   // No run is counted twice.
   claim if (old @runs).get(run_name) is some(run) and run.outcome is :counted(_) { fails }
+  claim if succeeds { @runs[run_name].outcome is :counted(_) }
+
+  // Every total gains exactly what this run gave it.
   claim if succeeds {
     every name: Name {
       total_usable(@runs, name) == total_usable(old @runs, name) + (counts.get(name)?.usable else 0)

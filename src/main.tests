@@ -281,6 +281,16 @@ test "a setting that's out of range is a usage error" with scenarios {
   with_project(() => { expect run_command("set {option}").exit_code == 2 })
 }
 
+test "records whose counts don't match their pool are reported as damaged" with scenarios {
+  with_project(() => {
+    _ = output_of("add run1 run1.csv")
+    (before, after) = (read_file("topup.json") else panic("it was saved")).cut_text(`"counted": {`)
+    stray = `"counted": {"fir": {"reads": 1, "duplicates": 0, "usable": 1},`
+    write_file("topup.json", before + stray + (after else panic("run1 was counted")))
+    expect run_command("plan").stderr.starts_with("topup: topup.json is damaged: ")
+  })
+}
+
 table Step | arguments: Str {
   samples  | "samples more.csv"
   mix      | "mix run2 pool.csv"
