@@ -188,14 +188,14 @@ test "adding a run prints the next pool and what to prepare afresh" with scenari
   plan = """
     1 finished, 2 to sequence, 0 waiting for counts, 1 to prepare afresh.
 
-    Pool 1: 6.31 µl. Sequence at least 949,321 reads (24% of a run).
+    Pool 1: 6.31 µl. Sequence at least 949,321 reads (23.7% of a run).
     sample  tag     pipette µl  leaves µl  short by  share
     oak     AAAAAA        5.31      12.69   620,000  72.6%
     ash     CCCCCC        1.00      17.00   240,000  27.4%
 
     Prepare afresh:
     sample  short by  why
-    yew      610,000  85% of its next reads would be duplicates
+    yew      610,000  85.3% of its next reads would be duplicates
 
     """
 

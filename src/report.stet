@@ -98,7 +98,7 @@ fn pool_table(ledger: Ledger, number: Int, pool: Pool) -> Text {
       "{portion.volume}",
       "{library.left - portion.volume}",
       shortfall(ledger, portion.sample),
-      percent(portion.share, places: 1),
+      percent(portion.share),
     ])
   }
 
@@ -130,6 +130,6 @@ fn shortfall(ledger: Ledger, name: Name) -> Text {
   (ledger.samples[name].target - ledger.usable_reads(name)).with_commas()
 }
 
-fn percent(share: F64, places: u8 = 0) -> Text { "{(100.0 * share).to_fixed(places)}%" }
+fn percent(share: F64) -> Text { "{(100.0 * share).to_fixed(1)}%" }
 
 fn whole_number(estimate: F64) -> Text { estimate.to_fixed(0).with_commas() }
