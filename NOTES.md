@@ -20,3 +20,25 @@
 5. No unfinished sample is forgotten: it's in one pool, waiting for a run, or listed to prepare
    afresh.
 6. A command that's refused or interrupted leaves my records whole, and two at once lose nothing.
+
+## Other rules
+- Yields allow for each run's depth, through the libraries that runs share. Runs that share none are
+  taken to hold equally strong libraries on average. `status` shows reads per µl in an average run.
+- A library that hasn't been sequenced is planned as if it had the median yield and no losses. A run
+  that read nothing at all doesn't count as having sequenced it.
+- A library is to be prepared afresh if less than the pipette's minimum is left, if it gave no usable
+  reads, if it's exhausted, or if it's too weak. Too weak means that its whole tube would fall short
+  in a pool where a median library reached the same target from the pipette's minimum.
+- A sample in a pool that has no counts yet isn't pooled again until that run is added or withdrawn.
+- The neediest samples are placed first, each in the first pool with room, so the number of pools
+  isn't always the least possible. A sample that needs more than a run gets a whole one.
+- Volumes are as small as their ratios allow. They take at most half of a tube, unless the pipette's
+  minimum or fitting the pool in one run needs more. Diluting the pool for loading is left to the lab.
+- A tube's `volume_ul` is what can be pipetted from it, so leave out any dead volume.
+- Counts have to cover exactly the samples in their pool. A row such as Undetermined is refused.
+- A withdrawn run can be given new counts, which takes no more liquid. Withdrawing doesn't recount
+  the duplicates of later runs; to do that, withdraw those and add them again.
+- Liquid comes from the library that a sample has when the pool is recorded, so record an older
+  library's pools before `reprep`.
+- Names are case-sensitive. Volumes have at most two decimal places and go up to 1,000,000 µl, and
+  counts go up to a trillion.

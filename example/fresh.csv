@@ -1,0 +1,2 @@
+sample,preparation,tag,volume_ul
+yew,2,ACACAC,15
