@@ -59,8 +59,8 @@ a file that can't be read or saved; and with 3 if it did the work but couldn't p
 - A plan lists each sample exactly once: in one pool, waiting, to prepare afresh or finished. It's
   listed as finished if and only if its usable reads have reached its target.
 - Recording a pool takes exactly its volumes from the tubes, and adding counts raises each total by
-  exactly its usable reads. A run's name can't take liquid again, or add reads unless it has been
-  withdrawn.
+  exactly its usable reads. No run takes its liquid twice, and one that's been counted can't be
+  counted again until it's withdrawn.
 - Withdrawing a run lowers each total by exactly what that run gave it, and changes no tube and no
   other run.
 

@@ -285,6 +285,11 @@ pub fn Ledger.withdraw(edit self, run_name: Name) {
     }
   }
 
+  // The pool stays on record, so counting it again can't take its liquid twice.
+  claim if succeeds {
+    @runs.get(run_name) is some(run) and identical(run.draws, (old @runs)[run_name].draws)
+  }
+
   // No liquid comes back, and no other run is touched.
   claim identical(@samples, old @samples)
   claim every other: Name {
