@@ -160,28 +160,60 @@ spec fn are_apart(samples: Map<Name, Sample>, names: [Name], required: Int) -> B
   }
 }
 
+pub spec fn keeps_pool_rules(ledger: Ledger, volumes: Map<Name, PositiveVolume>) -> Bool {
+  are_available(ledger.samples, volumes, ledger.settings.min_volume)
+    and are_apart(ledger.samples, volumes.keys(), ledger.settings.min_distance)
+}
+
+// `now` is `was` with this much less in its tube, and is the same in every other way.
+spec fn is_drawn_down(was: Sample, now: Sample, volume: Volume) -> Bool {
+  now.library.left == was.library.left - volume
+    and now.library.tag == was.library.tag
+    and now.target == was.target
+    and now.preparation == was.preparation
+}
+
+// Each tube goes down by just what was pipetted from it, and no sample comes or goes.
+spec fn takes_liquid(was: Ledger, now: Ledger, volumes: Map<Name, PositiveVolume>) -> Bool {
+  (every name, sample in was.samples {
+    now.samples.get(name) is some(after) and is_drawn_down(sample, after, volumes.get(name) else 0)
+  }) and (every name, _ in now.samples { was.samples.has(name) })
+}
+
+// The run holds just these volumes, each from the library that its sample had in `was`.
+spec fn holds_pool(run: Run, was: Ledger, volumes: Map<Name, PositiveVolume>) -> Bool {
+  (every name, volume in volumes {
+    run.draws.get(name) is some(draw)
+      and was.samples.get(name) is some(sample)
+      and draw.volume == volume
+      and draw.preparation == sample.preparation
+  }) and (every name, _ in run.draws { volumes.has(name) })
+}
+
+spec fn keeps_other_runs(was: Ledger, now: Ledger, run_name: Name) -> Bool {
+  every other: Name {
+    other == run_name or identical(now.runs.get(other), was.runs.get(other))
+  }
+}
+
 // Records a pool that has been pipetted, and takes its liquid out of the tubes.
 pub fn Ledger.mix(edit self, run_name: Name, volumes: Map<Name, PositiveVolume>) {
   claim if fails { identical(self, old self) }
   claim @settings == old @settings
+  claim keeps_other_runs(old self, self, run_name)
 
-  // No run takes its liquid twice.
-  claim if (old @runs).has(run_name) { fails }
-  claim if succeeds { @runs.has(run_name) }
+  // A pool is recorded if and only if it keeps to the rules, and no run takes its liquid twice.
+  claim succeeds == (not (old @runs).has(run_name) and keeps_pool_rules(old self, volumes))
+  claim if succeeds { takes_liquid(old self, self, volumes) }
 
-  // Each tube goes down by just what was pipetted from it.
+  // The run holds the volumes given, and has no reads yet.
   claim if succeeds {
-    every name, was in old @samples {
-      @samples.get(name) is some(now)
-        and now.library.left == was.library.left - (volumes.get(name) else 0)
-    }
+    @runs.get(run_name) is some(run)
+      and holds_pool(run, old self, volumes)
+      and run.outcome is :waiting
   }
 
-  // A new pool is recorded if and only if it keeps to the rules.
-  claim succeeds
-    == (not (old @runs).has(run_name)
-      and are_available(old @samples, volumes, @settings.min_volume)
-      and are_apart(old @samples, volumes.keys(), @settings.min_distance))
+  claim every name: Name { total_usable(@runs, name) == total_usable(old @runs, name) }
 
   if @runs.has(run_name) { fail Refusal.run_exists(run_name) }
   @check_volumes(volumes)
@@ -191,8 +223,16 @@ pub fn Ledger.mix(edit self, run_name: Name, volumes: Map<Name, PositiveVolume>)
   for name, volume in volumes {
     invariant every each, was in old @samples {
       @samples.get(each) is some(now)
-        and now.library.left
-          == was.library.left - (if _rest.has(each) { 0 } else { volumes.get(each) else 0 })
+        and is_drawn_down(was, now, if _rest.has(each) { 0 } else { volumes.get(each) else 0 })
+    }
+
+    invariant every each, _ in @samples { (old @samples).has(each) }
+    invariant every each: Name {
+      draws.has(each) == (volumes.has(each) and not _rest.has(each))
+    }
+
+    invariant every each, draw in draws {
+      volumes.get(each) == draw.volume and (old @samples).get(each)?.preparation == draw.preparation
     }
 
     edit sample = @samples.get(name) else panic("the samples were checked")
@@ -232,7 +272,24 @@ fn Ledger.check_tags(self, names: [Name]) {
 
 // Like `mix`, but a pool that's already recorded is only compared with these volumes.
 pub fn Ledger.mix_or_confirm(edit self, run_name: Name, volumes: Map<Name, PositiveVolume>) {
-  claim if (old @runs).has(run_name) { identical(self, old self) }
+  claim if fails or (old @runs).has(run_name) { identical(self, old self) }
+  claim @settings == old @settings
+  claim keeps_other_runs(old self, self, run_name)
+  claim every name: Name { total_usable(@runs, name) == total_usable(old @runs, name) }
+
+  // A new pool is held to the same rules as in `mix`, and is recorded in the same way.
+  claim if not (old @runs).has(run_name) { succeeds == keeps_pool_rules(old self, volumes) }
+  claim if succeeds and not (old @runs).has(run_name) {
+    takes_liquid(old self, self, volumes)
+      and @runs.get(run_name) is some(run)
+      and holds_pool(run, old self, volumes)
+      and run.outcome is :waiting
+  }
+
+  // A recorded pool is confirmed if and only if it has each of these volumes.
+  claim if (old @runs).get(run_name) is some(run) {
+    succeeds == every name, volume in volumes { run.draws.get(name)?.volume == volume }
+  }
 
   run = @runs.get(run_name) else return @mix(run_name, volumes)
   for name, volume in volumes {

@@ -116,17 +116,20 @@ test "mixing takes the liquid once, and no more than there is" with scenarios {
   })
 }
 
-test "a pool that breaks a rule is refused" with scenarios {
+test "a pool that breaks a rule is refused, whether mix or add is to record it" with scenarios {
+  command = each("mix", "add")
   (rows, reason) = each(
     ("oak,2\nbay,2", "there is no sample called bay"),
     ("oak,2\nash,0.99", "0.99 µl of ash is below the pipette's minimum of 1.00 µl"),
+    ("oak,2\nash,20.01", "20.01 µl of ash is more than the 20.00 µl left in its tube"),
     ("oak,2\nash,2\nfir,2", "the tags of oak and fir differ in 1 position, and a pool needs 3"),
   )
 
   with_project(() => {
     _ = output_of("samples more.csv")
-    write_file("p.csv", "sample,volume_ul\n{rows}")
-    expect refusal_of("mix run1 p.csv") == reason
+    with_counts = rows.lines().map(row => "{row},9,0,9\n").join("")
+    write_file("p.csv", "sample,volume_ul,reads,duplicates,usable_reads\n{with_counts}")
+    expect refusal_of("{command} run1 p.csv") == reason
   })
 }
 
@@ -158,6 +161,8 @@ test "counts have to match their pool" with scenarios {
     write_file("c.csv", counts_header + "oak,9,0,9")
     expect refusal_of("add run1 c.csv") == "ash was in the pool for run1, but has no counts"
     write_file("c.csv", counts_header + "oak,9,0,9\nash,9,0,9\nelm,9,0,9")
+    expect refusal_of("add run1 c.csv") == "elm wasn't in the pool for run1"
+    write_file("c.csv", "sample,volume_ul,reads,duplicates,usable_reads\nelm,2,9,0,9")
     expect refusal_of("add run1 c.csv") == "elm wasn't in the pool for run1"
   })
 }
