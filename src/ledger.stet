@@ -298,16 +298,31 @@ pub fn Ledger.mix_or_confirm(edit self, run_name: Name, volumes: Map<Name, Posit
   }
 }
 
+// The run is open to counts, and these are for just the samples in its pool.
+spec fn can_be_counted(run: Run, counts: Map<Name, Counts>) -> Bool {
+  run.outcome is not :counted(_)
+    and (every name, _ in counts { run.draws.has(name) })
+    and (every name, _ in run.draws { counts.has(name) })
+}
+
 // Adds the reads that came back for a pool. Every sample in it needs counts, since one that a
 // cut-off file left out would look like a dead library. A withdrawn run can be given new counts,
 // for when the same pool has been sequenced or analyzed again.
 pub fn Ledger.add_counts(edit self, run_name: Name, counts: Map<Name, Counts>) {
   claim if fails { identical(self, old self) }
-  claim identical(@samples, old @samples)
+  claim identical(@samples, old @samples) and @settings == old @settings
+  claim keeps_other_runs(old self, self, run_name)
 
-  // No run is counted twice.
-  claim if (old @runs).get(run_name) is some(run) and run.outcome is :counted(_) { fails }
-  claim if succeeds { @runs[run_name].outcome is :counted(_) }
+  // Good counts are accepted, and no run is counted twice.
+  claim succeeds == ((old @runs).get(run_name) is some(run) and can_be_counted(run, counts))
+
+  // The run holds the counts given, and its pool is as it was.
+  claim if succeeds {
+    @runs.get(run_name) is some(run)
+      and run.outcome is :counted(held)
+      and identical(held, counts)
+      and identical(run.draws, (old @runs)[run_name].draws)
+  }
 
   // Every total gains exactly what this run gave it.
   claim if succeeds {
@@ -342,16 +357,17 @@ pub fn Ledger.withdraw(edit self, run_name: Name) {
     }
   }
 
+  // The run is over, so its samples don't go on waiting for it.
+  claim if succeeds { @runs[run_name].outcome is :withdrawn }
+
   // The pool stays on record, so counting it again can't take its liquid twice.
   claim if succeeds {
     @runs.get(run_name) is some(run) and identical(run.draws, (old @runs)[run_name].draws)
   }
 
   // No liquid comes back, and no other run is touched.
-  claim identical(@samples, old @samples)
-  claim every other: Name {
-    other == run_name or identical(@runs.get(other), (old @runs).get(other))
-  }
+  claim identical(@samples, old @samples) and @settings == old @settings
+  claim keeps_other_runs(old self, self, run_name)
 
   edit run = @runs.get(run_name) else fail Refusal.unknown_run(run_name)
   if run.outcome is :withdrawn { fail Refusal.already_withdrawn(run_name) }
