@@ -115,10 +115,21 @@ pub fn Ledger.usable_reads(self, name: Name) -> Int {
   total
 }
 
+// Nothing differs but this one sample, so every other tube holds what it did.
+spec fn changes_only_sample(was: Ledger, now: Ledger, name: Name) -> Bool {
+  now.settings == was.settings and identical(now.runs, was.runs) and every other: Name {
+    other == name or now.samples.get(other) == was.samples.get(other)
+  }
+}
+
 pub fn Ledger.add_sample(edit self, name: Name, target: PositiveReads, library: Library) {
   // Listing a sample again can't refill its tube.
   claim fails == (old @samples).has(name)
   claim if fails { identical(self, old self) }
+  claim changes_only_sample(old self, self, name)
+  claim if succeeds {
+    @samples.get(name) == Sample { target, library, preparation: 1 }
+  }
 
   if @samples.has(name) { fail Refusal.sample_exists(name) }
   @samples[name] = Sample { target, library }
@@ -126,11 +137,14 @@ pub fn Ledger.add_sample(edit self, name: Name, target: PositiveReads, library: 
 
 // Replaces a sample's library with a fresh one. The reads that it has so far still count.
 pub fn Ledger.prepare_afresh(edit self, name: Name, preparation: Int, library: Library) {
-  claim identical(@runs, old @runs)
+  claim if fails { identical(self, old self) }
+  claim changes_only_sample(old self, self, name)
 
-  // Giving the same sheet again can't refill a tube.
-  claim if (old @samples).get(name) is some(was) and preparation <= was.preparation { fails }
-  claim if succeeds { @samples[name].preparation == preparation }
+  // Only the next preparation is accepted, so giving the same sheet again can't refill a tube.
+  claim succeeds == ((old @samples).get(name) is some(was) and preparation == was.preparation + 1)
+  claim if succeeds {
+    @samples.get(name) == Sample { target: (old @samples)[name].target, library, preparation }
+  }
 
   edit sample = @samples.get(name) else fail Refusal.unknown_sample(name)
   expected = sample.preparation + 1
