@@ -1,5 +1,6 @@
 // All that the lab has recorded, and the only ways to change it.
 import json { Json }
+import ./rules { accounts_for_liquid, adds_only_sound_pools, keeps_pools }
 import ./tags { Tag, positions_apart }
 import ./units { Name, PositiveReads, PositiveVolume, Reads, Volume }
 
@@ -48,10 +49,13 @@ pub fn Run.counts_of(self, name: Name) -> Counts? {
 pub fn Run.usable_reads(self, name: Name) -> Reads { @counts_of(name)?.usable else 0 }
 
 pub type Ledger {
-  pub settings: Settings,
+  pub readonly settings: Settings,
   pub readonly samples: Map<Name, Sample> = Map(),
   pub readonly runs: Map<Name, Run> = Map(),
 }
+  claim every method { keeps_pools(old self, self) }
+  claim every method { accounts_for_liquid(old self, self) }
+  claim every method { adds_only_sound_pools(old self, self) }
 
 pub Ledger is Json { is_saved = true }
 
@@ -97,6 +101,13 @@ pub Refusal is Shown {
 }
 
 pub fn Ledger.new(settings: Settings) -> Ledger { Ledger { settings } }
+
+pub fn Ledger.change_settings(edit self, settings: Settings) {
+  claim @settings == settings
+  claim identical(@samples, old @samples) and identical(@runs, old @runs)
+
+  @settings = settings
+}
 
 spec fn usable_in(run: Run, name: Name) -> Int {
   if run.outcome is :counted(counts) and counts.has(name) { counts[name].usable } else { 0 }
@@ -174,6 +185,24 @@ spec fn are_apart(samples: Map<Name, Sample>, names: [Name], required: Int) -> B
   }
 }
 
+proof fn apart_in_any_order(
+  samples: Map<Name, Sample>,
+  volumes: Map<Name, PositiveVolume>,
+  required: Int,
+) {
+  require every name, _ in volumes { samples.has(name) }
+  claim are_apart(samples, volumes.keys(), required) == every one, _ in volumes {
+    every other, _ in volumes {
+      one == other
+        or positions_apart(samples[one].library.tag, samples[other].library.tag) >= required
+    }
+  }
+
+  prove every a: Tag {
+    every b: Tag { positions_apart(a, b) == positions_apart(b, a) }
+  }
+}
+
 pub spec fn keeps_pool_rules(ledger: Ledger, volumes: Map<Name, PositiveVolume>) -> Bool {
   are_available(ledger.samples, volumes, ledger.settings.min_volume)
     and are_apart(ledger.samples, volumes.keys(), ledger.settings.min_distance)
@@ -232,6 +261,7 @@ pub fn Ledger.mix(edit self, run_name: Name, volumes: Map<Name, PositiveVolume>)
   if @runs.has(run_name) { fail Refusal.run_exists(run_name) }
   @check_volumes(volumes)
   @check_tags(volumes.keys())
+  proof apart_in_any_order(@samples, volumes, @settings.min_distance)
 
   var draws = Map<Name, Draw>()
   for name, volume in volumes {

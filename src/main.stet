@@ -5,9 +5,19 @@ import system
 import ./ledger { Distance, Ledger, Library, Percent, Refusal, Settings }
 import ./plan { make_plan }
 import ./report
+import ./rules { accounts_for_liquid, adds_only_sound_pools, keeps_pools }
 import ./sheets
 import ./storage
 import ./units { Name, PositiveReads, PositiveVolume }
+
+// Whichever command changes the records, what it saves follows from what it read by these rules.
+claim before storage.encode(now) {
+  if last storage.decode returned was {
+    keeps_pools(was, now) and accounts_for_liquid(was, now) and adds_only_sound_pools(was, now)
+  }
+}
+
+claim never uses files except [files.read, storage.create, storage.change]
 
 // Adds up each sample's usable reads across sequencing runs, and plans the next pools.
 data Options {
@@ -79,12 +89,12 @@ fn init(state: Path, options: InitOptions) -> Text {
 fn change_settings(state: Path, options: SetOptions) -> Text {
   changed = storage.change(state, (edit ledger) => {
     was = ledger.settings
-    ledger.settings = Settings {
+    ledger.change_settings(Settings {
       run_reads: options.run_reads else was.run_reads,
       min_distance: options.min_distance else was.min_distance,
       min_volume: options.min_volume else was.min_volume,
       max_duplicates: options.max_duplicates else was.max_duplicates,
-    }
+    })
   })
 
   report.settings(changed.settings)

@@ -19,6 +19,9 @@ pub fn load(path: Path) -> Ledger {
 
 // Saves the whole change or, if it fails, none of it. Other commands wait their turn.
 pub fn change<E>(path: Path, apply: pure fn(edit Ledger) fails E) -> Ledger {
+  // The rule in main.stet compares what's saved with what was decoded, so that has to come first.
+  claim before encode(_) { last decode returned _ }
+
   var changed: Ledger? = none
   io.update(path, saved => {
     var ledger = decode(saved else fail Problem.not_started)
