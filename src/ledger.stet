@@ -117,6 +117,11 @@ pub spec fn total_usable(runs: Map<Name, Run>, name: Name) -> Int {
   runs.values().sum(run => usable_in(run, name))
 }
 
+// The sample is in a pool that has no counts yet, and hasn't been withdrawn.
+pub spec fn awaits_counts(runs: Map<Name, Run>, name: Name) -> Bool {
+  any _, run in runs { run.outcome is :waiting and run.draws.has(name) }
+}
+
 // A sample's total over all of its libraries.
 pub fn Ledger.usable_reads(self, name: Name) -> Int {
   claim result == total_usable(@runs, name)

@@ -1,5 +1,5 @@
 // What to do next with every sample.
-import ./ledger { Ledger, Settings, total_usable }
+import ./ledger { Ledger, Settings, awaits_counts, total_usable }
 import ./mixture { Ingredient }
 import ./pools { Member, times_in }
 import ./tags { positions_apart }
@@ -72,6 +72,12 @@ pub fn make_plan(ledger: Ledger) -> Plan {
   // No sample is called finished too soon, and none that is finished uses up any more liquid.
   claim every name, sample in ledger.samples {
     result.finished.has(name) == (total_usable(ledger.runs, name) >= sample.target)
+  }
+
+  // An unfinished sample waits if and only if it's in a pool that has no counts yet.
+  claim every name, sample in ledger.samples {
+    result.waiting.has(name)
+      == (total_usable(ledger.runs, name) < sample.target and awaits_counts(ledger.runs, name))
   }
 
   forecast = Forecast(ledger)

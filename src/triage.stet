@@ -1,5 +1,5 @@
 // Decides what each sample needs next.
-import ./ledger { Ledger, total_usable }
+import ./ledger { Ledger, awaits_counts, total_usable }
 import ./repeats
 import ./units { Name, PositiveReads }
 import ./yields
@@ -47,6 +47,11 @@ fn median(values: [F64]) -> F64? {
 pub fn standing(ledger: Ledger, forecast: Forecast, name: Name) -> Standing {
   require ledger.samples.has(name)
   claim (result is :finished) == (total_usable(ledger.runs, name) >= ledger.samples[name].target)
+  claim (result is :waiting(_)) == (result is not :finished and awaits_counts(ledger.runs, name))
+  claim if result is :waiting(run_name) {
+    ledger.runs.get(run_name) is some(run) and run.outcome is :waiting and run.draws.has(name)
+  }
+
   claim if result is :top_up(_) {
     ledger.samples[name].library.left >= ledger.settings.min_volume
   }
