@@ -3,7 +3,7 @@ import ./ledger { Ledger, Settings, awaits_counts, total_usable }
 import ./mixture { Ingredient }
 import ./pools { Member, times_in }
 import ./tags { positions_apart }
-import ./triage { Fault, Forecast, standing }
+import ./triage { Fault, Forecast, has_fault, is_faultless, standing }
 import ./units { Name, Volume }
 
 pub data Portion { sample: Name, volume: Volume, share: F64 }
@@ -80,12 +80,35 @@ pub fn make_plan(ledger: Ledger) -> Plan {
       == (total_usable(ledger.runs, name) < sample.target and awaits_counts(ledger.runs, name))
   }
 
+  // A library is given up on only for a fault that it has, and one with a fault is never pooled.
+  claim every spent in result.afresh {
+    has_fault(ledger, Forecast(ledger), spent.sample, spent.fault)
+  }
+
+  claim every pool in result.pools {
+    every portion in pool.portions { is_faultless(ledger, Forecast(ledger), portion.sample) }
+  }
+
   forecast = Forecast(ledger)
   whole_run = F64(ledger.settings.run_reads)
   var plan = Plan {}, members = List<Member>()
   for name, sample in ledger.samples {
     invariant every member in members { is_current(ledger, member) }
+    invariant every member in members { is_faultless(ledger, forecast, member.sample) }
+    invariant every spent in plan.afresh { has_fault(ledger, forecast, spent.sample, spent.fault) }
     invariant plan.pools.is_empty()
+    invariant every each, given in ledger.samples {
+      plan.finished.has(each)
+        == (not _rest.has(each) and total_usable(ledger.runs, each) >= given.target)
+    }
+
+    invariant every each, given in ledger.samples {
+      plan.waiting.has(each)
+        == (not _rest.has(each)
+          and total_usable(ledger.runs, each) < given.target
+          and awaits_counts(ledger.runs, each))
+    }
+
     invariant every each: Name {
       times_listed(plan, each) + times_in(members, each)
         == if ledger.samples.has(each) and not _rest.has(each) { 1 } else { 0 }
@@ -115,7 +138,9 @@ pub fn make_plan(ledger: Ledger) -> Plan {
 
   groups = pools.group(members, ledger.settings)
   prove every group in groups {
-    every member in group { is_current(ledger, member) }
+    every member in group {
+      is_current(ledger, member) and is_faultless(ledger, forecast, member.sample)
+    }
   }
 
   plan.pools = groups.map(group => measure_out(group, ledger.settings))

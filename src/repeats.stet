@@ -3,14 +3,31 @@
 // This is the Lander-Waterman model: reads are drawn at random from a fixed stock of molecules.
 // Once each molecule has been read `coverage` times on average, a share of e^-coverage is still
 // unread, and that's the chance that the next read is new.
-import ./ledger { Ledger, Percent }
+import ./ledger { Counts, Ledger, Percent, Run }
 import ./units { Name, PositiveReads }
 
 // What all of its runs have read of one library.
 pub data History { reads: Int = 0, duplicates: Int = 0, usable: Int = 0 }
 
+spec fn read_of_library(run: Run, name: Name, preparation: Int) -> Counts {
+  if run.outcome is :counted(counts)
+      and counts.has(name)
+      and run.draws.get(name)?.preparation == preparation {
+    counts[name]
+  } else {
+    Counts { reads: 0, duplicates: 0, usable: 0 }
+  }
+}
+
 // A fresh library has new molecules, so only the sample's latest one is looked at.
 pub fn history(ledger: Ledger, name: Name) -> History {
+  require ledger.samples.has(name)
+  spec latest = ledger.samples[name].preparation
+  claim result.reads == ledger.runs.values().sum(run => read_of_library(run, name, latest).reads)
+  claim result.duplicates
+    == ledger.runs.values().sum(run => read_of_library(run, name, latest).duplicates)
+  claim result.usable == ledger.runs.values().sum(run => read_of_library(run, name, latest).usable)
+
   preparation = ledger.samples[name].preparation
   var total = History {}
   for _, run in ledger.runs {
@@ -30,6 +47,9 @@ pub fn history(ledger: Ledger, name: Name) -> History {
 pub fn History.next_duplicate_share(self) -> F64 { 1.0 - (-@coverage()).exp() }
 
 pub fn History.is_exhausted(self, max_duplicates: Percent) -> Bool {
+  // A library that has never repeated a read isn't given up on for repeats.
+  claim if @duplicates == 0 { not result }
+
   @next_duplicate_share() > F64(max_duplicates) / 100.0
 }
 

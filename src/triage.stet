@@ -1,8 +1,8 @@
 // Decides what each sample needs next.
 import ./ledger { Ledger, awaits_counts, total_usable }
-import ./repeats
+import ./repeats { History }
 import ./units { Name, PositiveReads }
-import ./yields
+import ./yields { is_sequenced }
 
 // Why a library can't finish its sample.
 pub type Fault = tube_empty | no_usable_reads | exhausted(next_duplicate_share: F64) | too_weak
@@ -21,6 +21,8 @@ pub type Forecast {
 }
 
 pub fn Forecast.new(ledger: Ledger) -> Forecast {
+  claim every name: Name { result.yields.has(name) == is_sequenced(ledger, name) }
+
   learned = yields.learn(ledger)
   var all_reads = List<F64>(), usable_reads = List<F64>()
   for name, reads_per_ul in learned {
@@ -44,14 +46,46 @@ fn median(values: [F64]) -> F64? {
   (sorted[(sorted.size - 1) / 2] + sorted[sorted.size / 2]) / 2.0
 }
 
+// The only grounds for giving up on a library. The last two rest on estimates.
+pub spec fn has_fault(ledger: Ledger, forecast: Forecast, name: Name, fault: Fault) -> Bool {
+  sample = ledger.samples.get(name) else return false
+  history = repeats.history(ledger, name)
+  match fault {
+    :tube_empty => sample.library.left < ledger.settings.min_volume
+    :no_usable_reads => is_sequenced(ledger, name) and history.usable == 0
+    :exhausted(_) =>
+      is_sequenced(ledger, name) and history.is_exhausted(ledger.settings.max_duplicates)
+    :too_weak => is_sequenced(ledger, name)
+      and history.usable > 0
+      and forecast.is_too_weak(ledger, name, history)
+  }
+}
+
+pub spec fn is_faultless(ledger: Ledger, forecast: Forecast, name: Name) -> Bool {
+  every fault: Fault { not has_fault(ledger, forecast, name, fault) }
+}
+
+// Picture a pool in which a typical library would reach this target from the pipette's minimum.
+// If the whole tube falls short even there, it could only be finished by wasting a run on it.
+fn Forecast.is_too_weak(self, ledger: Ledger, name: Name, history: History) -> Bool {
+  sample = ledger.samples[name]
+  shortfall = PositiveReads.of(sample.target - ledger.usable_reads(name)) else return false
+  reads = history.reads_needed(shortfall, ledger.settings.max_duplicates)
+  depth = F64(sample.target) / (F64(ledger.settings.min_volume) * @typical_usable_yield)
+  F64(sample.library.left) * @yields[name] * depth < reads
+}
+
 pub fn standing(ledger: Ledger, forecast: Forecast, name: Name) -> Standing {
   require ledger.samples.has(name)
+  proved require forecast.yields.has(name) == is_sequenced(ledger, name)
   claim (result is :finished) == (total_usable(ledger.runs, name) >= ledger.samples[name].target)
   claim (result is :waiting(_)) == (result is not :finished and awaits_counts(ledger.runs, name))
   claim if result is :waiting(run_name) {
     ledger.runs.get(run_name) is some(run) and run.outcome is :waiting and run.draws.has(name)
   }
 
+  claim if result is :prepare_afresh(fault) { has_fault(ledger, forecast, name, fault) }
+  claim if result is :top_up(_) { is_faultless(ledger, forecast, name) }
   claim if result is :top_up(_) {
     ledger.samples[name].library.left >= ledger.settings.min_volume
   }
@@ -77,11 +111,6 @@ pub fn standing(ledger: Ledger, forecast: Forecast, name: Name) -> Standing {
     return :prepare_afresh(:exhausted(history.next_duplicate_share()))
   }
 
-  // Picture a pool in which a typical library would reach this target from the pipette's minimum.
-  // If the whole tube falls short even there, it could only be finished by wasting a run on it.
-  reads = history.reads_needed(shortfall, settings.max_duplicates)
-  depth = F64(sample.target) / (F64(settings.min_volume) * forecast.typical_usable_yield)
-  if F64(sample.library.left) * reads_per_ul * depth < reads { return :prepare_afresh(:too_weak) }
-
-  :top_up(Need { reads, reads_per_ul })
+  if forecast.is_too_weak(ledger, name, history) { return :prepare_afresh(:too_weak) }
+  :top_up(Need { reads: history.reads_needed(shortfall, settings.max_duplicates), reads_per_ul })
 }

@@ -4,7 +4,7 @@
 // strong when it's run among few others, and reads per microliter can't just be averaged over runs.
 // Instead we fit `reads = volume * the library's yield * the run's depth`. Libraries that were in
 // several runs tie those runs together. Where none do, the pools are taken to be alike on average.
-import ./ledger { Ledger }
+import ./ledger { Ledger, Run }
 import ./units { Name }
 
 const max_rounds = 2000
@@ -13,17 +13,44 @@ const settled_change = 1e-9
 // One library in one run. Both are numbered from 0.
 data Observation { library: Size, run: Size, volume: F64, reads: F64 }
 
+spec fn has_sequenced(run: Run, name: Name, preparation: Int) -> Bool {
+  run.outcome is :counted(counts)
+    and (any _, each in counts { each.reads > 0 })
+    and run.draws.get(name)?.preparation == preparation
+}
+
+// The sample's latest library was in a run that counts, and that read something.
+pub spec fn is_sequenced(ledger: Ledger, name: Name) -> Bool {
+  ledger.samples.get(name) is some(sample)
+    and any _, run in ledger.runs { has_sequenced(run, name, sample.preparation) }
+}
+
 // Returns the reads per microliter, in an average run, of each sample whose latest library has been
 // sequenced.
 pub fn learn(ledger: Ledger) -> Map<Name, F64> {
+  claim every name: Name { result.has(name) == is_sequenced(ledger, name) }
+
   var libraries = Map<(Name, Int), Size>(), observations = List<Observation>(), run_count = 0
   for _, run in ledger.runs {
+    invariant every key: (Name, Int) {
+      libraries.has(key) == any run_name, done in ledger.runs {
+        not _rest.has(run_name) and has_sequenced(done, key.0, key.1)
+      }
+    }
+
     :counted(counts) = run.outcome else continue
 
     // A run that read nothing at all says nothing about one library against another.
     if counts.all((_, each) => each.reads == 0) { continue }
 
+    spec earlier = libraries
     for name, draw in run.draws {
+      invariant every key: (Name, Int) {
+        libraries.has(key)
+          == (earlier.has(key)
+            or (not _rest.has(key.0) and run.draws.get(key.0)?.preparation == key.1))
+      }
+
       library = libraries.get_or_insert((name, draw.preparation), libraries.size)
       reads = F64(counts[name].reads)
       observations.push(Observation { library, run: run_count, volume: F64(draw.volume), reads })
@@ -35,6 +62,10 @@ pub fn learn(ledger: Ledger) -> Map<Name, F64> {
   fitted = fit(observations, libraries.size, run_count)
   var yields = Map<Name, F64>()
   for name, sample in ledger.samples {
+    invariant every each: Name {
+      yields.has(each) == (not _rest.has(each) and is_sequenced(ledger, each))
+    }
+
     if libraries.get((name, sample.preparation)) is some(library) { yields[name] = fitted[library] }
   }
 
