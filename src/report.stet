@@ -1,7 +1,7 @@
 // Words and tables for the person at the bench.
 import unicode
 import ./ledger { Ledger, Outcome, Settings }
-import ./plan { Plan, Pool, Spent }
+import ./plan { Plan, Pool, Portion, Spent }
 import ./triage { Fault, Forecast, Standing, standing }
 import ./units { Name }
 
@@ -69,6 +69,10 @@ fn describe_outcome(outcome: Outcome) -> Text {
 }
 
 pub fn instructions(ledger: Ledger, plan: Plan) -> Text {
+  // Each of the plan's pools is printed, under the number that it has in the CSV.
+  claim ledger.samples.is_empty()
+    or every at, pool in plan.pools { result.contains(pool_table(ledger, at + 1, pool)) }
+
   if ledger.samples.is_empty() { return "No samples yet.\n" }
 
   var sections: List<Text> = [summary(plan)]
@@ -88,7 +92,25 @@ fn summary(plan: Plan) -> Text {
     + "{plan.afresh.size.with_commas()} to prepare afresh.\n"
 }
 
+// The row's first cells are the portion's sample, its tag, what to pipette and what that leaves.
+spec fn shows_portion(row: [Text], ledger: Ledger, portion: Portion) -> Bool {
+  ledger.samples.get(portion.sample) is some(sample)
+    and row.size >= 4
+    and row[0] == portion.sample
+    and row[1] == "{sample.library.tag}"
+    and row[2] == "{portion.volume}"
+    and row[3] == "{sample.library.left - portion.volume}"
+}
+
 fn pool_table(ledger: Ledger, number: Int, pool: Pool) -> Text {
+  claim before unicode.format_table(table, _) {
+    table.size == 1 + pool.portions.size
+      and every at, portion in pool.portions { shows_portion(table[1 + at], ledger, portion) }
+  }
+
+  claim any unicode.format_table returned table { result.ends_with(table) }
+  claim result.starts_with("Pool {number}: ")
+
   var rows: List<List<Text>> = [["sample", "tag", "pipette µl", "leaves µl", "short by", "share"]]
   for portion in pool.portions {
     library = ledger.samples[portion.sample].library

@@ -1,7 +1,7 @@
 // Reads and writes the lab's CSV files.
 import csv
 import ./ledger { Counts }
-import ./plan { Plan }
+import ./plan { Plan, Pool, Portion }
 import ./tags { Tag }
 import ./units { Name, PositiveReads, PositiveVolume, Reads, Volume }
 
@@ -41,12 +41,37 @@ pub fn read_libraries(text: Str) -> Map<Name, LibraryRow> {
 data VolumeRow { pool: Int?, sample: Name, volume_ul: PositiveVolume }
 VolumeRow is csv.Csv
 
+spec fn line_for(number: Int, portion: Portion) -> [u8] {
+  csv.format_row(["{number}", portion.sample, "{portion.volume}"], 3, ',') + "\n"
+}
+
+spec fn lines_for(pools: [Pool]) -> [u8] {
+  last = pools.last() else return []
+  lines_for(pools[..pools.size - 1])
+    + last.portions.flat_map(portion => line_for(pools.size, portion))
+}
+
 // Writes the plan's pools in the form that `read_volumes` reads.
 pub fn write_pools(plan: Plan) -> Text {
+  // Each portion has one line, under its own pool's number, and there are no others.
+  claim result.bytes == "pool,sample,volume_ul\n".bytes + lines_for(plan.pools)
+
   var sheet = csv.Writer.for_programs(',', line_ending: :lf)
   sheet.write_row(["pool", "sample", "volume_ul"])
   for at, pool in plan.pools {
-    for portion in pool.portions {
+    invariant not sheet.escapes_formulas()
+      and sheet.separator_byte() == ','
+      and sheet.row_ending() == :lf
+    invariant sheet.pending_text() == "pool,sample,volume_ul\n".bytes + lines_for(plan.pools[..at])
+
+    spec earlier = sheet.pending_text()
+    for done, portion in pool.portions {
+      invariant not sheet.escapes_formulas()
+        and sheet.separator_byte() == ','
+        and sheet.row_ending() == :lf
+      invariant sheet.pending_text()
+        == earlier + pool.portions[..done].flat_map(each => line_for(at + 1, each))
+
       sheet.write_row(["{at + 1}", portion.sample, "{portion.volume}"])
     }
   }

@@ -45,3 +45,24 @@ test "a name that needs quoting survives the trip from a plan to a mix" {
   pool = Pool { portions: [Portion { sample: name, volume: 1.25, share: 1.0 }], reads: 9.0 }
   expect read_volumes(write_pools(Plan { pools: [pool] }), none) == Map.of_pairs([(name, 1.25)])
 }
+
+// A sheet's cells are trimmed as they're read, so no sample's name begins or ends with a space.
+type ListedName = Name where it == it.trim()
+
+test "each pool reads back from the plan's CSV, whatever its names and volumes" (
+  rows: List<(ListedName, Bool, PositiveVolume)>,
+) {
+  var pools = List<Pool>(), seen = Set<Name>()
+  for (name, starts_pool, volume) in rows {
+    if seen.has(name) { continue }
+    seen.add(name)
+    if starts_pool or pools.is_empty() { pools.push(Pool { portions: [], reads: 9.0 }) }
+    pools[pools.size - 1].portions.push(Portion { sample: name, volume, share: 1.0 })
+  }
+
+  sheet = write_pools(Plan { pools })
+  for at, pool in pools {
+    expect read_volumes(sheet, at + 1).map((name, volume) => (name, Volume(volume)))
+      == pool.portions.map(portion => (portion.sample, portion.volume))
+  }
+}

@@ -20,3 +20,7 @@ test "positions that only one tag has don't tell two tags apart" {
   expect tag("ACGT").distance(tag("ACGT+CCCC")) == 0
   expect tag("AC+GGGG").distance(tag("ACTT+GGGA")) == 1
 }
+
+test "a tag reads back from what's printed" (printed: Tag) {
+  expect Tag.read("{printed}") == printed
+}
