@@ -2,6 +2,7 @@
 import server/scenarios {
   CommandResult, check_all_or_nothing, check_concurrent, read_file, run_command, write_file,
 }
+import ./notebook { Notebook, Tube, microliters }
 
 const samples_sheet = """
   sample,tag,volume_ul,target_reads
@@ -317,5 +318,221 @@ test "whatever fails, the records are the old ones or the new ones" with scenari
   with_project(() => {
     _ = output_of("add run0 run1.csv")
     check_all_or_nothing(each(Step.all).arguments)
+  })
+}
+
+// The rest of this file plays a lab that does anything at all, and keeps a notebook of its own.
+
+type Plant = oak | ash | elm | yew | fir
+type RunName = first | second | third
+type Dose = Int where 1 <= it <= 600
+type Fill = Int where 0 <= it <= 1500
+type Hundreds = Int where 0 <= it <= 30
+type Positions = Int where 1 <= it <= 4
+
+// Some pair is at each distance from 1 to 4.
+table Index | bases: Str {
+  a         | "AAAA"
+  c         | "CCCC"
+  g         | "GGGG"
+  t         | "TTTT"
+  near_a    | "AAAC"
+  half      | "GGTT"
+}
+
+data Stock { index: Index, fill: Fill, target: Hundreds }
+data Reading { usable: Hundreds, duplicates: Hundreds }
+
+// Both lists of a run have an item for each Plant.
+type Doses = [Dose?; 5]
+type Readings = [Reading; 5]
+
+type Action =
+  | list(Plant, Stock)
+  | reprep(Plant, preparation: Positions, Stock)
+  | set(min_volume: Dose, min_distance: Positions)
+  | follow_plan(RunName, pool: u8)
+  | mix(RunName, Doses)
+  | count(RunName, Readings, repeats_volumes: Bool)
+  | mix_and_count(RunName, Doses, Readings)
+  | withdraw(RunName)
+
+type Actions = List<Action> where it.size <= 12
+
+// Runs a command on a file of these rows, and expects it to be accepted or else to change nothing.
+fn expect_verdict(is_accepted: Bool, command: Str, header: Str, rows: [Text]) {
+  write_file("in.csv", "{header}\n{rows.join("\n")}")
+  _ = if is_accepted { output_of(command) } else { refusal_of(command) }
+}
+
+fn volumes_of(doses: Doses) -> Map<Text, Int> {
+  var volumes = Map<Text, Int>()
+  for plant in Plant.all {
+    if doses[Int(plant)] is some(dose) { volumes[plant.name] = dose }
+  }
+
+  if volumes.is_empty() { volumes["oak"] = 100 }
+  volumes
+}
+
+fn add_run(
+  edit book: Notebook,
+  run: Str,
+  volumes: Map<Text, Int>,
+  readings: Readings,
+  has_volumes: Bool,
+) {
+  var usable = Map<Text, Int>(), rows = List<Text>()
+  for name, volume in volumes {
+    reading = readings[Int(Plant.from_name(name) else panic("not a plant: {name}"))]
+    usable[name] = 100 * reading.usable
+    duplicates = 10 * reading.duplicates
+    cell = if has_volumes { microliters(volume) } else { "" }
+    rows.push("{name},{cell},{usable[name] + duplicates + 7},{duplicates},{usable[name]}")
+  }
+
+  is_accepted = if has_volumes {
+    book.mix_and_count(run, volumes, usable)
+  } else {
+    book.count(run, usable)
+  }
+
+  expect_verdict(
+    is_accepted,
+    "add {run} in.csv",
+    "sample,volume_ul,reads,duplicates,usable_reads",
+    rows,
+  )
+}
+
+fn carry_out(edit book: Notebook, action: Action) {
+  match action {
+    :list(plant, stock) => {
+      tube = Tube { tag: stock.index.bases, left: stock.fill, target: 100 * max(stock.target, 1) }
+      expect_verdict(
+        book.list(plant.name, tube),
+        "samples in.csv",
+        "sample,tag,volume_ul,target_reads",
+        ["{plant},{tube.tag},{microliters(tube.left)},{tube.target}"],
+      )
+    }
+    :reprep(plant, preparation, stock) => expect_verdict(
+      book.reprep(plant.name, preparation, stock.index.bases, stock.fill),
+      "reprep in.csv",
+      "sample,preparation,tag,volume_ul",
+      ["{plant},{preparation},{stock.index.bases},{microliters(stock.fill)}"],
+    )
+    :set(min_volume, min_distance) => {
+      _ = output_of("set --min-volume {microliters(min_volume)} --min-distance {min_distance}")
+      book = Notebook { ..book, min_volume, min_distance }
+    }
+    :follow_plan(run, choice) => {
+      pools = printed_pools(book, output_of("plan"))
+      if pools.is_empty() or book.runs.has(run.name) { return }
+      at = Int(choice) % pools.size
+      write_file("in.csv", output_of("plan --csv"))
+      _ = output_of("mix {run} in.csv --pool {at + 1}")
+      expect book.mix(run.name, pools[at])
+    }
+    :mix(run, doses) => {
+      volumes = volumes_of(doses)
+      rows = volumes.map((name, volume) => "{name},{microliters(volume)}")
+      expect_verdict(book.mix(run.name, volumes), "mix {run} in.csv", "sample,volume_ul", rows)
+    }
+    :count(run, readings, repeats_volumes) => if book.runs.get(run.name) is some(page) {
+      add_run(edit book, run.name, page.volumes, readings, repeats_volumes)
+    }
+    :mix_and_count(run, doses, readings) =>
+      add_run(edit book, run.name, volumes_of(doses), readings, true)
+    :withdraw(run) => {
+      _ = if book.withdraw(run.name) {
+        output_of("withdraw {run}")
+      } else {
+        refusal_of("withdraw {run}")
+      }
+    }
+  }
+}
+
+// Returns the cells of each row under a section's heading and its column names.
+fn rows_of(section: Str) -> List<List<Text>> {
+  section.lines()[2..].map(line => line.words().map(word => "{word}"))
+}
+
+// Reads the pools as a person at the bench would, and checks what's printed beside each volume.
+fn printed_pools(book: Notebook, plan: Str) -> List<Map<Text, Int>> {
+  var pools = List<Map<Text, Int>>()
+  for section in plan.split_text("\n\n") {
+    if not section.starts_with("Pool ") { continue }
+
+    var volumes = Map<Text, Int>()
+    for row in rows_of(section) {
+      [name, tag, pipette, leaves, short_by, _] = row else panic("not a portion: {row}")
+      tube = book.tubes[name]
+      volume = pipette.replace(".", "").to_int() else panic("not a volume: {pipette}")
+      expect not volumes.has(name) and pipette == microliters(volume)
+      expect (tag, leaves) == (tube.tag, microliters(tube.left - volume))
+      expect short_by == (tube.target - tube.usable).with_commas()
+      volumes[name] = volume
+    }
+
+    pools.push(volumes)
+    expect section.starts_with("Pool {pools.size}: {microliters(volumes.values().sum())} µl. ")
+  }
+
+  pools
+}
+
+fn check_printouts(book: Notebook) {
+  plan = output_of("plan")
+  pools = printed_pools(book, plan)
+  var sheet = "pool,sample,volume_ul\n"
+  for at, pool in pools {
+    expect not pool.is_empty() and book.allows(pool)
+    for name, volume in pool { sheet.add("{at + 1},{name},{microliters(volume)}\n") }
+  }
+
+  expect output_of("plan --csv") == sheet
+
+  (_, afresh) = plan.cut_text("Prepare afresh:")
+  spent = afresh.map(section => rows_of(section).map(row => row[0])) else []
+  status = output_of("status").lines().map(line => line.words().list().join(" "))
+  var finished = 0, waiting = 0
+  for name, tube in book.tubes {
+    times_listed = pools.count(pool => pool.has(name)) + spent.count(each => each == name)
+    line = status.first_where(each => each.starts_with("{name} ")) else panic("no {name}")
+    totals = "{tube.usable.with_commas()} {tube.target.with_commas()} {microliters(tube.left)}"
+    expect line.starts_with("{name} {tube.tag} {totals} ")
+    if tube.usable >= tube.target {
+      finished += 1
+      expect times_listed == 0 and line.ends_with(" finished")
+    } else if book.is_in_sequencer(name) {
+      waiting += 1
+      expect times_listed == 0 and line.contains(" wait for ")
+    } else {
+      expect times_listed == 1
+      expect line.ends_with(if spent.has(name) { " prepare afresh" } else { " sequence" })
+    }
+  }
+
+  expect plan.starts_with(
+    "{finished} finished, {pools.sum(pool => pool.size)} to sequence, "
+      + "{waiting} waiting for counts, {spent.size} to prepare afresh.\n"
+  )
+}
+
+test "whatever the lab does, the printouts agree with its notebook and keep the rules" (
+  stocks: [Stock; 4],
+  actions: Actions,
+) with scenarios {
+  scenarios.run(main, autostart: false, () => {
+    var book = Notebook {}
+    _ = output_of("init --run-reads 5000")
+    for at, stock in stocks { carry_out(edit book, :list(Plant.all[at], stock)) }
+    check_printouts(book)
+    for action in actions {
+      carry_out(edit book, action)
+      check_printouts(book)
+    }
   })
 }

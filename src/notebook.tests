@@ -1,0 +1,98 @@
+// A plain model of the lab's records, written from the spec, which shares no code with the program.
+// Each change returns whether the program has to accept it. Volumes are in hundredths of a µl.
+
+pub data Tube { tag: Text, left: Int, target: Int, preparation: Int = 1, usable: Int = 0 }
+
+// `usable` is empty unless the run's reads count.
+pub data Page {
+  volumes: Map<Text, Int>,
+  usable: Map<Text, Int> = Map(),
+  is_withdrawn: Bool = false,
+}
+
+pub data Notebook {
+  min_volume: Int = 100,
+  min_distance: Int = 3,
+  tubes: Map<Text, Tube> = Map(),
+  runs: Map<Text, Page> = Map(),
+}
+
+pub fn microliters(hundredths: Int) -> Text {
+  "{hundredths / 100}.{(hundredths % 100).zero_pad(2)}"
+}
+
+// All of the tags here have a single index, of one length.
+fn differences(one: Str, other: Str) -> Int {
+  var count = 0
+  for at, base in one.bytes {
+    if base != other.bytes[at] { count += 1 }
+  }
+
+  count
+}
+
+pub fn Notebook.allows(self, volumes: Map<Text, Int>) -> Bool {
+  for name, volume in volumes {
+    tube = @tubes.get(name) else return false
+    if volume < @min_volume or volume > tube.left { return false }
+  }
+
+  volumes.all(
+    (one, _) => volumes.all(
+      (other, _) => one == other or differences(@tubes[one].tag, @tubes[other].tag) >= @min_distance
+    )
+  )
+}
+
+pub fn Notebook.is_in_sequencer(self, name: Str) -> Bool {
+  @runs.any(
+    (_, page) => page.volumes.has(name) and page.usable.is_empty() and not page.is_withdrawn
+  )
+}
+
+pub fn Notebook.list(edit self, name: Str, tube: Tube) -> Bool {
+  if @tubes.has(name) { return false }
+  @tubes[name] = tube
+  true
+}
+
+pub fn Notebook.reprep(edit self, name: Str, preparation: Int, tag: Str, left: Int) -> Bool {
+  was = @tubes.get(name) else return false
+  if preparation != was.preparation + 1 { return false }
+  @tubes[name] = Tube { ..was, preparation, tag, left }
+  true
+}
+
+pub fn Notebook.mix(edit self, run: Str, volumes: Map<Text, Int>) -> Bool {
+  if @runs.has(run) or not @allows(volumes) { return false }
+  for name, volume in volumes { @tubes[name].left -= volume }
+  @runs[run] = Page { volumes }
+  true
+}
+
+pub fn Notebook.count(edit self, run: Str, usable: Map<Text, Int>) -> Bool {
+  page = @runs.get(run) else return false
+  if not page.usable.is_empty() { return false }
+  if usable.keys().sorted() != page.volumes.keys().sorted() { return false }
+  for name, reads in usable { @tubes[name].usable += reads }
+  @runs[run] = Page { volumes: page.volumes, usable }
+  true
+}
+
+pub fn Notebook.mix_and_count(
+  edit self,
+  run: Str,
+  volumes: Map<Text, Int>,
+  usable: Map<Text, Int>,
+) -> Bool {
+  if @runs.get(run) is some(page) { return page.volumes == volumes and @count(run, usable) }
+  @mix(run, volumes) and @count(run, usable)
+}
+
+pub fn Notebook.withdraw(edit self, run: Str) -> Bool {
+  page = @runs.get(run) else return false
+  if page.is_withdrawn { return false }
+  for name, reads in page.usable { @tubes[name].usable -= reads }
+  @runs[run] = Page { volumes: page.volumes, is_withdrawn: true }
+  true
+}
