@@ -99,6 +99,24 @@ test "--state chooses the project" with scenarios {
   })
 }
 
+test "every command keeps to the project that --state names" with scenarios {
+  with_project(() => {
+    before = read_file("topup.json")
+    expect run_command("--state b.json samples more.csv") == CommandResult {
+      exit_code: 2,
+      stderr: "topup: b.json doesn't exist. Start a project with `topup init`\n",
+    }
+
+    _ = output_of("--state b.json init --run-reads 4000000")
+    expect output_of("--state b.json plan") == "No samples yet.\n"
+    expect output_of("--state b.json plan --csv") == "pool,sample,volume_ul\n"
+    _ = output_of("--state b.json samples samples.csv")
+    _ = output_of("--state b.json add run0 run1.csv")
+    _ = output_of("--state b.json {each(Step.all).arguments}")
+    expect read_file("topup.json") == before
+  })
+}
+
 test "damaged records are reported and never overwritten" with scenarios {
   with_project(() => {
     write_file("topup.json", `{"settings":`)
@@ -213,6 +231,36 @@ test "adding a run prints the next pool and what to prepare afresh" with scenari
   })
 }
 
+test "the plan says why each library is given up on, and which need several runs" with scenarios {
+  with_project(() => {
+    write_file("s.csv", "sample,tag,volume_ul,target_reads\nfir,ACACAC,20,9000000")
+    write_file(
+      "c.csv",
+      """
+        sample,volume_ul,reads,duplicates,usable_reads
+        oak,19.5,900000,0,900000
+        ash,1,5000,0,0
+        elm,1,1000,0,1000
+        fir,1,2000000,0,2000000
+        yew,1,1000000,0,1000000
+        """,
+    )
+    _ = output_of("samples s.csv")
+    expect output_of("add run1 c.csv").ends_with("""
+      fir     ACACAC        1.00      18.00  7,000,000  100.0%
+
+      Will need more than one run: fir
+
+      Prepare afresh:
+      sample   short by  why
+      oak       100,000  less than the pipette's minimum is left
+      ash     1,000,000  it gave no usable reads
+      elm       999,000  what's left in the tube is too little for its yield
+
+      """)
+  })
+}
+
 test "samples that are out being sequenced aren't pooled again" with scenarios {
   with_project(() => {
     _ = output_of("mix run1 run1.csv")
@@ -279,6 +327,30 @@ test "set changes only the settings that it names, and the plan follows" with sc
 
       """
     expect output_of("plan --csv").ends_with("1,yew,2.50\n1,fir,2.50\n")
+  })
+}
+
+test "init saves the settings given, and set keeps each one that it doesn't name" with scenarios {
+  (option, was, now) = each(
+    ("--run-reads 900", "700 reads", "900 reads"),
+    ("--min-distance 4", "5 positions", "4 positions"),
+    ("--min-volume 0.5", "2.50 µl", "0.50 µl"),
+    ("--max-duplicates 30", "80%", "30%"),
+  )
+
+  chosen = """
+    A run gives 700 reads.
+    Tags in a pool differ in at least 5 positions.
+    The pipette's minimum is 2.50 µl.
+    A library is exhausted once over 80% of its next reads would be duplicates.
+
+    """
+
+  scenarios.run(main, autostart: false, () => {
+    _ = output_of("init --run-reads 700 --min-distance 5 --min-volume 2.5 --max-duplicates 80")
+    expect output_of("status").starts_with(chosen)
+    _ = output_of("set {option}")
+    expect output_of("status").starts_with(chosen.replace(was, now))
   })
 }
 

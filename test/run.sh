@@ -34,3 +34,11 @@ expect_text err 'no such file or folder'
 
 expect_exit 0 "$PROGRAM" --help
 expect_text out usage
+
+# A change whose report can't be printed is still saved, and the exit code says so.
+if [ -w /dev/full ]; then
+  printf 'sample,volume_ul\noak,2\n' > pool.csv
+  expect_exit 3 sh -c '"$PROGRAM" mix run1 pool.csv > /dev/full'
+  expect_exit 0 "$PROGRAM" status
+  expect_text out 'wait for run1'
+fi
