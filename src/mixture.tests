@@ -28,3 +28,12 @@ test "a strong library at the minimum can crowd out a weak one" {
 test "a tube that holds just the minimum gives all of it" {
   expect mix([wants(500.0, 3.0, left: 1)], usual_settings).volumes == [1]
 }
+
+test "the ratios are kept when a whole tube is used" {
+  ingredients = [wants(1.0, 100.0), wants(2000.0, 100.0), wants(7500.0, 100.0)]
+  expect mix(ingredients, usual_settings).volumes == [1, 5.33, 20]
+}
+
+test "a volume is rounded to the nearest hundredth" {
+  expect mix([wants(3000.0, 500.0), wants(5000.0, 500.0)], usual_settings).volumes == [1, 1.67]
+}

@@ -41,6 +41,10 @@ test "a sample that needs more than a run gets a whole one" {
   expect make_plan(ledger).oversized == ["big"]
 }
 
+test "a sample that needs exactly one run isn't said to need more" {
+  expect make_plan(four_samples(target: 10_000)).oversized.is_empty()
+}
+
 type Base = a | c | g | t
 type Strength = Int where 0 <= it <= 40
 type Hundredths = Int where 0 <= it <= 3000

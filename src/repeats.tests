@@ -21,6 +21,12 @@ test "half of the next reads repeat once about 28% of those so far did" {
 
 test "a few duplicates in a shallow run don't put the target out of reach" {
   expect seen(10_000, 200).reads_needed(5_000_000, 50) == 10_000_000.0
+  expect seen(10_000, 200).reads_needed(5_000_000, 75) == 20_000_000.0
+}
+
+test "the last unread molecules are planned for at no worse than the limit on duplicates" {
+  // About 1,350 are unread, so by the curve, finding 1,300 of them would take some 7,000 reads.
+  expect seen(1000, 200).reads_needed(1300, 50) == 2600.0
 }
 
 test "one duplicate in a huge run changes next to nothing" {

@@ -1,5 +1,6 @@
-import ./fixtures { four_samples, is_near, sequence }
-import ./ledger { Counts }
+import ./fixtures { four_samples, is_near, library, sequence, usual_settings }
+import ./ledger { Counts, Settings }
+import ./units { Reads }
 
 fn standing_of(ledger: Ledger, name: Name) -> Standing { standing(ledger, Forecast(ledger), name) }
 
@@ -43,6 +44,53 @@ test "a library is too weak if its whole tube can't keep up with a typical one's
     ("c", 1, 1000 * depth),
   ])
   expect standing_of(ledger, "d") is :top_up(_)
+}
+
+fn counts_of(reads: Reads, usable: Reads) -> Counts { Counts { reads, duplicates: 0, usable } }
+
+// Sequences 1 µl each of b and of two typical libraries, which leaves 19 µl in each tube.
+fn beside_typical(b: Counts, typical: Counts, target: PositiveReads = 10_000_000) -> Ledger {
+  var ledger = four_samples(target)
+  ledger.mix("run", Map.of_pairs([("a", 1), ("b", 1), ("c", 1)]))
+  ledger.add_counts("run", Map.of_pairs([("a", typical), ("b", b), ("c", typical)]))
+  ledger
+}
+
+fn is_b_too_weak(ledger: Ledger) -> Bool { standing_of(ledger, "b") is :prepare_afresh(:too_weak) }
+
+test "weakness goes by usable reads, both the library's own and a typical one's" {
+  // The line is at 1/19 of a typical library's usable reads.
+  expect is_b_too_weak(beside_typical(counts_of(104, 52), counts_of(1000, 1000)))
+  expect not is_b_too_weak(beside_typical(counts_of(106, 53), counts_of(1000, 1000)))
+  expect is_b_too_weak(beside_typical(counts_of(26, 26), counts_of(1000, 500)))
+  expect not is_b_too_weak(beside_typical(counts_of(27, 27), counts_of(1000, 500)))
+}
+
+test "a pipette with twice the minimum needs a library that's twice as strong" {
+  (reads, is_weak) = each((105, true), (106, false))
+  var ledger = beside_typical(counts_of(reads, reads), counts_of(1000, 1000))
+  ledger.change_settings(Settings { ..usual_settings, min_volume: 2 })
+  expect is_b_too_weak(ledger) == is_weak
+}
+
+test "a library that's halfway to its target can be half as strong" {
+  (typical, is_weak) = each((3700, false), (3900, true))
+  ledger = beside_typical(counts_of(100, 100), counts_of(typical, typical), target: 200)
+  expect is_b_too_weak(ledger) == is_weak
+}
+
+test "what a sample needs follows the limit on duplicates" {
+  shallow = Counts { reads: 10_000, duplicates: 200, usable: 9800 }
+  var ledger = beside_typical(shallow, shallow, target: 5_009_800)
+  ledger.change_settings(Settings { ..usual_settings, max_duplicates: 75 })
+  expect standing_of(ledger, "b") is :top_up(need) and need.reads == 20_000_000.0
+}
+
+test "a fresh library only has to give the reads that are still missing" {
+  var ledger = four_samples()
+  sequence(edit ledger, "run", [("a", 1, 400)])
+  ledger.prepare_afresh("a", 2, library("AAAA", 20))
+  expect standing_of(ledger, "a") is :top_up(need) and need.reads == 600.0
 }
 
 test "duplicates are added up over a library's runs" {

@@ -1,4 +1,4 @@
-import ./fixtures { four_samples, is_near, sequence }
+import ./fixtures { four_samples, is_near, library, sequence }
 
 test "after one run, a yield is the reads over the volume" {
   var ledger = four_samples()
@@ -14,6 +14,18 @@ test "a weak library doesn't look stronger for having a run to itself" {
   sequence(edit ledger, "second", [("b", 1, 1000)])
   yields = learn(ledger)
   expect is_near(yields["a"] / yields["b"], 9.0)
+
+  // The three microliters gave 2,000 reads between them.
+  expect is_near(yields["a"] + 2.0 * yields["b"], 2000.0)
+}
+
+test "a fresh library's yield owes nothing to the one that it replaced" {
+  var ledger = four_samples()
+  sequence(edit ledger, "first", [("a", 1, 900), ("b", 1, 100)])
+  ledger.prepare_afresh("b", 2, library("CCCC", 20))
+  sequence(edit ledger, "second", [("a", 1, 250), ("b", 1, 750)])
+  yields = learn(ledger)
+  expect is_near(yields["b"] / yields["a"], 3.0)
 }
 
 test "a withdrawn run and one that read nothing teach nothing" {
