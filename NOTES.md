@@ -17,9 +17,10 @@
 2. I'm never told to pipette less than the pipette's minimum, or more than is left in the tube.
 3. Withdrawing a run removes exactly its reads, and never gives back the liquid that it used.
 4. A run's reads are counted once, and its liquid is taken from the tubes once.
-5. No unfinished sample is forgotten: it's in one pool, waiting for a run, or listed to prepare
-   afresh.
+5. No unfinished sample is forgotten: it's in one pool, waiting for a run that's still out, or
+   listed to prepare afresh for a fault that its library has.
 6. A command that's refused or interrupted leaves my records whole, and two at once lose nothing.
+7. The printed plan and `plan --csv` give me the same pools, with the same numbers and volumes.
 
 ## Other rules
 - Yields allow for each run's depth, through the libraries that runs share. Runs that share none are
@@ -40,5 +41,6 @@
   the duplicates of later runs; to do that, withdraw those and add them again.
 - Liquid comes from the library that a sample has when the pool is recorded, so record an older
   library's pools before `reprep`.
-- Names are case-sensitive. Volumes have at most two decimal places and go up to 1,000,000 µl, and
-  counts go up to a trillion.
+- Names are compared exactly, so two that differ only in case or by an invisible character are
+  different samples.
+- Volumes have at most two decimal places and go up to 1,000,000 µl, and counts go up to a trillion.

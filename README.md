@@ -54,21 +54,47 @@ It exits with 1 if it refuses your data, which changes nothing; with 2 for a wro
 a file that can't be read or saved; and with 3 if it did the work but couldn't print.
 
 ## What's proved
-- In every plan and every pool that's accepted, any two tags differ in at least the required number
-  of positions, and no volume is below the pipette's minimum or above what's left in the tube.
-- A plan lists each sample exactly once: in one pool, waiting, to prepare afresh or finished. It's
-  listed as finished if and only if its usable reads have reached its target.
-- Recording a pool takes exactly its volumes from the tubes, and adding counts raises each total by
-  exactly its usable reads. No run takes its liquid twice, and one that's been counted can't be
-  counted again until it's withdrawn.
-- Withdrawing a run lowers each total by exactly what that run gave it, and changes no tube and no
-  other run.
+The proofs start from the values that were read from your files. They say what a command does if it
+runs to its end, and not that it can't crash.
+
+**Of every plan**
+- Any two tags in a pool differ in at least the required number of positions, and no volume is below
+  the pipette's minimum or above what's left in the tube.
+- Each sample is listed exactly once. It's finished if and only if its usable reads have reached its
+  target. If it isn't finished, it waits if and only if it's in a pool that has no counts yet and
+  hasn't been withdrawn.
+- Any other sample is pooled, unless its library has a fault, and then it's listed with a fault that
+  it has: less than the pipette's minimum is left, or it has been sequenced and gave no usable reads,
+  is exhausted or is too weak. Whether it's exhausted or too weak is an estimate that's only tested,
+  except that a library with no duplicates is never called exhausted.
+- `plan --csv` has one line for each of the plan's portions, with its pool's number, its sample and
+  its volume, and no others. The printed plan has a table for each pool under the same number, made
+  from one row for each portion, with its sample, its tag, its volume and what that leaves.
+
+**Of each change to the records**
+- A new pool, from `mix` or from `add`, is accepted if and only if its samples are known and it keeps
+  those rules about tags and volumes. It's recorded with just the volumes given, and takes exactly
+  those from the tubes. A run that's on record never takes liquid again.
+- Counts are accepted if and only if they're for just the samples of a recorded pool that's waiting
+  or withdrawn. They raise each total by exactly their usable reads, and change no tube.
+- Withdrawing a run marks it withdrawn, lowers each total by exactly what it gave, and changes no
+  tube. None of these three changes another run, or any tag, target or preparation.
+- Adding a sample or a fresh library changes no other sample and no run.
+
+**Of whatever any command saves,** compared with the records that it read
+- Every pool stays on record with its volumes, and a new one keeps the rules about tags and volumes.
+- No sample is dropped. Until it's prepared afresh, it keeps its tag, its tube never gains liquid,
+  and the tube loses just what the pools on record gain.
 
 ## What's only tested
-- The estimates: yields, the forecast of duplicates, which libraries to give up on, and that the
-  volumes finish the samples and fit in a run. They're tested on worked examples and a simulated
-  sequencer, and not on a real lab's data.
-- Reading the files, passing their values to the proved code, and printing the results.
+- The estimates: yields, the forecast of duplicates, whether a library is exhausted or too weak, and
+  that the volumes finish the samples and fit in a run. They're tested on worked examples and a
+  simulated sequencer, and not on a real lab's data.
+- Reading your files, and that each command makes the right change with their values and prints the
+  plan for the right records. So are the layout of the tables, how a tag is spelled, and the rest of
+  what's printed, including `status`. Generated sessions of the whole command are compared with a
+  plain model for these, and there each planned pool that's tried has to be accepted by `mix`.
+- That the records read back as they were saved, and that `init` never overwrites them.
 - That a refusal, a crash or a full disk leaves the records whole, and that two commands at once lose
   nothing.
 - Size: 10,000 samples take about a second or less for each command.
