@@ -397,22 +397,43 @@ test "whatever fails, the records are the old ones or the new ones" with scenari
 
 type Plant = oak | ash | elm | yew | fir
 type RunName = first | second | third
-type Dose = Int where 1 <= it <= 600
-type Fill = Int where 0 <= it <= 1500
 type Hundreds = Int where 0 <= it <= 30
 type Positions = Int where 1 <= it <= 4
 
-// Some pair is at each distance from 1 to 4.
-table Index | bases: Str {
-  a         | "AAAA"
-  c         | "CCCC"
-  g         | "GGGG"
-  t         | "TTTT"
-  near_a    | "AAAC"
-  half      | "GGTT"
+// Amounts come from short lists, so that most pools are accepted and many land just on a limit.
+table Dose | hundredths: Int {
+  usual    | 100
+  more     | 101
+  double   | 200
+  large    | 550
+  short    | 99
 }
 
-data Stock { index: Index, fill: Fill, target: Hundreds }
+table Fill   | hundredths: Int {
+  full       | 2000
+  half       | 1000
+  low        | 550
+  last_drops | 200
+  empty      | 0
+}
+
+// Each plant's own tag is 4 from the others, except that fir's is 1 from oak's and 3 from ash's.
+const own_tags: List<Text> = ["AAAA", "CCCC", "GGGG", "TTTT", "AAAC"]
+
+type TagChoice = own | neighbors | half_way
+
+data Stock { tag: TagChoice, fill: Fill, target: Hundreds }
+
+fn Stock.tube(self, plant: Plant) -> Tube {
+  tag = match @tag {
+    :own => own_tags[Int(plant)]
+    :neighbors => own_tags[(Int(plant) + 1) % own_tags.size]
+    :half_way => "GGTT"
+  }
+
+  Tube { tag, left: @fill.hundredths, target: 100 + 200 * @target }
+}
+
 data Reading { usable: Hundreds, duplicates: Hundreds }
 
 // Both lists of a run have an item for each Plant.
@@ -429,8 +450,6 @@ type Action =
   | mix_and_count(RunName, Doses, Readings)
   | withdraw(RunName)
 
-type Actions = List<Action> where it.size <= 12
-
 // Runs a command on a file of these rows, and expects it to be accepted or else to change nothing.
 fn expect_verdict(is_accepted: Bool, command: Str, header: Str, rows: [Text]) {
   write_file("in.csv", "{header}\n{rows.join("\n")}")
@@ -440,7 +459,7 @@ fn expect_verdict(is_accepted: Bool, command: Str, header: Str, rows: [Text]) {
 fn volumes_of(doses: Doses) -> Map<Text, Int> {
   var volumes = Map<Text, Int>()
   for plant in Plant.all {
-    if doses[Int(plant)] is some(dose) { volumes[plant.name] = dose }
+    if doses[Int(plant)] is some(dose) { volumes[plant.name] = dose.hundredths }
   }
 
   if volumes.is_empty() { volumes["oak"] = 100 }
@@ -480,7 +499,7 @@ fn add_run(
 fn carry_out(edit book: Notebook, action: Action) {
   match action {
     :list(plant, stock) => {
-      tube = Tube { tag: stock.index.bases, left: stock.fill, target: 100 * max(stock.target, 1) }
+      tube = stock.tube(plant)
       expect_verdict(
         book.list(plant.name, tube),
         "samples in.csv",
@@ -488,13 +507,17 @@ fn carry_out(edit book: Notebook, action: Action) {
         ["{plant},{tube.tag},{microliters(tube.left)},{tube.target}"],
       )
     }
-    :reprep(plant, preparation, stock) => expect_verdict(
-      book.reprep(plant.name, preparation, stock.index.bases, stock.fill),
-      "reprep in.csv",
-      "sample,preparation,tag,volume_ul",
-      ["{plant},{preparation},{stock.index.bases},{microliters(stock.fill)}"],
-    )
-    :set(min_volume, min_distance) => {
+    :reprep(plant, preparation, stock) => {
+      tube = stock.tube(plant)
+      expect_verdict(
+        book.reprep(plant.name, preparation, tube.tag, tube.left),
+        "reprep in.csv",
+        "sample,preparation,tag,volume_ul",
+        ["{plant},{preparation},{tube.tag},{microliters(tube.left)}"],
+      )
+    }
+    :set(dose, min_distance) => {
+      min_volume = dose.hundredths
       _ = output_of("set --min-volume {microliters(min_volume)} --min-distance {min_distance}")
       book = Notebook { ..book, min_volume, min_distance }
     }
@@ -595,7 +618,7 @@ fn check_printouts(book: Notebook) {
 
 test "whatever the lab does, the printouts agree with its notebook and keep the rules" (
   stocks: [Stock; 4],
-  actions: Actions,
+  actions: [Action; 30],
 ) with scenarios {
   scenarios.run(main, autostart: false, () => {
     var book = Notebook {}
