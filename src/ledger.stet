@@ -190,6 +190,7 @@ spec fn are_apart(samples: Map<Name, Sample>, names: [Name], required: Int) -> B
   }
 }
 
+// Comparing each tag with those before it covers every pair, since distance is symmetric.
 proof fn apart_in_any_order(
   samples: Map<Name, Sample>,
   volumes: Map<Name, PositiveVolume>,
@@ -208,7 +209,7 @@ proof fn apart_in_any_order(
   }
 }
 
-pub spec fn keeps_pool_rules(ledger: Ledger, volumes: Map<Name, PositiveVolume>) -> Bool {
+spec fn keeps_pool_rules(ledger: Ledger, volumes: Map<Name, PositiveVolume>) -> Bool {
   are_available(ledger.samples, volumes, ledger.settings.min_volume)
     and are_apart(ledger.samples, volumes.keys(), ledger.settings.min_distance)
 }
