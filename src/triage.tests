@@ -79,6 +79,15 @@ test "a library that's halfway to its target can be half as strong" {
   expect is_b_too_weak(ledger) == is_weak
 }
 
+test "libraries that performed alike aren't too weak beside each other" {
+  alike = Counts { reads: 10_000, duplicates: 200, usable: 9800 }
+  var ledger = four_samples(target: 5_000_000, left: 2.5)
+  names: List<Name> = ["a", "b", "c", "d"]
+  ledger.mix("run", Map.of(names, name => (name, 1)))
+  ledger.add_counts("run", Map.of(names, name => (name, alike)))
+  expect standing_of(ledger, "b") is :top_up(_)
+}
+
 test "what a sample needs follows the limit on duplicates" {
   shallow = Counts { reads: 10_000, duplicates: 200, usable: 9800 }
   var ledger = beside_typical(shallow, shallow, target: 5_009_800)
