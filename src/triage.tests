@@ -1,6 +1,6 @@
 import ./fixtures { four_samples, is_near, library, sequence, usual_settings }
 import ./ledger { Counts, Settings }
-import ./units { Reads }
+import ./units { Microliters, Reads }
 
 fn standing_of(ledger: Ledger, name: Name) -> Standing { standing(ledger, Forecast(ledger), name) }
 
@@ -86,6 +86,38 @@ test "libraries that performed alike aren't too weak beside each other" {
   ledger.mix("run", Map.of(names, name => (name, 1)))
   ledger.add_counts("run", Map.of(names, name => (name, alike)))
   expect standing_of(ledger, "b") is :top_up(_)
+}
+
+type Thousands = Int where 1 <= it <= 50
+type Loss = Int where 0 <= it <= 25
+type Spare = Int where 0 <= it <= 150
+
+// How 1 µl of a library did. Its losses are percentages of its reads.
+data Trial { reads: Thousands, duplicates: Loss, filtered: Loss }
+
+fn Trial.counts(self) -> Counts {
+  Counts {
+    reads: 1000 * @reads,
+    duplicates: 10 * @reads * @duplicates,
+    usable: 10 * @reads * (100 - @duplicates - @filtered),
+  }
+}
+
+test "a library that did as well as most isn't too weak while it can be pipetted" (
+  trials: [Trial; 4],
+  spare: Spare,
+  target: Thousands,
+) {
+  names: List<Name> = ["a", "b", "c", "d"]
+  counts = Map.of_pairs(List.filled_by(4, at => (names[at], trials[at].counts())))
+  var ledger = four_samples(100_000 * target, left: Microliters.units(200 + spare))
+  ledger.mix("run", Map.of(names, name => (name, 1)))
+  ledger.add_counts("run", counts)
+  for name, own in counts {
+    if counts.count((_, other) => other.usable > own.usable) <= 1 {
+      expect standing_of(ledger, name) is :top_up(_)
+    }
+  }
 }
 
 test "what a sample needs follows the limit on duplicates" {
