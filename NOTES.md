@@ -29,7 +29,8 @@
   that read nothing at all doesn't count as having sequenced it.
 - A library is to be prepared afresh if less than the pipette's minimum is left, if it gave no usable
   reads, if it's exhausted, or if it's too weak. Too weak means that its whole tube would fall short
-  in a pool where a median library reached the same target from the pipette's minimum.
+  in a pool where a median library reached the same target from the pipette's minimum. Both are
+  judged by their usable reads per µl so far.
 - A sample in a pool that has no counts yet isn't pooled again until that run is added or withdrawn.
 - The neediest samples are placed first, each in the first pool with room, so the number of pools
   isn't always the least possible. A sample that needs more than a run gets a whole one.

@@ -42,6 +42,8 @@ pub fn history(ledger: Ledger, name: Name) -> History {
   total
 }
 
+pub fn History.usable_share(self) -> F64 { F64(@usable) / F64(@reads) }
+
 // The share of the very next reads that would be duplicates. It's well above the share so far,
 // which includes the early reads that had nothing to repeat.
 pub fn History.next_duplicate_share(self) -> F64 { 1.0 - (-@coverage()).exp() }

@@ -30,7 +30,7 @@ pub fn Forecast.new(ledger: Ledger) -> Forecast {
     if history.usable == 0 { continue }
 
     all_reads.push(reads_per_ul)
-    usable_reads.push(reads_per_ul * F64(history.usable) / F64(history.reads))
+    usable_reads.push(reads_per_ul * history.usable_share())
   }
 
   Forecast {
@@ -67,12 +67,14 @@ pub spec fn is_faultless(ledger: Ledger, forecast: Forecast, name: Name) -> Bool
 
 // Picture a pool in which a typical library would reach this target from the pipette's minimum.
 // If the whole tube falls short even there, it could only be finished by wasting a run on it.
+// Both libraries are judged by their usable reads so far. Counting the duplicates to come against
+// just this one would make it look weaker than its equals.
 fn Forecast.is_too_weak(self, ledger: Ledger, name: Name, history: History) -> Bool {
   sample = ledger.samples[name]
-  shortfall = PositiveReads.of(sample.target - ledger.usable_reads(name)) else return false
-  reads = history.reads_needed(shortfall, ledger.settings.max_duplicates)
+  shortfall = sample.target - ledger.usable_reads(name)
+  usable_yield = @yields[name] * history.usable_share()
   depth = F64(sample.target) / (F64(ledger.settings.min_volume) * @typical_usable_yield)
-  F64(sample.library.left) * @yields[name] * depth < reads
+  F64(sample.library.left) * usable_yield * depth < F64(shortfall)
 }
 
 pub fn standing(ledger: Ledger, forecast: Forecast, name: Name) -> Standing {
