@@ -38,6 +38,32 @@ test "a withdrawn run and one that read nothing teach nothing" {
   expect learn(ledger) == before
 }
 
+test "deep runs don't drown out the shallow one that compared their libraries" {
+  var ledger = four_samples()
+  sequence(edit ledger, "trial", [("a", 1, 10_000), ("b", 1, 1000)])
+  sequence(edit ledger, "first", [("a", 1, 80_000_000)])
+  sequence(edit ledger, "second", [("b", 1, 80_000_000)])
+  yields = learn(ledger)
+  expect is_near(yields["a"] / yields["b"], 10.0)
+}
+
+test "topping up one plate doesn't make it look stronger than another" {
+  var ledger = four_samples()
+  sequence(edit ledger, "plate 1", [("a", 1, 900), ("b", 1, 100)])
+  sequence(edit ledger, "plate 2", [("c", 1, 900), ("d", 1, 100)])
+  sequence(edit ledger, "top-up", [("b", 1, 1000)])
+  yields = learn(ledger)
+  expect is_near(yields["a"], yields["c"]) and is_near(yields["b"], yields["d"])
+}
+
+test "a library that dropped out of one run doesn't make its next pool look weak" {
+  var ledger = four_samples()
+  sequence(edit ledger, "first", [("a", 1, 1000), ("b", 1, 0)])
+  sequence(edit ledger, "second", [("b", 1, 1000), ("c", 1, 1000), ("d", 1, 1000)])
+  yields = learn(ledger)
+  expect is_near(yields["c"], yields["a"])
+}
+
 type Factor = Int where 1 <= it <= 9
 
 test "the true ratios are found when runs only overlap in a chain" (
