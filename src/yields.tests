@@ -1,4 +1,5 @@
 import ./fixtures { four_samples, is_near, library, sequence }
+import ./units { PositiveVolume, Reads }
 
 test "after one run, a yield is the reads over the volume" {
   var ledger = four_samples()
@@ -83,4 +84,66 @@ test "the true ratios are found when runs only overlap in a chain" (
   for at, name in names {
     expect is_near(yields[name] / yields["a"], F64(strengths[at]) / F64(strengths[0]))
   }
+}
+
+type Digits = Int where 0 <= it <= 8
+type Place = Int where 0 <= it <= 5
+
+// A library that drops out is on record as pipetted, but gives no reads.
+data Part { place: Place, volume: Factor, luck: Factor }
+
+fn Part.drops_out(self) -> Bool { @luck == 9 }
+
+type Parts = List<Part> where it.size <= 4
+data Pooled { depth: Digits, parts: Parts }
+
+test "whichever libraries share runs, and however deep, each yield follows its library's strength" (
+  strengths: [Factor; 6],
+  runs: [Pooled; 5],
+) {
+  names: List<Name> = ["a", "b", "c", "d", "e", "f"]
+  var ledger = four_samples(left: 100)
+  ledger.add_sample("e", 1000, library("ACGT", 100))
+  ledger.add_sample("f", 1000, library("CATG", 100))
+
+  // Libraries are in one group if a chain of runs has read them side by side.
+  var groups = List.filled_by(6, place => place), read = Set<Int>(), dropped = Set<Int>()
+  var volumes = List.filled(6, 0), total_reads = 0
+  for at, run in runs {
+    parts = Map.of(run.parts, part => (part.place, part)).values()
+    good = parts.filter(part => not part.drops_out())
+    rows: List<(Name, PositiveVolume, Reads)> = parts.map(
+      part => (
+        names[part.place],
+        PositiveVolume(part.volume),
+        Reads(
+          if part.drops_out() { 0 } else { part.volume * strengths[part.place] * 10.pow(run.depth) }
+        ),
+      )
+    )
+    sequence(edit ledger, "run {at}", rows)
+    if good.is_empty() { continue }
+
+    joined = good.map(part => groups[part.place])
+    groups = groups.map(group => if joined.has(group) { joined[0] } else { group })
+    total_reads += rows.sum(row => row.2)
+    for part in parts {
+      volumes[part.place] += part.volume
+      if part.drops_out() { dropped.add(part.place) } else { read.add(part.place) }
+    }
+  }
+
+  // Groups are equally strong on average, so all yields are in one proportion to these.
+  yields = learn(ledger)
+  proportions = read.difference(dropped).keys().map(place => {
+    peers = read.keys().filter(peer => groups[peer] == groups[place])
+    average = F64(peers.sum(peer => strengths[peer])) / F64(peers.size)
+    yields[names[place]] / (F64(strengths[place]) / average)
+  })
+
+  expect proportions.all(each => is_near(each, proportions[0]))
+
+  // In an average run, the liquid that was used would give the reads that were seen.
+  explained = read.keys().sum(place => F64(volumes[place]) * yields[names[place]])
+  expect is_near(explained, F64(total_reads))
 }
