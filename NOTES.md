@@ -23,8 +23,9 @@
 7. The printed plan and `plan --csv` give me the same pools, with the same numbers and volumes.
 
 ## Other rules
-- Yields allow for each run's depth, through the libraries that runs share. Runs that share none are
-  taken to hold equally strong libraries on average. `status` shows reads per µl in an average run.
+- Yields allow for each run's depth, through the libraries that runs share. Groups of libraries that
+  no run ties together are taken to be equally strong on average. A count of 0 lowers that library's
+  yield and no other's. `status` shows reads per µl in an average run.
 - A library that hasn't been sequenced is planned as if it had the median yield and no losses. A run
   that read nothing at all doesn't count as having sequenced it.
 - A library is to be prepared afresh if less than the pipette's minimum is left, if it gave no usable

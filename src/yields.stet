@@ -3,12 +3,11 @@
 // A sequencer gives about the same number of reads whatever is in the pool, so a weak library looks
 // strong when it's run among few others, and reads per microliter can't just be averaged over runs.
 // Instead we fit `reads = volume * the library's yield * the run's depth`. Libraries that were in
-// several runs tie those runs together. Where none do, the pools are taken to be alike on average.
+// several runs tie those runs together. Groups of libraries that no run ties together are taken to
+// be alike on average.
 import ./ledger { Ledger, Run }
+import ./levels { Level, Measurement }
 import ./units { Name }
-
-const max_rounds = 2000
-const settled_change = 1e-9
 
 // One library in one run. Both are numbered from 0.
 data Observation { library: Size, run: Size, volume: F64, reads: F64 }
@@ -72,40 +71,44 @@ pub fn learn(ledger: Ledger) -> Map<Name, F64> {
   yields
 }
 
-// Finds the best depths for the yields so far, then the best yields for those depths, and so on.
+// A library's yield is its reads over its volumes, each weighted by its run's depth.
 fn fit(observations: [Observation], library_count: Size, run_count: Size) -> List<F64> {
-  var yields = List.filled(library_count, 1.0)
-  for _ in 0..max_rounds {
-    depths = reads_per_unit(observations, run_count, seen => seen.run, seen => yields[seen.library])
-    next =
-      reads_per_unit(observations, library_count, seen => seen.library, seen => depths[seen.run])
-    is_settled = every at in 0..library_count {
-      (next[at] - yields[at]).abs() <= settled_change * next[at]
-    }
-
-    yields = next
-    if is_settled { break }
+  depths = fit_depths(observations, library_count, run_count)
+  var reads = List.filled(library_count, 0.0), volumes = List.filled(library_count, 0.0)
+  for seen in observations {
+    reads[seen.library] += seen.reads
+    volumes[seen.library] += seen.volume * depths[seen.run]
   }
+
+  yields = List.filled_by(library_count, library => reads[library] / volumes[library])
 
   // The fit only fixes the ratios between yields, so scale them to add up to the reads that we saw.
   explained = observations.sum(seen => seen.volume * yields[seen.library])
-  total = observations.sum(seen => seen.reads)
+  total = reads.sum()
   yields.map(each => each * total / explained)
 }
 
-// Divides each group's reads by its weighted volume.
-fn reads_per_unit(
-  observations: [Observation],
-  group_count: Size,
-  group_of: fn(Observation) -> Size,
-  weight_of: fn(Observation) -> F64,
-) -> List<F64> {
-  var reads = List.filled(group_count, 0.0), units = List.filled(group_count, 0.0)
-  for seen in observations {
-    group = group_of(seen)
-    reads[group] += seen.reads
-    units[group] += seen.volume * weight_of(seen)
+// Returns the reads that a microliter of an average library would have given in each run.
+fn fit_depths(observations: [Observation], library_count: Size, run_count: Size) -> List<F64> {
+  // On a log scale, reads per microliter are the gap between a library's level and a run's. Larger
+  // counts are more precise, and a count of 0 gives no ratio at all.
+  measurements = observations.filter(seen => seen.reads > 0.0).map(seen => Measurement {
+    point: run_count + seen.library,
+    earlier: seen.run,
+    gap: (seen.reads / seen.volume).ln(),
+    weight: seen.reads,
+  })
+
+  fitted = levels.fit(run_count + library_count, measurements)
+  var strengths = List.filled(fitted.size, 0.0), sizes = List.filled(fitted.size, 0.0)
+  for library in fitted[run_count..] {
+    strengths[library.group] += factor(library)
+    sizes[library.group] += 1.0
   }
 
-  List.filled_by(group_count, group => reads[group] / units[group])
+  fitted[..run_count].map(run => strengths[run.group] / sizes[run.group] / factor(run))
 }
+
+// No real libraries differ this much, but counts that say so mustn't overflow and spoil every
+// yield.
+fn factor(level: Level) -> F64 { level.value.clamp(-200.0, 200.0).exp() }

@@ -65,6 +65,18 @@ test "a library that dropped out of one run doesn't make its next pool look weak
   expect is_near(yields["c"], yields["a"])
 }
 
+test "a chain of impossible counts still gives yields that can be planned with" {
+  (old_reads, new_reads) = each((1, 1_000_000_000_000), (1_000_000_000_000, 1))
+  var ledger = four_samples()
+  for at in 0..40 {
+    (older, newer, tag) = if at % 2 == 0 { ("a", "b", "CCCC") } else { ("b", "a", "AAAA") }
+    ledger.prepare_afresh(newer, ledger.samples[newer].preparation + 1, library(tag, 20))
+    sequence(edit ledger, "run {at}", [(older, 1, Reads(old_reads)), (newer, 1, Reads(new_reads))])
+  }
+
+  expect learn(ledger).all((_, each) => 0.0 < each < F64.infinity())
+}
+
 type Factor = Int where 1 <= it <= 9
 
 test "the true ratios are found when runs only overlap in a chain" (
