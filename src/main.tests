@@ -285,6 +285,14 @@ test "a plan's pools can be recorded one at a time from its CSV" with scenarios 
   })
 }
 
+test "a row with no pool isn't left out of a sheet that has pools" with scenarios {
+  with_project(() => {
+    write_file("p.csv", "pool,sample,volume_ul\n1,oak,2\n,ash,2\n2,elm,2\n")
+    expect refusal_of("mix run1 p.csv --pool 1")
+      == "p.csv: ash has no pool, though other samples do"
+  })
+}
+
 test "a fresh library keeps its sample's reads, and starts with a clean record" with scenarios {
   with_project(() => {
     _ = output_of("add run1 run1.csv")
