@@ -81,15 +81,30 @@ pub fn write_pools(plan: Plan) -> Text {
 
 // `pool` chooses one pool from a sheet that has several.
 pub fn read_volumes(text: Str, pool: Int?) -> Map<Name, PositiveVolume> {
-  var rows = read_by_sample<VolumeRow>(text, row => row.sample, optional_columns: ["pool"]).values()
-  if pool is some(number) {
-    rows.retain(row => row.pool == number)
-    if rows.is_empty() { fail Problem.no_such_pool(number) }
-  } else if rows.any(row => row.pool != rows[0].pool) {
-    fail Problem.several_pools
+  rows = read_by_sample<VolumeRow>(text, row => row.sample, optional_columns: ["pool"])
+  Map.of(rows_in_pool(rows.values(), pool), row => (row.sample, row.volume_ul))
+}
+
+fn rows_in_pool(rows: [VolumeRow], pool: Int?) -> List<VolumeRow> {
+  // A row is left out only if it says that it's in another pool, and two pools are never merged.
+  claim if succeeds {
+    every row in rows {
+      result.has(row) or (pool is not none and row.pool is not none and row.pool != pool)
+    }
   }
 
-  Map.of(rows, row => (row.sample, row.volume_ul))
+  claim if succeeds {
+    every row in result { rows.has(row) and row.pool == (pool else rows[0].pool) }
+  }
+
+  number = pool else {
+    if rows.any(row => row.pool != rows[0].pool) { fail Problem.several_pools }
+    return copy rows
+  }
+
+  chosen = rows.filter(row => row.pool == number)
+  if chosen.is_empty() { fail Problem.no_such_pool(number) }
+  chosen
 }
 
 data CountRow {
