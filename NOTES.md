@@ -38,6 +38,7 @@
 - Volumes are as small as their ratios allow. They take at most half of a tube, unless the pipette's
   minimum or fitting the pool in one run needs more. Diluting the pool for loading is left to the lab.
 - A tube's `volume_ul` is what can be pipetted from it, so leave out any dead volume.
+- A file for `mix` gives a pool for every row or for none, and lists each sample once.
 - Counts have to cover exactly the samples in their pool. A row such as Undetermined is refused.
 - A withdrawn run can be given new counts, which takes no more liquid. Withdrawing doesn't recount
   the duplicates of later runs; to do that, withdraw those and add them again.

@@ -9,6 +9,7 @@ pub type Problem =
   | no_rows
   | repeated_sample(line: Int, sample: Name)
   | volume_missing(sample: Name)
+  | pool_missing(sample: Name)
   | several_pools
   | no_such_pool(Int)
 
@@ -18,6 +19,7 @@ pub Problem is Shown {
       :no_rows => "it lists no samples"
       :repeated_sample(line, sample) => "line {line}: {sample} is listed twice"
       :volume_missing(sample) => "{sample} has no volume_ul, though other samples do"
+      :pool_missing(sample) => "{sample} has no pool, though other samples do"
       :several_pools => "it has several pools, so choose one with --pool"
       :no_such_pool(number) => "it has no pool {number}"
     }
@@ -95,6 +97,22 @@ fn rows_in_pool(rows: [VolumeRow], pool: Int?) -> List<VolumeRow> {
 
   claim if succeeds {
     every row in result { rows.has(row) and row.pool == (pool else rows[0].pool) }
+  }
+
+  // A sheet is accepted if it's clear which rows are meant.
+  claim if pool is none {
+    succeeds == every row in rows { row.pool == rows[0].pool }
+  }
+
+  claim if pool is not none {
+    succeeds
+      == ((every row in rows { row.pool is not none }) and any row in rows { row.pool == pool })
+  }
+
+  if rows.any(row => row.pool is not none) {
+    for row in rows {
+      if row.pool is none { fail Problem.pool_missing(row.sample) }
+    }
   }
 
   number = pool else {
