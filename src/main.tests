@@ -261,6 +261,25 @@ test "the plan says why each library is given up on, and which need several runs
   })
 }
 
+// A million reads with 25% duplicates come from about 1.65 million molecules.
+test "the plan says so if the reads that a sample needs would mostly be repeats" with scenarios {
+  with_project(() => {
+    write_file("s.csv", "sample,tag,volume_ul,target_reads\nfir,ACACAC,20,2500000")
+    write_file(
+      "c.csv",
+      "sample,volume_ul,reads,duplicates,usable_reads\nfir,1,1000000,250000,750000",
+    )
+    _ = output_of("samples s.csv")
+    expect output_of("add run1 c.csv").ends_with("""
+
+      Pooled, but may run out of new reads:
+      sample   short by  duplicates so far  forecast for the rest
+      fir     1,750,000              25.0%                  77.4%
+
+      """)
+  })
+}
+
 test "samples that are out being sequenced aren't pooled again" with scenarios {
   with_project(() => {
     _ = output_of("mix run1 run1.csv")
