@@ -1,0 +1,43 @@
+import ./fixtures { library, usual_settings }
+import ./ledger { Counts, Percent }
+import ./plan { make_plan }
+import ./units { PositiveReads, Reads }
+
+type Hundredths = Int where 1 <= it <= 150
+
+const molecules = 10_000_000
+
+// How many different molecules this many reads are expected to find.
+fn found_by(reads: F64) -> F64 { F64(molecules) * (1.0 - (-reads / F64(molecules)).exp()) }
+
+// The first run and the shortfall are in hundredths of the library's molecules.
+test "the reads that are planned finish a sample, unless the plan warns that they'd repeat" (
+  first_run: Hundredths,
+  shortfall: Hundredths,
+  max_duplicates: Percent,
+) {
+  reads = Reads(first_run * molecules / 100)
+  usable = Reads(found_by(F64(reads)).to_int_clamped(0, reads))
+  target = PositiveReads(usable + shortfall * molecules / 100)
+  var ledger = Ledger(Settings { ..usual_settings, run_reads: 10_000_000_000, max_duplicates })
+  ledger.add_sample("a", target, library("AAAA", 20))
+  ledger.mix("run", Map.of_pairs([("a", 1)]))
+  ledger.add_counts("run", Map.of_pairs([
+    ("a", Counts { reads, duplicates: reads - usable, usable }),
+  ]))
+
+  plan = make_plan(ledger)
+  limit = F64(max_duplicates) / 100.0
+  [pool] = plan.pools else {
+    expect found_by(F64(reads)) / F64(molecules) > limit - 0.001
+    return
+  }
+
+  found = found_by(F64(reads) + pool.reads)
+  duplicate_share = 1.0 - (found - F64(usable)) / pool.reads
+  if instructions(ledger, plan).contains("may run out of new reads") {
+    expect duplicate_share > limit - 0.001
+  } else {
+    expect duplicate_share < limit + 0.001 and found > 0.999 * F64(target)
+  }
+}
