@@ -20,6 +20,10 @@ Build it with `stet build`, and put tmp/main on your PATH as `topup`. Then, in e
     sample  short by  why
     yew      610,000  85.3% of its next reads would be duplicates
 
+If a library isn't exhausted yet, but most of the reads that it still needs are forecast to be
+duplicates, it's pooled and also listed under "Pooled, but may run out of new reads". Decide whether
+to sequence it or prepare it afresh. A shallow run's optical duplicates can make this a false alarm.
+
 Record a pool when you pipette it, so that the tubes' volumes stay right while it's being sequenced.
 If you pipetted something else, edit the file first.
 

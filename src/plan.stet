@@ -13,12 +13,16 @@ pub data Pool { portions: List<Portion>, reads: F64 }
 
 pub data Spent { sample: Name, fault: Fault }
 
+// A pooled library that isn't exhausted yet, but whose planned reads pass the limit on duplicates.
+pub data Doubt { sample: Name, duplicate_share: F64 }
+
 pub data Plan {
   pools: List<Pool> = [],
   afresh: List<Spent> = [],
   waiting: List<Name> = [],
   finished: List<Name> = [],
   oversized: List<Name> = [],  // those in `pools` that need more than a whole run
+  doubts: List<Doubt> = [],
 }
 
 spec fn times_in_pool(pool: Pool, name: Name) -> Int {
@@ -120,6 +124,10 @@ pub fn make_plan(ledger: Ledger) -> Plan {
       :prepare_afresh(fault) => plan.afresh.push(Spent { sample: name, fault })
       :top_up(need) => {
         if need.reads > whole_run { plan.oversized.push(name) }
+        if need.duplicate_share > F64(ledger.settings.max_duplicates) / 100.0 {
+          plan.doubts.push(Doubt { sample: name, duplicate_share: need.duplicate_share })
+        }
+
         ingredient = Ingredient {
           reads: min(need.reads, whole_run),
           reads_per_ul: need.reads_per_ul,

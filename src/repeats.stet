@@ -55,6 +55,16 @@ pub fn History.is_exhausted(self, max_duplicates: Percent) -> Bool {
   @next_duplicate_share() > F64(max_duplicates) / 100.0
 }
 
+// The share of this many more reads that would be duplicates, of old reads or of each other.
+pub fn History.duplicate_share_of(self, more_reads: F64) -> F64 {
+  if @duplicates == 0 { return 0.0 }
+
+  molecules = F64(@reads) / @coverage()
+  unread = molecules - F64(@reads - @duplicates)
+  found = unread * -(-more_reads / molecules).expm1()
+  1.0 - found / more_reads
+}
+
 // How many more reads should give `shortfall` usable ones.
 pub fn History.reads_needed(self, shortfall: PositiveReads, max_duplicates: Percent) -> F64 {
   require @usable > 0
@@ -64,7 +74,8 @@ pub fn History.reads_needed(self, shortfall: PositiveReads, max_duplicates: Perc
   if @duplicates == 0 { return wanted }
 
   // The curve isn't trusted beyond the point where we'd give up on the library. A few optical
-  // duplicates in a shallow run would otherwise make its target look out of reach.
+  // duplicates in a shallow run would otherwise make its target look out of reach. The plan warns
+  // of any library that's held to this cap.
   at_worst = wanted / (1.0 - F64(max_duplicates) / 100.0)
   molecules = F64(@reads) / @coverage()
   unread = molecules - distinct

@@ -1,7 +1,8 @@
 // Words and tables for the person at the bench.
 import unicode
 import ./ledger { Ledger, Outcome, Settings }
-import ./plan { Plan, Pool, Portion, Spent }
+import ./plan { Doubt, Plan, Pool, Portion, Spent }
+import ./repeats
 import ./triage { Fault, Forecast, Standing, standing }
 import ./units { Name }
 
@@ -81,6 +82,7 @@ pub fn instructions(ledger: Ledger, plan: Plan) -> Text {
     sections.push("Will need more than one run: {plan.oversized.join(", ")}\n")
   }
 
+  if not plan.doubts.is_empty() { sections.push(doubt_table(ledger, plan.doubts)) }
   if not plan.afresh.is_empty() { sections.push(afresh_table(ledger, plan.afresh)) }
   sections.join("\n")
 }
@@ -128,6 +130,24 @@ fn pool_table(ledger: Ledger, number: Int, pool: Pool) -> Text {
   "Pool {number}: {volume} µl. Sequence at least {whole_number(pool.reads)} reads "
     + "({percent(pool.reads / F64(ledger.settings.run_reads))} of a run).\n"
     + unicode.format_table(rows, [:left, :left, :right, :right, :right, :right])
+}
+
+fn doubt_table(ledger: Ledger, doubts: [Doubt]) -> Text {
+  var rows: List<List<Text>> = [
+    ["sample", "short by", "duplicates so far", "forecast for the rest"],
+  ]
+  for doubt in doubts {
+    history = repeats.history(ledger, doubt.sample)
+    rows.push([
+      doubt.sample,
+      shortfall(ledger, doubt.sample),
+      percent(F64(history.duplicates) / F64(history.reads)),
+      percent(doubt.duplicate_share),
+    ])
+  }
+
+  "Pooled, but may run out of new reads:\n"
+    + unicode.format_table(rows, [:left, :right, :right, :right])
 }
 
 fn afresh_table(ledger: Ledger, afresh: [Spent]) -> Text {

@@ -7,8 +7,9 @@ import ./yields { is_sequenced }
 // Why a library can't finish its sample.
 pub type Fault = tube_empty | no_usable_reads | exhausted(next_duplicate_share: F64) | too_weak
 
-// `reads` is how many a sample needs, including those that won't be usable.
-pub data Need { reads: F64, reads_per_ul: F64 }
+// `reads` is how many a sample needs, including those that won't be usable, and `duplicate_share`
+// is how much of them is forecast to be duplicates.
+pub data Need { reads: F64, reads_per_ul: F64, duplicate_share: F64 = 0.0 }
 
 pub type Standing = finished | waiting(run: Name) | prepare_afresh(Fault) | top_up(Need)
 
@@ -114,5 +115,7 @@ pub fn standing(ledger: Ledger, forecast: Forecast, name: Name) -> Standing {
   }
 
   if forecast.is_too_weak(ledger, name, history) { return :prepare_afresh(:too_weak) }
-  :top_up(Need { reads: history.reads_needed(shortfall, settings.max_duplicates), reads_per_ul })
+
+  reads = history.reads_needed(shortfall, settings.max_duplicates)
+  :top_up(Need { reads, reads_per_ul, duplicate_share: history.duplicate_share_of(reads) })
 }
