@@ -280,6 +280,25 @@ test "the plan says so if the reads that a sample needs would mostly be repeats"
   })
 }
 
+// U+009B starts an escape sequence, and U+202E turns the rest of its line around.
+test "a name can't send control characters to the terminal" with scenarios {
+  name = each("x\u{9b}2J", "x\u{202e}y")
+  with_project(() => {
+    write_file("s.csv", "sample,tag,volume_ul,target_reads\n{name},ACACAC,20,9000000")
+    write_file("c.csv", "sample,volume_ul,reads,duplicates,usable_reads\n{name},1,9,0,9")
+    for step in [
+      "samples s.csv",
+      "plan",
+      "mix {name} c.csv",
+      "status",
+      "add {name} c.csv",
+      "withdraw {name}",
+    ] {
+      expect output_of(step).chars.all(each => each == '\n' or not each.is_unsafe_to_print())
+    }
+  })
+}
+
 test "samples that are out being sequenced aren't pooled again" with scenarios {
   with_project(() => {
     _ = output_of("mix run1 run1.csv")
