@@ -1,6 +1,7 @@
 // The command line: reads the files that it names, changes the ledger and prints the answer.
 import cli
 import io
+import printf { replace_control_chars }
 import system
 import ./ledger { Distance, Ledger, Library, Percent, Refusal, Settings }
 import ./plan { make_plan }
@@ -114,7 +115,8 @@ fn add_samples(state: Path, file: cli.File) -> Text {
 fn mix(state: Path, run_name: Name, file: cli.File, pool: Int?) -> Text {
   volumes = read_sheet(file, text => sheets.read_volumes(text, pool))
   _ = storage.change(state, (edit ledger) => ledger.mix(run_name, volumes))
-  "Recorded the pool for {run_name}, with {volumes.size.with_noun("sample")}.\n"
+  "Recorded the pool for {replace_control_chars(run_name)}, "
+    + "with {volumes.size.with_noun("sample")}.\n"
 }
 
 fn add(state: Path, run_name: Name, file: cli.File) -> Text {
@@ -125,12 +127,14 @@ fn add(state: Path, run_name: Name, file: cli.File) -> Text {
   })
 
   usable = sheet.counts.values().sum(counts => counts.usable)
-  "Added {usable.with_noun("usable read")} from {run_name}.\n" + next_steps(changed)
+  "Added {usable.with_noun("usable read")} from {replace_control_chars(run_name)}.\n"
+    + next_steps(changed)
 }
 
 fn withdraw(state: Path, run_name: Name) -> Text {
   changed = storage.change(state, (edit ledger) => ledger.withdraw(run_name))
-  "Withdrew {run_name}. Its reads no longer count, and its liquid stays used.\n"
+  "Withdrew {replace_control_chars(run_name)}. "
+    + "Its reads no longer count, and its liquid stays used.\n"
     + next_steps(changed)
 }
 

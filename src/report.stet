@@ -1,4 +1,5 @@
 // Words and tables for the person at the bench.
+import printf { replace_control_chars }
 import unicode
 import ./ledger { Ledger, Outcome, Settings }
 import ./plan { Doubt, Plan, Pool, Portion, Spent }
@@ -79,7 +80,9 @@ pub fn instructions(ledger: Ledger, plan: Plan) -> Text {
   var sections: List<Text> = [summary(plan)]
   for at, pool in plan.pools { sections.push(pool_table(ledger, at + 1, pool)) }
   if not plan.oversized.is_empty() {
-    sections.push("Will need more than one run: {plan.oversized.join(", ")}\n")
+    sections.push(
+      "Will need more than one run: {replace_control_chars(plan.oversized.join(", "))}\n"
+    )
   }
 
   if not plan.doubts.is_empty() { sections.push(doubt_table(ledger, plan.doubts)) }
