@@ -87,6 +87,7 @@ runs to its end, and not that it can't crash.
 
 **Of whatever any command saves,** compared with the records that it read
 - Every pool stays on record with its volumes, and a new one keeps the rules about tags and volumes.
+- A run's counts stay as they are until it's withdrawn.
 - No sample is dropped. Until it's prepared afresh, it keeps its tag, its tube never gains liquid,
   and the tube loses just what the pools on record gain.
 

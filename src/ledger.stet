@@ -1,6 +1,6 @@
 // All that the lab has recorded, and the only ways to change it.
 import json { Json }
-import ./rules { accounts_for_liquid, adds_only_sound_pools, keeps_pools }
+import ./rules { accounts_for_liquid, adds_only_sound_pools, keeps_pools, keeps_reads }
 import ./tags { Tag, positions_apart }
 import ./units { Name, PositiveReads, PositiveVolume, Reads, Volume }
 
@@ -54,6 +54,7 @@ pub type Ledger {
   pub readonly runs: Map<Name, Run> = Map(),
 }
   claim every method { keeps_pools(old self, self) }
+  claim every method { keeps_reads(old self, self) }
   claim every method { accounts_for_liquid(old self, self) }
   claim every method { adds_only_sound_pools(old self, self) }
 

@@ -6,7 +6,7 @@ import system
 import ./ledger { Distance, Ledger, Library, Percent, Refusal, Settings }
 import ./plan { make_plan }
 import ./report
-import ./rules { accounts_for_liquid, adds_only_sound_pools, keeps_pools }
+import ./rules { accounts_for_liquid, adds_only_sound_pools, keeps_pools, keeps_reads }
 import ./sheets
 import ./storage
 import ./units { Name, PositiveReads, PositiveVolume }
@@ -14,7 +14,10 @@ import ./units { Name, PositiveReads, PositiveVolume }
 // Whichever command changes the records, what it saves follows from what it read by these rules.
 claim before storage.encode(now) {
   if last storage.decode returned was {
-    keeps_pools(was, now) and accounts_for_liquid(was, now) and adds_only_sound_pools(was, now)
+    keeps_pools(was, now)
+      and keeps_reads(was, now)
+      and accounts_for_liquid(was, now)
+      and adds_only_sound_pools(was, now)
   }
 }
 

@@ -11,6 +11,16 @@ pub spec fn keeps_pools(was: Ledger, now: Ledger) -> Bool {
   }
 }
 
+// A run's counts stay as they are until it's withdrawn.
+pub spec fn keeps_reads(was: Ledger, now: Ledger) -> Bool {
+  every run_name, run in was.runs {
+    if run.outcome is :counted(_) {
+      now.runs.get(run_name) is some(kept)
+        and (identical(kept.outcome, run.outcome) or kept.outcome is :withdrawn)
+    }
+  }
+}
+
 // In hundredths of a microliter, as is `liquid_used`.
 spec fn liquid_in(run: Run, name: Name) -> Int {
   if run.draws.get(name) is some(draw) { draw.volume.units } else { 0 }
