@@ -3,14 +3,30 @@
 ## Open questions about the spec
 - **What counts as a duplicate?** We take it that the lab's pipeline marks duplicates against all of
   a library's earlier runs, so that usable reads add up. If it looks at each run alone, the totals
-  will be too high and exhausted libraries will be noticed late.
+  will be too high and exhausted libraries will be noticed late. Withdrawing a run doesn't recount
+  the duplicates of later runs, so a library can then look exhausted when it isn't. To mend that,
+  recount those runs, withdraw them and add them again. Should `withdraw` say so?
 - **What does "mostly repeat" mean?** We take it as: more than half of a library's next reads would
-  be duplicates. The share is a setting.
+  be duplicates. The share is a setting. If only the whole of what it still needs would pass that
+  share, it's pooled with a warning. Should it be prepared afresh instead? That would save wasted
+  runs, but would throw away good libraries whose shallow first run had optical duplicates.
 - **How do tags of different shapes compare?** Only positions that both tags have are counted, and
   the differences in the two indexes of a dual tag are added. A demultiplexer that needs the
   distance in each index separately would need a stricter rule.
 - **Do the tag and volume rules bind pools that the lab made up itself?** We take "always" at its
   word, and refuse to record a pool that breaks one.
+- **Should one library be enough to compare two plates?** We take its counts as they are. If it was
+  all but missed when one pool was pipetted, and is all that ties that run to another, every yield
+  on the other plate is off by the same factor. Giving it a count of 0 in that run avoids this.
+- **Should a new library be planned with losses?** One that hasn't been sequenced is planned as if
+  all of its reads were usable, so at the printed depth it falls short by what it loses. The
+  alternative is to assume the losses of a typical library.
+- **Should a pool say which preparation it used?** Liquid comes from the library that a sample has
+  when the pool is recorded. An old pool that's recorded after `reprep` takes from the fresh tube,
+  and its duplicates count against the fresh library. So record an older library's pools first.
+- **Should names that look alike be refused?** Names of samples and runs are compared exactly, so
+  two that differ only in case or by an invisible character are different. So the same tube can be
+  listed twice, and the same counts can be added as both `run1` and `Run1`.
 
 ## Rules that must always hold
 1. Tags in one pool differ in at least the required number of positions.
@@ -26,8 +42,8 @@
 - Yields allow for each run's depth, through the libraries that runs share. Groups of libraries that
   no run ties together are taken to be equally strong on average. A count of 0 lowers that library's
   yield and no other's. `status` shows reads per µl in an average run.
-- A library that hasn't been sequenced is planned as if it had the median yield and no losses. A run
-  that read nothing at all doesn't count as having sequenced it.
+- A library that hasn't been sequenced is planned as if it had the median yield. A run that read
+  nothing at all doesn't count as having sequenced it.
 - A library is to be prepared afresh if less than the pipette's minimum is left, if it gave no usable
   reads, if it's exhausted, or if it's too weak. Too weak means that its whole tube would fall short
   in a pool where a median library reached the same target from the pipette's minimum. Both are
@@ -40,10 +56,7 @@
 - A tube's `volume_ul` is what can be pipetted from it, so leave out any dead volume.
 - A file for `mix` gives a pool for every row or for none, and lists each sample once.
 - Counts have to cover exactly the samples in their pool. A row such as Undetermined is refused.
-- A withdrawn run can be given new counts, which takes no more liquid. Withdrawing doesn't recount
-  the duplicates of later runs; to do that, withdraw those and add them again.
-- Liquid comes from the library that a sample has when the pool is recorded, so record an older
-  library's pools before `reprep`.
-- Names are compared exactly, so two that differ only in case or by an invisible character are
-  different samples.
-- Volumes have at most two decimal places and go up to 1,000,000 µl, and counts go up to a trillion.
+- A withdrawn run can be given new counts, which takes no more liquid.
+- A control character in a name is printed as U+FFFD, except by `plan --csv`.
+- Volumes have a decimal point and at most two places, and go up to 1,000,000 µl. Counts go up to a
+  trillion.

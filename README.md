@@ -84,6 +84,8 @@ runs to its end, and not that it can't crash.
 - Withdrawing a run marks it withdrawn, lowers each total by exactly what it gave, and changes no
   tube. None of these three changes another run, or any tag, target or preparation.
 - Adding a sample or a fresh library changes no other sample and no run.
+- Of the rows in its file, `mix` leaves out only those that name another pool, and it never takes
+  rows from two pools.
 
 **Of whatever any command saves,** compared with the records that it read
 - Every pool stays on record with its volumes, and a new one keeps the rules about tags and volumes.
@@ -92,9 +94,10 @@ runs to its end, and not that it can't crash.
   and the tube loses just what the pools on record gain.
 
 ## What's only tested
-- The estimates: yields, the forecast of duplicates, whether a library is exhausted or too weak, and
-  that the volumes finish the samples and fit in a run. They're tested on worked examples and a
-  simulated sequencer, and not on a real lab's data.
+- The estimates: yields, the forecast of duplicates and its warning, whether a library is exhausted
+  or too weak, and that the volumes finish the samples and fit in a run. They're tested on worked
+  examples and a simulated sequencer, and not on a real lab's data.
+- That samples share a pool where they can. The proofs would allow a pool for each.
 - Reading your files, and that each command makes the right change with their values and prints the
   plan for the right records. So are the layout of the tables, how a tag is spelled, and the rest of
   what's printed, including `status`. Generated sessions of the whole command are compared with a
@@ -102,4 +105,5 @@ runs to its end, and not that it can't crash.
 - That the records read back as they were saved, and that `init` never overwrites them.
 - That a refusal, a crash or a full disk leaves the records whole, and that two commands at once lose
   nothing.
-- Size: 10,000 samples take about a second or less for each command.
+- Size: 10,000 samples take up to about two seconds for each command. Twice as many unfinished
+  samples take four times as long, and 1,000 runs that all share libraries take about four seconds.
