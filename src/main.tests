@@ -172,6 +172,48 @@ test "volumes beside the counts of a recorded pool aren't taken again" with scen
   })
 }
 
+test "a run can't be recorded again with other capitals or stray spaces" with scenarios {
+  retyped = each("Run1", "run1 ", " RUN1 ")
+  (command, file) = each(("add", "run1.csv"), ("add", "counts.csv"), ("mix", "pool.csv"))
+  steps = each("mix run1 run1.csv", "add run1 run1.csv", "add run1 run1.csv;withdraw run1")
+  with_project(() => {
+    for step in steps.split(';') { _ = output_of(step) }
+    expect refusal_of("{command} '{retyped}' {file}")
+      == "there is already a run called \"run1\", "
+        + "and \"{retyped}\" differs only in capitals or spaces"
+  })
+}
+
+test "runs whose names differ in any other way are different" with scenarios {
+  (first, second) = each(("run1", "run 1"), ("run 1", "run  1"), ("é", "É"), ("a", "a\u{a0}"))
+  with_project(() => {
+    _ = output_of("add '{first}' run1.csv")
+    _ = output_of("add '{second}' run1.csv")
+  })
+}
+
+test "older records that hold two such names still work by each exact name" with scenarios {
+  with_project(() => {
+    for step in ["add run1 run1.csv", "mix other run1.csv"] { _ = output_of(step) }
+    saved = read_file("topup.json") else panic("it was saved")
+    write_file("topup.json", saved.replace(`"other"`, `"Run1"`))
+    expect refusal_of("mix Run1 pool.csv") == "there is already a run called Run1"
+    for step in ["add Run1 run1.csv", "withdraw run1", "add run1 run1.csv", "withdraw Run1"] {
+      _ = output_of(step)
+    }
+
+    expect status_of("oak").starts_with("oak AAAAAA 380,000 1,000,000 16.00")
+    expect refusal_of("withdraw RUN1") == "no pool has been recorded for RUN1"
+  })
+}
+
+test "samples whose names differ only in capitals are different plants" with scenarios {
+  with_project(() => {
+    write_file("s.csv", "sample,tag,volume_ul,target_reads\nPHYB,ACACAC,20,9\nphyB,CACACA,20,9")
+    expect output_of("samples s.csv") == "Added 2 samples.\n"
+  })
+}
+
 test "counts have to match their pool" with scenarios {
   with_project(() => {
     expect refusal_of("add run1 counts.csv") == "no pool has been recorded for run1"
