@@ -1,6 +1,8 @@
 // All that the lab has recorded, and the only ways to change it.
 import json { Json }
-import ./rules { accounts_for_liquid, adds_only_sound_pools, keeps_pools, keeps_reads }
+import ./rules {
+  accounts_for_liquid, adds_only_new_names, adds_only_sound_pools, keeps_pools, keeps_reads,
+}
 import ./tags { Tag, positions_apart }
 import ./units { Name, PositiveReads, PositiveVolume, Reads, Volume }
 
@@ -57,6 +59,7 @@ pub type Ledger {
   claim every method { keeps_reads(old self, self) }
   claim every method { accounts_for_liquid(old self, self) }
   claim every method { adds_only_sound_pools(old self, self) }
+  claim every method { adds_only_new_names(old self, self) }
 
 pub Ledger is Json { is_saved = true }
 

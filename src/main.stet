@@ -6,7 +6,9 @@ import system
 import ./ledger { Distance, Ledger, Library, Percent, Refusal, Settings }
 import ./plan { make_plan }
 import ./report
-import ./rules { accounts_for_liquid, adds_only_sound_pools, keeps_pools, keeps_reads }
+import ./rules {
+  accounts_for_liquid, adds_only_new_names, adds_only_sound_pools, keeps_pools, keeps_reads,
+}
 import ./sheets
 import ./storage
 import ./units { Name, PositiveReads, PositiveVolume }
@@ -18,6 +20,7 @@ claim before storage.encode(now) {
       and keeps_reads(was, now)
       and accounts_for_liquid(was, now)
       and adds_only_sound_pools(was, now)
+      and adds_only_new_names(was, now)
   }
 }
 

@@ -484,9 +484,16 @@ test "whatever fails, the records are the old ones or the new ones" with scenari
 // The rest of this file plays a lab that does anything at all, and keeps a notebook of its own.
 
 type Plant = oak | ash | elm | yew | fir
-type RunName = first | second | third
 type Hundreds = Int where 0 <= it <= 30
 type Positions = Int where 1 <= it <= 4
+
+table RunName        | typed: Str {
+  first              | "first"
+  second             | "second"
+  third              | "third"
+  first_in_capitals  | "FiRST"
+  second_with_spaces | " second  "
+}
 
 // Amounts come from short lists, so that most pools are accepted and many land just on a limit.
 table Dose | hundredths: Int {
@@ -578,7 +585,7 @@ fn add_run(
 
   expect_verdict(
     is_accepted,
-    "add {run} in.csv",
+    "add '{run}' in.csv",
     "sample,volume_ul,reads,duplicates,usable_reads",
     rows,
   )
@@ -611,27 +618,32 @@ fn carry_out(edit book: Notebook, action: Action) {
     }
     :follow_plan(run, choice) => {
       pools = printed_pools(book, output_of("plan"))
-      if pools.is_empty() or book.runs.has(run.name) { return }
+      if pools.is_empty() or book.knows_run(run.typed) { return }
       at = Int(choice) % pools.size
       write_file("in.csv", output_of("plan --csv"))
-      _ = output_of("mix {run} in.csv --pool {at + 1}")
-      expect book.mix(run.name, pools[at])
+      _ = output_of("mix '{run.typed}' in.csv --pool {at + 1}")
+      expect book.mix(run.typed, pools[at])
     }
     :mix(run, doses) => {
       volumes = volumes_of(doses)
       rows = volumes.map((name, volume) => "{name},{microliters(volume)}")
-      expect_verdict(book.mix(run.name, volumes), "mix {run} in.csv", "sample,volume_ul", rows)
+      expect_verdict(
+        book.mix(run.typed, volumes),
+        "mix '{run.typed}' in.csv",
+        "sample,volume_ul",
+        rows,
+      )
     }
-    :count(run, readings, repeats_volumes) => if book.runs.get(run.name) is some(page) {
-      add_run(edit book, run.name, page.volumes, readings, repeats_volumes)
+    :count(run, readings, repeats_volumes) => if book.runs.get(run.typed) is some(page) {
+      add_run(edit book, run.typed, page.volumes, readings, repeats_volumes)
     }
     :mix_and_count(run, doses, readings) =>
-      add_run(edit book, run.name, volumes_of(doses), readings, true)
+      add_run(edit book, run.typed, volumes_of(doses), readings, true)
     :withdraw(run) => {
-      _ = if book.withdraw(run.name) {
-        output_of("withdraw {run}")
+      _ = if book.withdraw(run.typed) {
+        output_of("withdraw '{run.typed}'")
       } else {
-        refusal_of("withdraw {run}")
+        refusal_of("withdraw '{run.typed}'")
       }
     }
   }

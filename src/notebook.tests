@@ -63,8 +63,13 @@ pub fn Notebook.reprep(edit self, name: Str, preparation: Int, tag: Str, left: I
   true
 }
 
+// None of the runs here has a space inside its name.
+pub fn Notebook.knows_run(self, run: Str) -> Bool {
+  @runs.any((name, _) => name.replace(" ", "").upper_ascii() == run.replace(" ", "").upper_ascii())
+}
+
 pub fn Notebook.mix(edit self, run: Str, volumes: Map<Text, Int>) -> Bool {
-  if @runs.has(run) or not @allows(volumes) { return false }
+  if @knows_run(run) or not @allows(volumes) { return false }
   for name, volume in volumes { @tubes[name].left -= volume }
   @runs[run] = Page { volumes }
   true

@@ -65,3 +65,18 @@ spec fn is_sound_pool(was: Ledger, run: Run) -> Bool {
 pub spec fn adds_only_sound_pools(was: Ledger, now: Ledger) -> Bool {
   every run_name, run in now.runs { was.runs.has(run_name) or is_sound_pool(was, run) }
 }
+
+// The names differ at most in the case of A to Z, and in spaces at either end.
+pub spec fn is_retyped(one: Name, other: Name) -> Bool {
+  one.trim().lower_ascii() == other.trim().lower_ascii()
+}
+
+pub spec fn is_new_name(ledger: Ledger, run_name: Name) -> Bool {
+  every recorded, _ in ledger.runs { not is_retyped(recorded, run_name) }
+}
+
+// No run comes on record again under a retyped name. Older records may already hold such a pair, so
+// this is a rule of each change and not of the records.
+pub spec fn adds_only_new_names(was: Ledger, now: Ledger) -> Bool {
+  every run_name, _ in now.runs { was.runs.has(run_name) or is_new_name(was, run_name) }
+}
