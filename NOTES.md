@@ -24,15 +24,13 @@
 - **Should a pool say which preparation it used?** Liquid comes from the library that a sample has
   when the pool is recorded. An old pool that's recorded after `reprep` takes from the fresh tube,
   and its duplicates count against the fresh library. So record an older library's pools first.
-- **Should names that look alike be refused?** Names of samples and runs are compared exactly, so
-  two that differ only in case or by an invisible character are different. So the same tube can be
-  listed twice, and the same counts can be added as both `run1` and `Run1`.
 
 ## Rules that must always hold
 1. Tags in one pool differ in at least the required number of positions.
 2. I'm never told to pipette less than the pipette's minimum, or more than is left in the tube.
 3. Withdrawing a run removes exactly its reads, and never gives back the liquid that it used.
-4. A run's reads are counted once, and its liquid is taken from the tubes once.
+4. A run's reads are counted once, and its liquid is taken from the tubes once. Retyping its name
+   with other capitals or stray spaces never counts its reads or takes its liquid again.
 5. No unfinished sample is forgotten: it's in one pool, waiting for a run that's still out, or
    listed to prepare afresh for a fault that its library has.
 6. A command that's refused or interrupted leaves my records whole, and two at once lose nothing.
@@ -56,6 +54,9 @@
 - A tube's `volume_ul` is what can be pipetted from it, so leave out any dead volume.
 - A file for `mix` gives a pool for every row or for none, and lists each sample once.
 - Counts have to cover exactly the samples in their pool. A row such as Undetermined is refused.
+- `mix` and `add` refuse a new run whose name differs from a recorded one, in any state, only in the
+  case of A to Z or in spaces at either end, and they name the recorded run. A run's exact name
+  always works, even in records that hold such a pair. Sample names are exact: `PHYB` isn't `phyB`.
 - A withdrawn run can be given new counts, which takes no more liquid.
 - A control character in a name is printed as U+FFFD, except by `plan --csv`.
 - Volumes have a decimal point and at most two places, and go up to 1,000,000 µl. Counts go up to a

@@ -57,6 +57,10 @@ The records are kept in topup.json, or in the file that `--state` names.
 It exits with 1 if it refuses your data, which changes nothing; with 2 for a wrong command line or
 a file that can't be read or saved; and with 3 if it did the work but couldn't print.
 
+## Limits
+- A run's name that's retyped with other capitals (A to Z) or with spaces at either end is refused.
+  Other look-alike names aren't caught, so the same counts can be added as `run1` and `run 1`.
+
 ## What's proved
 The proofs start from the values that were read from your files. They say what a command does if it
 runs to its end, and not that it can't crash.
@@ -76,9 +80,10 @@ runs to its end, and not that it can't crash.
   from one row for each portion, with its sample, its tag, its volume and what that leaves.
 
 **Of each change to the records**
-- A new pool, from `mix` or from `add`, is accepted if and only if its samples are known and it keeps
-  those rules about tags and volumes. It's recorded with just the volumes given, and takes exactly
-  those from the tubes. A run that's on record never takes liquid again.
+- A new pool, from `mix` or from `add`, is accepted if and only if its name isn't a recorded run's,
+  even with other capitals or spaces at either end, its samples are known and it keeps those rules
+  about tags and volumes. It's recorded with just the volumes given, and takes exactly those from
+  the tubes. A run that's on record never takes liquid again.
 - Counts are accepted if and only if they're for just the samples of a recorded pool that's waiting
   or withdrawn. They raise each total by exactly their usable reads, and change no tube.
 - Withdrawing a run marks it withdrawn, lowers each total by exactly what it gave, and changes no
@@ -89,6 +94,7 @@ runs to its end, and not that it can't crash.
 
 **Of whatever any command saves,** compared with the records that it read
 - Every pool stays on record with its volumes, and a new one keeps the rules about tags and volumes.
+- No new run has a recorded run's name with other capitals or with spaces at either end.
 - A run's counts stay as they are until it's withdrawn.
 - No sample is dropped. Until it's prepared afresh, it keeps its tag, its tube never gains liquid,
   and the tube loses just what the pools on record gain.

@@ -1,7 +1,8 @@
 // All that the lab has recorded, and the only ways to change it.
 import json { Json }
 import ./rules {
-  accounts_for_liquid, adds_only_new_names, adds_only_sound_pools, keeps_pools, keeps_reads,
+  accounts_for_liquid, adds_only_new_names, adds_only_sound_pools, is_new_name, keeps_pools,
+  keeps_reads,
 }
 import ./tags { Tag, positions_apart }
 import ./units { Name, PositiveReads, PositiveVolume, Reads, Volume }
@@ -68,6 +69,7 @@ pub type Refusal =
   | unknown_sample(Name)
   | other_preparation(sample: Name, expected: Int)
   | run_exists(Name)
+  | run_retyped(recorded: Name, given: Name)
   | unknown_run(Name)
   | already_counted(run: Name)
   | already_withdrawn(run: Name)
@@ -86,6 +88,8 @@ pub Refusal is Shown {
       :other_preparation(sample, expected) =>
         "the next preparation of {sample} is number {expected}"
       :run_exists(run) => "there is already a run called {run}"
+      :run_retyped(recorded, given) => "there is already a run called \"{recorded}\", "
+        + "and \"{given}\" differs only in capitals or spaces"
       :unknown_run(run) => "no pool has been recorded for {run}"
       :already_counted(run) => "the reads of {run} have already been added"
       :already_withdrawn(run) => "{run} has already been withdrawn"
@@ -256,7 +260,7 @@ pub fn Ledger.mix(edit self, run_name: Name, volumes: Map<Name, PositiveVolume>)
   claim keeps_other_runs(old self, self, run_name)
 
   // A pool is recorded if and only if it keeps to the rules, and no run takes its liquid twice.
-  claim succeeds == (not (old @runs).has(run_name) and keeps_pool_rules(old self, volumes))
+  claim succeeds == (is_new_name(old self, run_name) and keeps_pool_rules(old self, volumes))
   claim if succeeds { takes_liquid(old self, self, volumes) }
 
   // The run holds the volumes given, and has no reads yet.
@@ -268,7 +272,7 @@ pub fn Ledger.mix(edit self, run_name: Name, volumes: Map<Name, PositiveVolume>)
 
   claim every name: Name { total_usable(@runs, name) == total_usable(old @runs, name) }
 
-  if @runs.has(run_name) { fail Refusal.run_exists(run_name) }
+  @check_new_name(run_name)
   @check_volumes(volumes)
   @check_tags(volumes.keys())
   proof apart_in_any_order(@samples, volumes, @settings.min_distance)
@@ -295,6 +299,17 @@ pub fn Ledger.mix(edit self, run_name: Name, volumes: Map<Name, PositiveVolume>)
   }
 
   @runs[run_name] = Run { draws, outcome: :waiting }
+}
+
+fn Ledger.check_new_name(self, run_name: Name) {
+  claim succeeds == is_new_name(self, run_name)
+
+  if @runs.has(run_name) { fail Refusal.run_exists(run_name) }
+  for recorded, _ in @runs {
+    if recorded.trim().lower_ascii() == run_name.trim().lower_ascii() {
+      fail Refusal.run_retyped(recorded, run_name)
+    }
+  }
 }
 
 fn Ledger.check_volumes(self, volumes: Map<Name, PositiveVolume>) {
@@ -332,7 +347,10 @@ pub fn Ledger.mix_or_confirm(edit self, run_name: Name, volumes: Map<Name, Posit
   claim every name: Name { total_usable(@runs, name) == total_usable(old @runs, name) }
 
   // A new pool is held to the same rules as in `mix`, and is recorded in the same way.
-  claim if not (old @runs).has(run_name) { succeeds == keeps_pool_rules(old self, volumes) }
+  claim if not (old @runs).has(run_name) {
+    succeeds == (is_new_name(old self, run_name) and keeps_pool_rules(old self, volumes))
+  }
+
   claim if succeeds and not (old @runs).has(run_name) {
     takes_liquid(old self, self, volumes)
       and @runs.get(run_name) is some(run)
@@ -384,6 +402,9 @@ pub fn Ledger.add_counts(edit self, run_name: Name, counts: Map<Name, Counts>) {
       total_usable(@runs, name) == total_usable(old @runs, name) + (counts.get(name)?.usable else 0)
     }
   }
+
+  // If the name is a recorded one retyped, say which, and not just that it has no pool.
+  if not @runs.has(run_name) { @check_new_name(run_name) }
 
   edit run = @runs.get(run_name) else fail Refusal.unknown_run(run_name)
   if run.outcome is :counted(_) { fail Refusal.already_counted(run_name) }
