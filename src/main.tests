@@ -303,6 +303,75 @@ test "the plan says why each library is given up on, and which need several runs
   })
 }
 
+// Sample x is all that ties two plates. Every other count is a million reads from 2 µl.
+fn expect_plan_for_two_plates(first_reads_of_x: Int, plan: Str) {
+  scenarios.run(main, autostart: false, () => {
+    _ = output_of("init --run-reads 20000000")
+    write_file(
+      "s.csv",
+      """
+        sample,tag,volume_ul,target_reads
+        a1,AAAAAA,20,2000000
+        a2,CCCCCC,20,2000000
+        a3,GGGGGG,20,2000000
+        a4,TGTGTG,20,2000000
+        x,TTTTTT,20,2000000
+        b1,ACACAC,20,2000000
+        b2,CACACA,20,2000000
+        """,
+    )
+    _ = output_of("samples s.csv")
+    for (run, names) in [("run1", "a1 a2 a3 a4 x"), ("run2", "x b1 b2")] {
+      rows = names.words().map(name => {
+        reads = if run == "run1" and name == "x" { first_reads_of_x } else { 1_000_000 }
+        "{name},2,{reads},0,{reads}\n"
+      })
+
+      write_file("c.csv", "sample,volume_ul,reads,duplicates,usable_reads\n" + rows.join(""))
+      _ = output_of("add {run} c.csv")
+    }
+
+    expect output_of("plan") == plan
+  })
+}
+
+test "a well that was all but missed doesn't condemn the next plate" with scenarios {
+  expect_plan_for_two_plates(20, """
+    0 finished, 7 to sequence, 0 waiting for counts, 0 to prepare afresh.
+
+    Pool 1: 8.00 µl. Sequence at least 7,000,020 reads (35.0% of a run).
+    sample  tag     pipette µl  leaves µl   short by  share
+    a1      AAAAAA        1.00      17.00  1,000,000  14.3%
+    a2      CCCCCC        1.00      17.00  1,000,000  14.3%
+    a3      GGGGGG        1.00      17.00  1,000,000  14.3%
+    a4      TGTGTG        1.00      17.00  1,000,000  14.3%
+    x       TTTTTT        2.00      14.00    999,980  14.3%
+    b1      ACACAC        1.00      17.00  1,000,000  14.3%
+    b2      CACACA        1.00      17.00  1,000,000  14.3%
+
+    """)
+}
+
+test "a count of exactly 1% of the median still compares two plates" with scenarios {
+  expect_plan_for_two_plates(10_000, """
+    0 finished, 4 to sequence, 0 waiting for counts, 3 to prepare afresh.
+
+    Pool 1: 4.00 µl. Sequence at least 4,000,000 reads (20.0% of a run).
+    sample  tag     pipette µl  leaves µl   short by  share
+    a1      AAAAAA        1.00      17.00  1,000,000  25.0%
+    a2      CCCCCC        1.00      17.00  1,000,000  25.0%
+    a3      GGGGGG        1.00      17.00  1,000,000  25.0%
+    a4      TGTGTG        1.00      17.00  1,000,000  25.0%
+
+    Prepare afresh:
+    sample   short by  why
+    x         990,000  what's left in the tube is too little for its yield
+    b1      1,000,000  what's left in the tube is too little for its yield
+    b2      1,000,000  what's left in the tube is too little for its yield
+
+    """)
+}
+
 // A million reads with 25% duplicates come from about 1.65 million molecules.
 test "the plan says so if the reads that a sample needs would mostly be repeats" with scenarios {
   with_project(() => {
