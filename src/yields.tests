@@ -1,5 +1,5 @@
 import ./fixtures { four_samples, is_near, library, sequence }
-import ./units { PositiveVolume, Reads }
+import ./units { Microliters, PositiveVolume, Reads }
 
 test "after one run, a yield is the reads over the volume" {
   var ledger = four_samples()
@@ -158,4 +158,76 @@ test "whichever libraries share runs, and however deep, each yield follows its l
   // In an average run, the liquid that was used would give the reads that were seen.
   explained = read.keys().sum(place => F64(volumes[place]) * yields[names[place]])
   expect is_near(explained, F64(total_reads))
+}
+
+type Hundredths = Int where 100 <= it <= 999
+
+// Counts are spread over many orders of magnitude, and needn't agree from one run to the next.
+data Filled { place: Place, volume: Hundredths, leading: Place, zeros: Place }
+
+fn Filled.reads(self) -> Reads { Reads(@leading * 10.pow(@zeros)) }
+
+// The rule in whole numbers, with all the reads per µl over one denominator.
+fn is_under_a_hundredth(well: Filled, plate: [Filled]) -> Bool {
+  var common: i128 = 1
+  for each in plate { common *= each.volume }
+  rates = plate.map(each => common / each.volume * each.reads()).sorted()
+  half = rates.size / 2
+  twice_median = if rates.size % 2 == 1 { 2 * rates[half] } else { rates[half - 1] + rates[half] }
+  200 * (common / well.volume * well.reads()) < twice_median
+}
+
+test "libraries compare the same whether a missed well gave a few reads or none" (
+  runs: [[Filled; 5]; 4],
+) {
+  names: List<Name> = ["a", "b", "c", "d", "e", "f"]
+  var as_read = four_samples(left: 100)
+  as_read.add_sample("e", 1000, library("ACGT", 100))
+  as_read.add_sample("f", 1000, library("CATG", 100))
+  var zeroed = copy as_read, missed = Set<Name>()
+  for at, run in runs {
+    plate = Map.of(run, well => (well.place, well)).values()
+    var rows = plate.map(
+      well => (names[well.place], PositiveVolume(Microliters.units(well.volume)), well.reads())
+    )
+    sequence(edit as_read, "run {at}", rows)
+    for row, well in plate {
+      if not is_under_a_hundredth(well, plate) { continue }
+      missed.add(names[well.place])
+      rows[row].2 = 0
+    }
+
+    sequence(edit zeroed, "run {at}", rows)
+  }
+
+  (yields, expected) = (learn(as_read), learn(zeroed))
+  others = expected.keys().filter(name => not missed.has(name) and expected[name] > 0.0)
+  for name in others {
+    expect is_near(yields[name] / yields[others[0]], expected[name] / expected[others[0]])
+  }
+}
+
+// The median of x, a, b and c is halfway between a's reads per µl and b's. Most of these rates have
+// no exact float.
+test "a count ties two runs from exactly 1% of the median, at any volumes" (
+  volume: Hundredths,
+  multiples: [Factor; 4],
+  line: Factor,
+) {
+  is_short = each(false, true)
+  volumes = multiples.map(multiple => PositiveVolume(Microliters.units(multiple * volume)))
+  var ledger = four_samples(left: 100)
+  ledger.add_sample("x", 1000, library("ACGT", 100))
+  sequence(edit ledger, "first", [
+    ("c", volumes[0], 900_000 * line * multiples[0]),
+    ("a", volumes[1], 700 * line * multiples[1]),
+    ("x", volumes[2], 10 * line * multiples[2] - if is_short { 1 } else { 0 }),
+    ("b", volumes[3], 1300 * line * multiples[3]),
+  ])
+  sequence(edit ledger, "second", [("x", 1, 1000), ("d", 1, 1000)])
+
+  // Untied, d is as strong as the average of a, b and c. Tied, it's as weak as x was beside them.
+  yields = learn(ledger)
+  expected = if is_short { (700.0 + 1300.0 + 900_000.0) / 3.0 } else { 10.0 }
+  expect is_near(yields["d"] / yields["a"], expected / 700.0)
 }
