@@ -15,9 +15,6 @@
   distance in each index separately would need a stricter rule.
 - **Do the tag and volume rules bind pools that the lab made up itself?** We take "always" at its
   word, and refuse to record a pool that breaks one.
-- **Should one library be enough to compare two plates?** We take its counts as they are. If it was
-  all but missed when one pool was pipetted, and is all that ties that run to another, every yield
-  on the other plate is off by the same factor. Giving it a count of 0 in that run avoids this.
 - **Should a new library be planned with losses?** One that hasn't been sequenced is planned as if
   all of its reads were usable, so at the printed depth it falls short by what it loses. The
   alternative is to assume the losses of a typical library.
@@ -35,11 +32,16 @@
    listed to prepare afresh for a fault that its library has.
 6. A command that's refused or interrupted leaves my records whole, and two at once lose nothing.
 7. The printed plan and `plan --csv` give me the same pools, with the same numbers and volumes.
+8. A well that was all but missed never changes how the other libraries compare.
 
 ## Other rules
 - Yields allow for each run's depth, through the libraries that runs share. Groups of libraries that
-  no run ties together are taken to be equally strong on average. A count of 0 lowers that library's
-  yield and no other's. `status` shows reads per µl in an average run.
+  no run ties together are taken to be equally strong on average. `status` shows reads per µl in an
+  average run.
+- A count isn't used to compare runs if it's 0, or if its reads per µl are under 1% of the median
+  among that run's samples, including those with 0. Exactly 1% is used. Its reads still count in its
+  sample's total and its own library's yield.
+- The median of an even number of values is halfway between the middle two.
 - A library that hasn't been sequenced is planned as if it had the median yield. A run that read
   nothing at all doesn't count as having sequenced it.
 - A library is to be prepared afresh if less than the pipette's minimum is left, if it gave no usable

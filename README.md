@@ -60,6 +60,8 @@ a file that can't be read or saved; and with 3 if it did the work but couldn't p
 ## Limits
 - A run's name that's retyped with other capitals (A to Z) or with spaces at either end is refused.
   Other look-alike names aren't caught, so the same counts can be added as `run1` and `run 1`.
+- A count under 1% of its run's median reads per µl is taken for a missed well, and isn't used to
+  compare runs. So a truly very weak library can look stronger than it is after a run of its own.
 
 ## What's proved
 The proofs start from the values that were read from your files. They say what a command does if it

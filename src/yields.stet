@@ -5,12 +5,32 @@
 // Instead we fit `reads = volume * the library's yield * the run's depth`. Libraries that were in
 // several runs tie those runs together. Groups of libraries that no run ties together are taken to
 // be alike on average.
-import ./ledger { Ledger, Run }
+import ./ledger { Counts, Draw, Ledger, Run }
 import ./levels { Level, Measurement }
 import ./units { Name }
 
 // One library in one run. Both are numbered from 0.
-data Observation { library: Size, run: Size, volume: F64, reads: F64 }
+data Observation { library: Size, run: Size, volume: F64, reads: F64, was_missed: Bool }
+
+// Reads per volume, kept as a fraction since a float could put exactly 1% on either side of 1%.
+data Rate { reads: i128, volume: i128 }
+
+fn rate_of(counts: Counts, draw: Draw) -> Rate {
+  Rate { reads: counts.reads, volume: draw.volume.units }
+}
+
+fn Rate.is_below(self, other: Rate) -> Bool { @reads * other.volume < other.reads * @volume }
+
+// A well was all but missed if it gave less than this, which is 1% of the median in its run.
+fn least_credible_rate(counts: Map<Name, Counts>, draws: Map<Name, Draw>) -> Rate {
+  var rates = draws.map((name, draw) => rate_of(counts[name], draw))
+  rates.sort_with((one, other) => one.is_below(other))
+  (low, high) = (rates[(rates.size - 1) / 2], rates[rates.size / 2])
+  Rate {
+    reads: low.reads * high.volume + high.reads * low.volume,
+    volume: 2 * 100 * low.volume * high.volume,
+  }
+}
 
 spec fn has_sequenced(run: Run, name: Name, preparation: Int) -> Bool {
   run.outcome is :counted(counts)
@@ -42,6 +62,7 @@ pub fn learn(ledger: Ledger) -> Map<Name, F64> {
     // A run that read nothing at all says nothing about one library against another.
     if counts.all((_, each) => each.reads == 0) { continue }
 
+    least_rate = least_credible_rate(counts, run.draws)
     spec earlier = libraries
     for name, draw in run.draws {
       invariant every key: (Name, Int) {
@@ -51,8 +72,13 @@ pub fn learn(ledger: Ledger) -> Map<Name, F64> {
       }
 
       library = libraries.get_or_insert((name, draw.preparation), libraries.size)
-      reads = F64(counts[name].reads)
-      observations.push(Observation { library, run: run_count, volume: F64(draw.volume), reads })
+      observations.push(Observation {
+        library,
+        run: run_count,
+        volume: F64(draw.volume),
+        reads: F64(counts[name].reads),
+        was_missed: counts[name].reads == 0 or rate_of(counts[name], draw).is_below(least_rate),
+      })
     }
 
     run_count += 1
@@ -91,8 +117,8 @@ fn fit(observations: [Observation], library_count: Size, run_count: Size) -> Lis
 // Returns the reads that a microliter of an average library would have given in each run.
 fn fit_depths(observations: [Observation], library_count: Size, run_count: Size) -> List<F64> {
   // On a log scale, reads per microliter are the gap between a library's level and a run's. Larger
-  // counts are more precise, and a count of 0 gives no ratio at all.
-  measurements = observations.filter(seen => seen.reads > 0.0).map(seen => Measurement {
+  // counts are more precise, and a missed well says nothing about its run's depth.
+  measurements = observations.filter(seen => not seen.was_missed).map(seen => Measurement {
     point: run_count + seen.library,
     earlier: seen.run,
     gap: (seen.reads / seen.volume).ln(),

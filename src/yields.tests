@@ -77,6 +77,45 @@ test "a chain of impossible counts still gives yields that can be planned with" 
   expect learn(ledger).all((_, each) => 0.0 < each < F64.infinity())
 }
 
+// With two small counts in each run, the median is small too, and no well is taken to be missed.
+test "a chain of impossible counts that are all believed still gives yields to plan with" {
+  (old_reads, new_reads) = each((1, 1_000_000_000_000), (1_000_000_000_000, 1))
+  var ledger = four_samples()
+  for at in 0..40 {
+    (older, newer, tag) = if at % 2 == 0 { ("a", "b", "CCCC") } else { ("b", "a", "AAAA") }
+    ledger.prepare_afresh(newer, ledger.samples[newer].preparation + 1, library(tag, 20))
+    ledger.prepare_afresh("c", at + 2, library("GGGG", 20))
+    sequence(edit ledger, "run {at}", [
+      (older, 1, Reads(old_reads)),
+      (newer, 1, Reads(new_reads)),
+      ("c", 1, 1),
+    ])
+  }
+
+  expect learn(ledger).all((_, each) => 0.0 < each < F64.infinity())
+}
+
+test "a missed well's reads still count in its own library's yield" {
+  var ledger = four_samples()
+  sequence(edit ledger, "first", [("a", 1, 1000), ("b", 1, 1000), ("c", 1, 9)])
+  expect is_near(learn(ledger)["c"], 9.0)
+}
+
+test "counts of 0 are part of a run's median" {
+  var ledger = four_samples()
+  sequence(edit ledger, "first", [("a", 1, 1000), ("b", 1, 2), ("c", 1, 0)])
+  sequence(edit ledger, "second", [("b", 1, 500), ("d", 1, 500)])
+  yields = learn(ledger)
+  expect is_near(yields["d"] / yields["a"], 0.002)
+}
+
+test "the largest counts and volumes can be compared with their median" {
+  var ledger = four_samples(left: 1_000_000)
+  most = 1_000_000_000_000
+  sequence(edit ledger, "first", [("a", 1_000_000, most), ("b", 1_000_000, most)])
+  expect is_near(learn(ledger)["a"], 1_000_000.0)
+}
+
 type Factor = Int where 1 <= it <= 9
 
 test "the true ratios are found when runs only overlap in a chain" (
