@@ -453,6 +453,36 @@ test "a fresh library keeps its sample's reads, and starts with a clean record" 
   })
 }
 
+test "a fresh library is planned with a typical library's losses" with scenarios {
+  with_project(() => {
+    write_file(
+      "c.csv",
+      """
+        sample,volume_ul,reads,duplicates,usable_reads
+        oak,2,1000000,0,400000
+        ash,2,1000000,0,500000
+        elm,4,2000000,0,1800000
+        yew,2,0,0,0
+        """,
+    )
+    write_file("f.csv", "sample,preparation,tag,volume_ul\nyew,2,TTTTTT,20")
+    for step in ["set --run-reads 10000000", "add run1 c.csv", "reprep f.csv"] {
+      _ = output_of(step)
+    }
+
+    expect output_of("plan") == """
+      1 finished, 3 to sequence, 0 waiting for counts, 0 to prepare afresh.
+
+      Pool 1: 4.50 µl. Sequence at least 4,500,000 reads (45.0% of a run).
+      sample  tag     pipette µl  leaves µl   short by  share
+      oak     AAAAAA        1.50      16.50    600,000  33.3%
+      ash     CCCCCC        1.00      17.00    500,000  22.2%
+      yew     TTTTTT        2.00      18.00  1,000,000  44.4%
+
+      """
+  })
+}
+
 test "counts that arrive after a fresh library belong to the old one" with scenarios {
   with_project(() => {
     for step in ["mix run1 run1.csv", "reprep fresh.csv", "add run1 run1.csv"] {
