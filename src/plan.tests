@@ -1,4 +1,5 @@
 import ./fixtures { four_samples, library, sequence, usual_settings }
+import ./ledger { Counts, Percent }
 import ./units { Microliters, PositiveVolume, Reads }
 
 fn Pool.volumes(self) -> Map<Name, PositiveVolume> {
@@ -107,4 +108,73 @@ test "libraries that behave as they did are finished by one top-up" {
     .map((name, volume) => (name, volume, Reads(3000 * volume.units * strengths[name] / amount)))
   sequence(edit ledger, "second", rows)
   expect make_plan(ledger).finished.size == 4
+}
+
+// Returns a project whose samples are finished, and kept these percentages of their reads.
+fn finished_with_losses(kept: [Percent]) -> Ledger {
+  names: List<Name> = ["a", "b", "c", "d"]
+  counts = Map.of_pairs(
+    List.filled_by(
+      kept.size,
+      at => (
+        names[at],
+        Counts { reads: 1000 * (at + 1), duplicates: 0, usable: 10 * (at + 1) * kept[at] },
+      ),
+    )
+  )
+
+  var ledger = Ledger(usual_settings)
+  for at, tag in ["AAAA", "CCCC", "GGGG", "TTTT"][..kept.size] {
+    ledger.add_sample(names[at], 1, library(tag, 20))
+  }
+
+  ledger.mix("run", Map.of(counts.keys(), name => (name, 1)))
+  ledger.add_counts("run", counts)
+  ledger
+}
+
+type Shares = List<Percent> where 1 <= it.size <= 4
+
+test "fresh libraries with a typical one's losses are finished by the reads that are planned" (
+  kept: Shares,
+  targets: [Target; 3],
+) {
+  var ledger = finished_with_losses(kept)
+  for at, tag in ["AAAA", "CCCC", "GGGG"] {
+    ledger.add_sample("fresh {at}", targets[at], library(tag, 20))
+  }
+
+  sorted = kept.sorted()
+  half = kept.size / 2
+  per_200 = if kept.size % 2 == 1 { 2 * sorted[half] } else { sorted[half - 1] + sorted[half] }
+  plan = make_plan(ledger)
+  expect plan.pools.sum(pool => pool.portions.size) == 3
+  for pool in plan.pools {
+    // In each pool, the library that comes closest gets no more than it needs.
+    var least_margin = F64.infinity()
+    for portion in pool.portions {
+      target = ledger.samples[portion.sample].target
+      needs_more_runs = 200 * target > 10_000 * per_200
+      expect plan.oversized.has(portion.sample) == needs_more_runs
+
+      needed = if needs_more_runs { 10_000.0 } else { F64(200 * target) / F64(per_200) }
+      least_margin = min(least_margin, pool.reads * portion.share - needed)
+    }
+
+    expect pool.reads <= 10_000.0 and least_margin.abs() <= 0.501
+  }
+}
+
+test "fresh libraries whose needs fill a run exactly fit in it, whatever the losses" {
+  kept = Percent(each(1..100))
+  count = each(1, 3)
+  extra = each(0, 1)
+  var ledger = finished_with_losses([kept])
+  ledger.change_settings(Settings { ..usual_settings, run_reads: 1_000_000 * count })
+  for at, tag in ["AAAA", "CCCC", "GGGG"][..count] {
+    ledger.add_sample("fresh {at}", 10_000 * kept + extra, library(tag, 20))
+  }
+
+  plan = make_plan(ledger)
+  expect (plan.pools.size == 1 and plan.oversized.is_empty()) == (extra == 0)
 }
