@@ -15,9 +15,6 @@
   distance in each index separately would need a stricter rule.
 - **Do the tag and volume rules bind pools that the lab made up itself?** We take "always" at its
   word, and refuse to record a pool that breaks one.
-- **Should a new library be planned with losses?** One that hasn't been sequenced is planned as if
-  all of its reads were usable, so at the printed depth it falls short by what it loses. The
-  alternative is to assume the losses of a typical library.
 - **Should a pool say which preparation it used?** Liquid comes from the library that a sample has
   when the pool is recorded. An old pool that's recorded after `reprep` takes from the fresh tube,
   and its duplicates count against the fresh library. So record an older library's pools first.
@@ -44,6 +41,9 @@
 - The median of an even number of values is halfway between the middle two.
 - A library that hasn't been sequenced is planned as if it had the median yield. A run that read
   nothing at all doesn't count as having sequenced it.
+- Such a library needs its shortfall divided by the typical usable share. That's the median of usable
+  reads over all reads, among the samples' current libraries that have given usable reads, finished
+  or not. If there are none, it needs just its shortfall.
 - A library is to be prepared afresh if less than the pipette's minimum is left, if it gave no usable
   reads, if it's exhausted, or if it's too weak. Too weak means that its whole tube would fall short
   in a pool where a median library reached the same target from the pipette's minimum. Both are

@@ -24,6 +24,9 @@ If a library isn't exhausted yet, but most of the reads that it still needs are 
 duplicates, it's pooled and also listed under "Pooled, but may run out of new reads". Decide whether
 to sequence it or prepare it afresh. A shallow run's optical duplicates can make this a false alarm.
 
+A library that hasn't been sequenced is planned with a typical library's yield and losses. If half of
+a typical library's reads are usable, a fresh one that lacks 1,000,000 is given 2,000,000.
+
 Record a pool when you pipette it, so that the tubes' volumes stay right while it's being sequenced.
 If you pipetted something else, edit the file first.
 

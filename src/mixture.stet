@@ -15,6 +15,12 @@ pub data Mixture {
   reads: F64,         // how deeply to sequence the pool for all of them to get what they need
 }
 
+// A need is a quotient, so one of exactly a run can come out a hair over it, as 290,000 / 0.29
+// does. The allowance for that is a tenth of a read in the largest run.
+pub fn exceeds_run(reads: F64, settings: Settings) -> Bool {
+  reads > F64(settings.run_reads) * (1.0 + 1e-13)
+}
+
 pub fn Mixture.fits_in_run(self, settings: Settings) -> Bool { @reads <= F64(settings.run_reads) }
 
 // Keeps half of every tube for another try if the pipette and the size of a run allow it.

@@ -123,7 +123,7 @@ pub fn make_plan(ledger: Ledger) -> Plan {
       :waiting(_) => plan.waiting.push(name)
       :prepare_afresh(fault) => plan.afresh.push(Spent { sample: name, fault })
       :top_up(need) => {
-        if need.reads > whole_run { plan.oversized.push(name) }
+        if mixture.exceeds_run(need.reads, ledger.settings) { plan.oversized.push(name) }
         if need.duplicate_share > F64(ledger.settings.max_duplicates) / 100.0 {
           plan.doubts.push(Doubt { sample: name, duplicate_share: need.duplicate_share })
         }

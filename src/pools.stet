@@ -86,7 +86,7 @@ fn can_join(pool: [Member], newcomer: Member, settings: Settings) -> Bool {
 
   // No mixture can do with fewer reads than this, and it's much quicker to work out.
   needed = pool.sum(each => each.ingredient.reads) + newcomer.ingredient.reads
-  if needed > F64(settings.run_reads) { return false }
+  if mixture.exceeds_run(needed, settings) { return false }
   if pool.any(each => each.tag.distance(newcomer.tag) < settings.min_distance) { return false }
 
   var ingredients = pool.map(each => each.ingredient)

@@ -13,31 +13,34 @@ pub data Need { reads: F64, reads_per_ul: F64, duplicate_share: F64 = 0.0 }
 
 pub type Standing = finished | waiting(run: Name) | prepare_afresh(Fault) | top_up(Need)
 
-// The yields that we've learned, and those of a typical library. Until something has been
-// sequenced, all libraries are taken to be alike, and the unit doesn't matter.
+// The yields that we've learned, and how a typical library does. Until something has been
+// sequenced, all libraries are taken to be alike and to lose no reads, and the unit doesn't matter.
 pub type Forecast {
   pub readonly yields: Map<Name, F64>,
   typical_yield: F64,
   typical_usable_yield: F64,
+  typical_usable_share: F64,
 }
 
 pub fn Forecast.new(ledger: Ledger) -> Forecast {
   claim every name: Name { result.yields.has(name) == is_sequenced(ledger, name) }
 
   learned = yields.learn(ledger)
-  var all_reads = List<F64>(), usable_reads = List<F64>()
+  var all_reads = List<F64>(), usable_reads = List<F64>(), usable_shares = List<F64>()
   for name, reads_per_ul in learned {
     history = repeats.history(ledger, name)
     if history.usable == 0 { continue }
 
     all_reads.push(reads_per_ul)
     usable_reads.push(reads_per_ul * history.usable_share())
+    usable_shares.push(history.usable_share())
   }
 
   Forecast {
     yields: learned,
     typical_yield: median(all_reads) else 1.0,
     typical_usable_yield: median(usable_reads) else 1.0,
+    typical_usable_share: median(usable_shares) else 1.0,
   }
 }
 
@@ -105,8 +108,10 @@ pub fn standing(ledger: Ledger, forecast: Forecast, name: Name) -> Standing {
   if sample.library.left < settings.min_volume { return :prepare_afresh(:tube_empty) }
 
   shortfall = PositiveReads(sample.target - usable)
-  reads_per_ul = forecast.yields.get(name)
-    else return :top_up(Need { reads: F64(shortfall), reads_per_ul: forecast.typical_yield })
+  reads_per_ul = forecast.yields.get(name) else return :top_up(Need {
+    reads: F64(shortfall) / forecast.typical_usable_share,
+    reads_per_ul: forecast.typical_yield,
+  })
 
   history = repeats.history(ledger, name)
   if history.usable == 0 { return :prepare_afresh(:no_usable_reads) }

@@ -134,6 +134,36 @@ test "a fresh library only has to give the reads that are still missing" {
   expect standing_of(ledger, "a") is :top_up(need) and need.reads == 600.0
 }
 
+test "the typical usable share is that of the current libraries that have given usable reads" {
+  var ledger = four_samples()
+  ledger.add_sample("new", 1200, library("ACGT", 20))
+  names: List<Name> = ["a", "b", "c", "d"]
+  ledger.mix("first", Map.of(names, name => (name, 1)))
+  ledger.add_counts("first", Map.of_pairs([
+    ("a", counts_of(100, 10)),
+    ("b", counts_of(100, 0)),
+    ("c", counts_of(100, 100)),
+    ("d", counts_of(100, 30)),
+  ]))
+
+  ledger.prepare_afresh("a", 2, library("AAAA", 20))
+  ledger.mix("second", Map.of_pairs([("c", 1)]))
+  ledger.add_counts("second", Map.of_pairs([
+    ("c", Counts { reads: 300, duplicates: 50, usable: 100 }),
+  ]))
+
+  // Over its two runs c has kept 50%, and d has kept 30%.
+  expect standing_of(ledger, "new") is :top_up(need) and is_near(need.reads, 3000.0)
+  expect standing_of(ledger, "a") is :top_up(rest) and is_near(rest.reads, 2475.0)
+}
+
+test "until a library has given usable reads, a fresh one is planned with no losses" {
+  var ledger = four_samples()
+  ledger.mix("run", Map.of_pairs([("a", 1)]))
+  ledger.add_counts("run", Map.of_pairs([("a", counts_of(100, 0))]))
+  expect standing_of(ledger, "b") is :top_up(need) and need.reads == 1000.0
+}
+
 test "duplicates are added up over a library's runs" {
   var ledger = four_samples()
   for (run, duplicates) in [("first", 20), ("second", 40)] {
