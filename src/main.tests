@@ -242,6 +242,50 @@ test "withdrawing takes back a run's reads and not its liquid" with scenarios {
   })
 }
 
+// Runs the scene after two runs of oak, the second of which repeated reads from the first.
+fn with_oak_run_twice(scene: fn()) {
+  scenarios.run(main, autostart: false, () => {
+    header = "sample,volume_ul,reads,duplicates,usable_reads\n"
+    write_file("s.csv", "sample,tag,volume_ul,target_reads\noak,AAAAAA,20,3000000")
+    write_file("1.csv", header + "oak,2,2000000,360000,1600000")
+    write_file("2.csv", header + "oak,2,500000,180000,300000")
+    for step in ["init --run-reads 10000000", "samples s.csv", "add run1 1.csv", "add run2 2.csv"] {
+      _ = output_of(step)
+    }
+
+    scene()
+  })
+}
+
+test "withdrawing names the later runs that may count its reads as duplicates" with scenarios {
+  with_oak_run_twice(() => {
+    expect output_of("withdraw run1") == """
+      Withdrew run1. Its reads no longer count, and its liquid stays used.
+      These runs may count repeats of its reads as duplicates: run2. Recount them, withdraw them and add them again.
+      0 finished, 0 to sequence, 0 waiting for counts, 1 to prepare afresh.
+
+      Prepare afresh:
+      sample   short by  why
+      oak     2,700,000  62.1% of its next reads would be duplicates
+
+      """
+  })
+}
+
+test "withdrawing the last run names no others" with scenarios {
+  with_oak_run_twice(() => {
+    expect output_of("withdraw run2") == """
+      Withdrew run2. Its reads no longer count, and its liquid stays used.
+      0 finished, 1 to sequence, 0 waiting for counts, 0 to prepare afresh.
+
+      Pool 1: 1.00 µl. Sequence at least 2,863,054 reads (28.6% of a run).
+      sample  tag     pipette µl  leaves µl   short by   share
+      oak     AAAAAA        1.00      15.00  1,400,000  100.0%
+
+      """
+  })
+}
+
 test "a withdrawn pool can be sequenced again without more liquid" with scenarios {
   with_project(() => {
     for step in ["mix run1 run1.csv", "withdraw run1", "add run1 run1.csv"] { _ = output_of(step) }
