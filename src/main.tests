@@ -2,7 +2,7 @@
 import server/scenarios {
   CommandResult, check_all_or_nothing, check_concurrent, read_file, run_command, write_file,
 }
-import ./notebook { Notebook, Tube, microliters }
+import ./notebook { Notebook, Tally, Tube, microliters }
 
 const samples_sheet = """
   sample,tag,volume_ul,target_reads
@@ -711,19 +711,19 @@ fn add_run(
   readings: Readings,
   has_volumes: Bool,
 ) {
-  var usable = Map<Text, Int>(), rows = List<Text>()
+  var tallies = Map<Text, Tally>(), rows = List<Text>()
   for name, volume in volumes {
     reading = readings[Int(Plant.from_name(name) else panic("not a plant: {name}"))]
-    usable[name] = 100 * reading.usable
-    duplicates = 10 * reading.duplicates
+    (usable, duplicates) = (100 * reading.usable, 10 * reading.duplicates)
+    tallies[name] = Tally { usable, duplicates }
     cell = if has_volumes { microliters(volume) } else { "" }
-    rows.push("{name},{cell},{usable[name] + duplicates + 7},{duplicates},{usable[name]}")
+    rows.push("{name},{cell},{usable + duplicates + 7},{duplicates},{usable}")
   }
 
   is_accepted = if has_volumes {
-    book.mix_and_count(run, volumes, usable)
+    book.mix_and_count(run, volumes, tallies)
   } else {
-    book.count(run, usable)
+    book.count(run, tallies)
   }
 
   expect_verdict(
@@ -732,6 +732,14 @@ fn add_run(
     "sample,volume_ul,reads,duplicates,usable_reads",
     rows,
   )
+}
+
+// Checks all that `withdraw` printed after its first line.
+fn expect_warning(printed: Str, to_recount: [Text]) {
+  warning = "These runs may count repeats of its reads as duplicates: {to_recount.join(", ")}. "
+    + "Recount them, withdraw them and add them again.\n"
+  expect printed.cut('\n').1
+    == (if to_recount.is_empty() { "" } else { warning }) + output_of("plan")
 }
 
 fn carry_out(edit book: Notebook, action: Action) {
@@ -783,10 +791,11 @@ fn carry_out(edit book: Notebook, action: Action) {
     :mix_and_count(run, doses, readings) =>
       add_run(edit book, run.typed, volumes_of(doses), readings, true)
     :withdraw(run) => {
-      _ = if book.withdraw(run.typed) {
-        output_of("withdraw '{run.typed}'")
+      to_recount = book.to_recount(run.typed)
+      if book.withdraw(run.typed) {
+        expect_warning(output_of("withdraw '{run.typed}'"), to_recount)
       } else {
-        refusal_of("withdraw '{run.typed}'")
+        _ = refusal_of("withdraw '{run.typed}'")
       }
     }
   }
@@ -872,5 +881,44 @@ test "whatever the lab does, the printouts agree with its notebook and keep the 
       carry_out(edit book, action)
       check_printouts(book)
     }
+  })
+}
+
+// One pool of oak, ash or both, which may follow a fresh library of oak.
+data Round { doses: [Bool; 2], duplicates: [Bool; 2], is_oak_fresh: Bool, stays_waiting: Bool }
+
+// The sessions above seldom count several runs of one library. Here the pools are recorded against
+// the order of their names, and counted against the order of the pools.
+test "whichever runs share libraries, withdrawing names just those to recount" (
+  rounds: [Round; 3],
+  withdrawn: [Positions; 3],
+) with scenarios {
+  runs: List<RunName> = [:third, :second, :first]
+  stock = Stock { tag: :own, fill: :full, target: 30 }
+  scenarios.run(main, autostart: false, () => {
+    var book = Notebook {}
+    _ = output_of("init --run-reads 5000")
+    for plant in Plant.all[..2] { carry_out(edit book, :list(plant, stock)) }
+    for at, round in rounds {
+      next = Positions(book.tubes["oak"].preparation + 1)
+      if round.is_oak_fresh { carry_out(edit book, :reprep(:oak, next, stock)) }
+      var doses: Doses = [none; 5]
+      for plant, is_in in round.doses {
+        if is_in { doses[plant] = :usual }
+      }
+
+      carry_out(edit book, :mix(runs[at], doses))
+    }
+
+    for at, round in reverse rounds {
+      var readings = [Reading { usable: 5, duplicates: 0 }; 5]
+      for plant, has_some in round.duplicates {
+        if has_some { readings[plant].duplicates = 1 }
+      }
+
+      if not round.stays_waiting { carry_out(edit book, :count(runs[at], readings, false)) }
+    }
+
+    for choice in withdrawn { carry_out(edit book, :withdraw(runs[(choice - 1) % 3])) }
   })
 }

@@ -3,10 +3,13 @@
 
 pub data Tube { tag: Text, left: Int, target: Int, preparation: Int = 1, usable: Int = 0 }
 
-// `usable` is empty unless the run's reads count.
+pub data Tally { usable: Int, duplicates: Int }
+
+// `tallies` is empty unless the run's reads count.
 pub data Page {
   volumes: Map<Text, Int>,
-  usable: Map<Text, Int> = Map(),
+  preparations: Map<Text, Int>,
+  tallies: Map<Text, Tally> = Map(),
   is_withdrawn: Bool = false,
 }
 
@@ -46,7 +49,7 @@ pub fn Notebook.allows(self, volumes: Map<Text, Int>) -> Bool {
 
 pub fn Notebook.is_in_sequencer(self, name: Str) -> Bool {
   @runs.any(
-    (_, page) => page.volumes.has(name) and page.usable.is_empty() and not page.is_withdrawn
+    (_, page) => page.volumes.has(name) and page.tallies.is_empty() and not page.is_withdrawn
   )
 }
 
@@ -71,16 +74,20 @@ pub fn Notebook.knows_run(self, run: Str) -> Bool {
 pub fn Notebook.mix(edit self, run: Str, volumes: Map<Text, Int>) -> Bool {
   if @knows_run(run) or not @allows(volumes) { return false }
   for name, volume in volumes { @tubes[name].left -= volume }
-  @runs[run] = Page { volumes }
+  @runs[run] = Page {
+    volumes,
+    preparations: Map.of(volumes.keys(), name => (name, @tubes[name].preparation)),
+  }
+
   true
 }
 
-pub fn Notebook.count(edit self, run: Str, usable: Map<Text, Int>) -> Bool {
+pub fn Notebook.count(edit self, run: Str, tallies: Map<Text, Tally>) -> Bool {
   page = @runs.get(run) else return false
-  if not page.usable.is_empty() { return false }
-  if usable.keys().sorted() != page.volumes.keys().sorted() { return false }
-  for name, reads in usable { @tubes[name].usable += reads }
-  @runs[run] = Page { volumes: page.volumes, usable }
+  if not page.tallies.is_empty() { return false }
+  if tallies.keys().sorted() != page.volumes.keys().sorted() { return false }
+  for name, tally in tallies { @tubes[name].usable += tally.usable }
+  @runs[run] = Page { ..page, tallies, is_withdrawn: false }
   true
 }
 
@@ -88,16 +95,34 @@ pub fn Notebook.mix_and_count(
   edit self,
   run: Str,
   volumes: Map<Text, Int>,
-  usable: Map<Text, Int>,
+  tallies: Map<Text, Tally>,
 ) -> Bool {
-  if @runs.get(run) is some(page) { return page.volumes == volumes and @count(run, usable) }
-  @mix(run, volumes) and @count(run, usable)
+  if @runs.get(run) is some(page) { return page.volumes == volumes and @count(run, tallies) }
+  @mix(run, volumes) and @count(run, tallies)
+}
+
+// The runs that the lab has to be told to recount, if it withdraws this one.
+pub fn Notebook.to_recount(self, run: Str) -> List<Text> {
+  var read = Set<(Text, Int)>(), names = List<Text>()
+  for name, page in @runs {
+    if page.tallies.any(
+      (sample, tally) => tally.duplicates > 0 and read.has((sample, page.preparations[sample]))
+    ) {
+      names.push(name)
+    }
+
+    if name == run {
+      for sample, _ in page.tallies { read.add((sample, page.preparations[sample])) }
+    }
+  }
+
+  names
 }
 
 pub fn Notebook.withdraw(edit self, run: Str) -> Bool {
   page = @runs.get(run) else return false
   if page.is_withdrawn { return false }
-  for name, reads in page.usable { @tubes[name].usable -= reads }
-  @runs[run] = Page { volumes: page.volumes, is_withdrawn: true }
+  for name, tally in page.tallies { @tubes[name].usable -= tally.usable }
+  @runs[run] = Page { ..page, tallies: Map(), is_withdrawn: true }
   true
 }
