@@ -3,9 +3,7 @@
 ## Open questions about the spec
 - **What counts as a duplicate?** We take it that the lab's pipeline marks duplicates against all of
   a library's earlier runs, so that usable reads add up. If it looks at each run alone, the totals
-  will be too high and exhausted libraries will be noticed late. Withdrawing a run doesn't recount
-  the duplicates of later runs, so a library can then look exhausted when it isn't. To mend that,
-  recount those runs, withdraw them and add them again. Should `withdraw` say so?
+  will be too high and exhausted libraries will be noticed late.
 - **What does "mostly repeat" mean?** We take it as: more than half of a library's next reads would
   be duplicates. The share is a setting. If only the whole of what it still needs would pass that
   share, it's pooled with a warning. Should it be prepared afresh instead? That would save wasted
@@ -59,6 +57,8 @@
 - `mix` and `add` refuse a new run whose name differs from a recorded one, in any state, only in the
   case of A to Z or in spaces at either end, and they name the recorded run. A run's exact name
   always works, even in records that hold such a pair. Sample names are exact: `PHYB` isn't `phyB`.
+- Withdrawing a run that had counts names each counted run that `status` lists after it, and that has
+  duplicates for a library they share (same sample and preparation). No counts are adjusted.
 - A withdrawn run can be given new counts, which takes no more liquid.
 - A control character in a name is printed as U+FFFD, except by `plan --csv`.
 - Volumes have a decimal point and at most two places, and go up to 1,000,000 µl. Counts go up to a

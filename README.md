@@ -37,6 +37,10 @@ If you pipetted something else, edit the file first.
     $ topup reprep fresh.csv
     $ topup status
 
+A later run's duplicates may be repeats of a withdrawn run's reads, which can make a good library
+look exhausted. `withdraw` names any such runs. Recount them without it, withdraw them and add them
+again.
+
 ## Commands
 | Command | What it does | The file's columns |
 |-|-|-|
@@ -65,6 +69,8 @@ a file that can't be read or saved; and with 3 if it did the work but couldn't p
   Other look-alike names aren't caught, so the same counts can be added as `run1` and `run 1`.
 - A count under 1% of its run's median reads per µl is taken for a missed well, and isn't used to
   compare runs. So a truly very weak library can look stronger than it is after a run of its own.
+- For `withdraw`'s warning, "later" goes by the order in which pools were recorded, which `status`
+  shows, and not by when they were sequenced or counted.
 
 ## What's proved
 The proofs start from the values that were read from your files. They say what a command does if it
@@ -113,6 +119,8 @@ runs to its end, and not that it can't crash.
   plan for the right records. So are the layout of the tables, how a tag is spelled, and the rest of
   what's printed, including `status`. Generated sessions of the whole command are compared with a
   plain model for these, and there each planned pool that's tried has to be accepted by `mix`.
+- That `withdraw` names just the later runs to recount, in order. The function that finds them is
+  proved to find the right ones, but calling it and printing them are only tested.
 - That the records read back as they were saved, and that `init` never overwrites them.
 - That a refusal, a crash or a full disk leaves the records whole, and that two commands at once lose
   nothing.

@@ -5,6 +5,7 @@ import printf { replace_control_chars }
 import system
 import ./ledger { Distance, Ledger, Library, Percent, Refusal, Settings }
 import ./plan { make_plan }
+import ./repeats
 import ./report
 import ./rules {
   accounts_for_liquid, adds_only_new_names, adds_only_sound_pools, keeps_pools, keeps_reads,
@@ -94,7 +95,7 @@ fn init(state: Path, options: InitOptions) -> Text {
 }
 
 fn change_settings(state: Path, options: SetOptions) -> Text {
-  changed = storage.change(state, (edit ledger) => {
+  (changed, _) = storage.change(state, (edit ledger) => {
     was = ledger.settings
     ledger.change_settings(Settings {
       run_reads: options.run_reads else was.run_reads,
@@ -127,7 +128,7 @@ fn mix(state: Path, run_name: Name, file: cli.File, pool: Int?) -> Text {
 
 fn add(state: Path, run_name: Name, file: cli.File) -> Text {
   sheet = read_sheet(file, sheets.read_counts)
-  changed = storage.change(state, (edit ledger) => {
+  (changed, _) = storage.change(state, (edit ledger) => {
     if not sheet.volumes.is_empty() { ledger.mix_or_confirm(run_name, sheet.volumes) }
     ledger.add_counts(run_name, sheet.counts)
   })
@@ -138,9 +139,15 @@ fn add(state: Path, run_name: Name, file: cli.File) -> Text {
 }
 
 fn withdraw(state: Path, run_name: Name) -> Text {
-  changed = storage.change(state, (edit ledger) => ledger.withdraw(run_name))
+  (changed, to_recount) = storage.change(state, (edit ledger) => {
+    repeating = repeats.runs_repeating(ledger, run_name)
+    ledger.withdraw(run_name)
+    repeating
+  })
+
   "Withdrew {replace_control_chars(run_name)}. "
     + "Its reads no longer count, and its liquid stays used.\n"
+    + report.recount_warning(to_recount)
     + next_steps(changed)
 }
 

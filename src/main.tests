@@ -272,6 +272,13 @@ test "withdrawing names the later runs that may count its reads as duplicates" w
   })
 }
 
+test "the runs to recount are listed safely, in the order of their pools" with scenarios {
+  with_oak_run_twice(() => {
+    for step in ["add a\u{202e} 2.csv", "withdraw run2", "add run2 2.csv"] { _ = output_of(step) }
+    expect output_of("withdraw run1").contains(" as duplicates: run2, a\u{fffd}. Recount ")
+  })
+}
+
 test "withdrawing the last run names no others" with scenarios {
   with_oak_run_twice(() => {
     expect output_of("withdraw run2") == """

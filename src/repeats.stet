@@ -97,3 +97,36 @@ fn History.coverage(self) -> F64 {
 
   high
 }
+
+// Both runs have counts for one library, and the later one has duplicates for it.
+spec fn may_repeat(later: Run, earlier: Run) -> Bool {
+  earlier.outcome is :counted(_) and any name, draw in earlier.draws {
+    read_of_library(later, name, draw.preparation).duplicates > 0
+  }
+}
+
+// Returns the later runs whose duplicates may be repeats of this run's reads, in the order in which
+// their pools were recorded.
+pub fn runs_repeating(ledger: Ledger, run_name: Name) -> List<Name> {
+  spec names = ledger.runs.keys()
+  claim every name: Name {
+    result.has(name)
+      == (names.find(run_name) is some(at)
+        and names[at + 1..].has(name)
+        and may_repeat(ledger.runs[name], ledger.runs[run_name]))
+  }
+
+  run_names = ledger.runs.keys()
+  position = run_names.find(run_name) else return []
+  earlier = ledger.runs[run_name]
+  if earlier.outcome is not :counted(_) { return [] }
+
+  run_names[position + 1..].filter(later_name => {
+    later = ledger.runs[later_name]
+    earlier.draws.any(
+      (name, draw) => later.counts_of(name) is some(counts)
+        and counts.duplicates > 0
+        and later.draws[name].preparation == draw.preparation
+    )
+  })
+}

@@ -70,6 +70,13 @@ fn describe_outcome(outcome: Outcome) -> Text {
   }
 }
 
+pub fn recount_warning(runs: [Name]) -> Text {
+  if runs.is_empty() { return "" }
+
+  "These runs may count repeats of its reads as duplicates: "
+    + "{replace_control_chars(runs.join(", "))}. Recount them, withdraw them and add them again.\n"
+}
+
 pub fn instructions(ledger: Ledger, plan: Plan) -> Text {
   // Each of the plan's pools is printed, under the number that it has in the CSV.
   claim ledger.samples.is_empty()

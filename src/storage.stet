@@ -18,15 +18,16 @@ pub fn load(path: Path) -> Ledger {
 }
 
 // Saves the whole change or, if it fails, none of it. Other commands wait their turn.
-pub fn change<E>(path: Path, apply: pure fn(edit Ledger) fails E) -> Ledger {
+// Returns the records as they were saved, and what `apply` returned.
+pub fn change<T: Owned, E>(path: Path, apply: pure fn(edit Ledger) -> T fails E) -> (Ledger, T) {
   // The rule in main.stet compares what's saved with what was decoded, so that has to come first.
   claim before encode(_) { last decode returned _ }
 
-  var changed: Ledger? = none
+  var changed: (Ledger, T)? = none
   io.update(path, saved => {
     var ledger = decode(saved else fail Problem.not_started)
-    apply(edit ledger)
-    changed = ledger
+    answer = apply(edit ledger)
+    changed = (ledger, answer)
     encode(ledger)
   })
 
