@@ -1,25 +1,16 @@
 # Notes
 
 ## Open questions about the spec
-- **What counts as a duplicate?** We take it that the lab's pipeline marks duplicates against all of
-  a library's earlier runs, so that usable reads add up. If it looks at each run alone, the totals
-  will be too high and exhausted libraries will be noticed late.
-- **What does "mostly repeat" mean?** We take it as: more than half of a library's next reads would
-  be duplicates. The share is a setting. If only the whole of what it still needs would pass that
-  share, it's pooled with a warning. Should it be prepared afresh instead? That would save wasted
-  runs, but would throw away good libraries whose shallow first run had optical duplicates.
-- **How do tags of different shapes compare?** Only positions that both tags have are counted, and
-  the differences in the two indexes of a dual tag are added. A demultiplexer that needs the
-  distance in each index separately would need a stricter rule.
-- **Do the tag and volume rules bind pools that the lab made up itself?** We take "always" at its
-  word, and refuse to record a pool that breaks one.
-- **Should a pool say which preparation it used?** Liquid comes from the library that a sample has
-  when the pool is recorded. An old pool that's recorded after `reprep` takes from the fresh tube,
-  and its duplicates count against the fresh library. So record an older library's pools first.
+- **Should a library that has only ever been missed count toward the typical one?** A missed well
+  never changes the ratios of the other libraries' yields. But if it gave any usable reads, its
+  library is still one of those whose medians make the typical library. That can move the volume of
+  an unsequenced library, and the line for "too weak", which a count of 0 wouldn't. We leave it in,
+  since its reads count in its own yield.
 
 ## Rules that must always hold
-1. Tags in one pool differ in at least the required number of positions.
-2. I'm never told to pipette less than the pipette's minimum, or more than is left in the tube.
+1. Tags in one pool differ in at least the required number of positions, in my own pools too.
+2. I'm never told to pipette less than the pipette's minimum, or more than is left in the tube, and
+   a pool of my own that does either is refused.
 3. Withdrawing a run removes exactly its reads, and never gives back the liquid that it used.
 4. A run's reads are counted once, and its liquid is taken from the tubes once. Retyping its name
    with other capitals or stray spaces never counts its reads or takes its liquid again.
@@ -30,6 +21,12 @@
 8. A well that was all but missed never changes how the other libraries compare.
 
 ## Other rules
+- Duplicates are marked against all of a library's earlier runs, so usable reads add up.
+- Sequencing would "mostly" repeat if the share of duplicates is over the setting. A library is
+  exhausted if that's so of its very next reads. If it's only so of all that it still needs, it's
+  pooled with a warning.
+- Tags are compared over the positions that both have, and a dual tag's differences are added.
+- A pool draws on the library that a sample has when the pool is recorded.
 - Yields allow for each run's depth, through the libraries that runs share. Groups of libraries that
   no run ties together are taken to be equally strong on average. `status` shows reads per µl in an
   average run.

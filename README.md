@@ -65,6 +65,8 @@ It exits with 1 if it refuses your data, which changes nothing; with 2 for a wro
 a file that can't be read or saved; and with 3 if it did the work but couldn't print.
 
 ## Limits
+- Record an older library's pools before `reprep`. A pool that's recorded afterward takes its liquid
+  from the fresh tube, and its duplicates count against the fresh library.
 - A run's name that's retyped with other capitals (A to Z) or with spaces at either end is refused.
   Other look-alike names aren't caught, so the same counts can be added as `run1` and `run 1`.
 - A count under 1% of its run's median reads per µl is taken for a missed well, and isn't used to
@@ -111,9 +113,10 @@ runs to its end, and not that it can't crash.
   and the tube loses just what the pools on record gain.
 
 ## What's only tested
-- The estimates: yields, the forecast of duplicates and its warning, whether a library is exhausted
-  or too weak, and that the volumes finish the samples and fit in a run. They're tested on worked
-  examples and a simulated sequencer, and not on a real lab's data.
+- The estimates: yields, that a missed well doesn't change how the other libraries' yields compare,
+  what an unsequenced library needs, the forecast of duplicates and its warning, whether a library
+  is exhausted or too weak, and that the volumes finish the samples and fit in a run. They're tested
+  on worked examples and a simulated sequencer, and not on a real lab's data.
 - That samples share a pool where they can. The proofs would allow a pool for each.
 - Reading your files, and that each command makes the right change with their values and prints the
   plan for the right records. So are the layout of the tables, how a tag is spelled, and the rest of
