@@ -36,9 +36,9 @@
 - The median of an even number of values is halfway between the middle two.
 - A library that hasn't been sequenced is planned as if it had the median yield. A run that read
   nothing at all doesn't count as having sequenced it.
-- Such a library needs its shortfall divided by the typical usable share. That's the median of usable
-  reads over all reads, among the samples' current libraries that have given usable reads, finished
-  or not. If there are none, it needs just its shortfall.
+- An unsequenced library needs its shortfall divided by the typical usable share. That's the median
+  of usable reads over all reads, among the samples' current libraries that have given usable reads,
+  finished or not. If there are none, it needs just its shortfall.
 - A library is to be prepared afresh if less than the pipette's minimum is left, if it gave no usable
   reads, if it's exhausted, or if it's too weak. Too weak means that its whole tube would fall short
   in a pool where a median library reached the same target from the pipette's minimum. Both are
@@ -54,7 +54,7 @@
 - `mix` and `add` refuse a new run whose name differs from a recorded one, in any state, only in the
   case of A to Z or in spaces at either end, and they name the recorded run. A run's exact name
   always works, even in records that hold such a pair. Sample names are exact: `PHYB` isn't `phyB`.
-- Withdrawing a run that had counts names each counted run that `status` lists after it, and that has
+- If a run had counts, `withdraw` names each counted run that `status` lists after it and that has
   duplicates for a library they share (same sample and preparation). No counts are adjusted.
 - A withdrawn run can be given new counts, which takes no more liquid.
 - A control character in a name is printed as U+FFFD, except by `plan --csv`.

@@ -67,7 +67,7 @@ pub spec fn adds_only_sound_pools(was: Ledger, now: Ledger) -> Bool {
 }
 
 // The names differ at most in the case of A to Z, and in spaces at either end.
-pub spec fn is_retyped(one: Name, other: Name) -> Bool {
+spec fn is_retyped(one: Name, other: Name) -> Bool {
   one.trim().lower_ascii() == other.trim().lower_ascii()
 }
 

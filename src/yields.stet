@@ -12,7 +12,7 @@ import ./units { Name }
 // One library in one run. Both are numbered from 0.
 data Observation { library: Size, run: Size, volume: F64, reads: F64, was_missed: Bool }
 
-// Reads per volume, kept as a fraction since a float could put exactly 1% on either side of 1%.
+// Reads per volume, kept as a fraction since a float could put exactly 1% just under the line.
 data Rate { reads: i128, volume: i128 }
 
 fn rate_of(counts: Counts, draw: Draw) -> Rate {
