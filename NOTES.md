@@ -1,11 +1,10 @@
 # Notes
 
 ## Open questions about the spec
-- **Should a library that has only ever been missed count toward the typical one?** A missed well
-  never changes the ratios of the other libraries' yields. But if it gave any usable reads, its
-  library is still one of those whose medians make the typical library. That can move the volume of
-  an unsequenced library, and the line for "too weak", which a count of 0 wouldn't. We leave it in,
-  since its reads count in its own yield.
+- **Should dealing the pools again be allowed to empty a tube?** The new grouping is judged only by
+  its deepest pool, as the ticket says. In the ticket's first plan, that pairs oak with the much
+  stronger box and takes all 18 µl of oak. If oak then comes back short, it has to be prepared
+  afresh. We follow the ticket.
 
 ## Rules that must always hold
 1. Tags in one pool differ in at least the required number of positions, in my own pools too.
@@ -14,11 +13,15 @@
 3. Withdrawing a run removes exactly its reads, and never gives back the liquid that it used.
 4. A run's reads are counted once, and its liquid is taken from the tubes once. Retyping its name
    with other capitals or stray spaces never counts its reads or takes its liquid again.
-5. No unfinished sample is forgotten: it's in one pool, waiting for a run that's still out, or
-   listed to prepare afresh for a fault that its library has.
+5. No unfinished sample is forgotten: it's in one pool, waiting for a run that's still out, listed
+   to prepare afresh for a fault that its library has, or listed as shelved.
 6. A command that's refused or interrupted leaves my records whole, and two at once lose nothing.
 7. The printed plan and `plan --csv` give me the same pools, with the same numbers and volumes.
-8. A well that was all but missed never changes how the other libraries compare.
+8. A well that was all but missed never changes the ratios of the other libraries' yields.
+9. A margin never costs me another run: it never adds a pool, asks for more than a run, or changes
+   which samples are pooled.
+10. A sample is called finished only while its usable reads reach the share of its target that I set.
+11. Shelving loses nothing: after unshelving, my totals, tubes and plan are as if I'd never shelved.
 
 ## Other rules
 - Duplicates are marked against all of a library's earlier runs, so usable reads add up.
@@ -33,12 +36,15 @@
 - A count isn't used to compare runs if it's 0, or if its reads per µl are under 1% of the median
   among that run's samples, including those with 0. Exactly 1% is used. Its reads still count in its
   sample's total and its own library's yield.
+- A library that has only been missed counts toward the typical one if it gave usable reads.
 - The median of an even number of values is halfway between the middle two.
 - A library that hasn't been sequenced is planned as if it had the median yield. A run that read
   nothing at all doesn't count as having sequenced it.
 - An unsequenced library needs its shortfall divided by the typical usable share. That's the median
   of usable reads over all reads, among the samples' current libraries that have given usable reads,
   finished or not. If there are none, it needs just its shortfall.
+- The share that's close enough is compared exactly, with no rounding. For an unfinished sample,
+  "short by", its need and "too weak" go by the whole target.
 - A library is to be prepared afresh if less than the pipette's minimum is left, if it gave no usable
   reads, if it's exhausted, or if it's too weak. Too weak means that its whole tube would fall short
   in a pool where a median library reached the same target from the pipette's minimum. Both are
@@ -46,6 +52,14 @@
 - A sample in a pool that has no counts yet isn't pooled again until that run is added or withdrawn.
 - The neediest samples are placed first, each in the first pool with room, so the number of pools
   isn't always the least possible. A sample that needs more than a run gets a whole one.
+- A pool's depth is the whole number of reads that it needs. Its heading gives that plus the margin,
+  rounded up, but at most a run. If that cuts the margin, the next line gives the spare reads as a
+  percentage of the depth, rounded down. Depths, room, volumes, faults and warnings leave it out.
+- If a pool of several samples would have its margin cut, all pooled samples are dealt again into as
+  many empty pools, neediest first, with ties in list order. Each goes to the pool with the least
+  total need among those whose tags and room allow it, and a need counts as one run at most. Ties go
+  to the lowest number, and totals within a ten-trillionth of each other are tied. The new grouping
+  is kept only if every sample found a place and its deepest pool of several samples is shallower.
 - Volumes are as small as their ratios allow. They take at most half of a tube, unless the pipette's
   minimum or fitting the pool in one run needs more. Diluting the pool for loading is left to the lab.
 - A tube's `volume_ul` is what can be pipetted from it, so leave out any dead volume.
@@ -56,6 +70,11 @@
   always works, even in records that hold such a pair. Sample names are exact: `PHYB` isn't `phyB`.
 - If a run had counts, `withdraw` names each counted run that `status` lists after it and that has
   duplicates for a library they share (same sample and preparation). No counts are adjusted.
+- A shelved sample is only shelved, whatever its reads: never finished, waiting, pooled or to prepare
+  afresh. My own pools may include it, and then need its counts, which count toward its total, the
+  yields and the typical library. `withdraw` and `reprep` leave it shelved.
+- `shelve` and `unshelve` change nothing if a name is unknown, given twice or already in that state,
+  and name the first such. No name, or a blank one, is a wrong command line.
 - A withdrawn run can be given new counts, which takes no more liquid.
 - A control character in a name is printed as U+FFFD, except by `plan --csv`.
 - Volumes have a decimal point and at most two places, and go up to 1,000,000 µl. Counts go up to a
