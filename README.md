@@ -59,6 +59,11 @@ Files are UTF-8, separated by commas, semicolons or tabs. A dual tag is written 
 
 The settings are `--run-reads` (pools are filled up to this, so give a cautious figure),
 `--min-distance` (3 positions), `--min-volume` (1 µl) and `--max-duplicates` (50% of the next reads).
+
+`--close-enough` (50 to 100, default 100) is the percentage of its target at which a sample is
+finished. Below the whole target, `status` calls it `close enough`. Unfinished samples are still
+planned for the whole target.
+
 The records are kept in topup.json, or in the file that `--state` names.
 
 It exits with 1 if it refuses your data, which changes nothing; with 2 for a wrong command line or

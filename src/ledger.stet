@@ -9,12 +9,14 @@ import ./units { Name, PositiveReads, PositiveVolume, Reads, Volume }
 
 pub type Distance = Int where it >= 1, "has to be at least 1"
 pub type Percent = Int where 1 <= it <= 99
+pub type CloseEnough = Int where 50 <= it <= 100
 
 pub data Settings {
   run_reads: PositiveReads,
   min_distance: Distance,
   min_volume: PositiveVolume,
   max_duplicates: Percent,
+  close_enough: CloseEnough = 100,  // the percentage of its target at which a sample is finished
 }
 
 // A tube of DNA that has been prepared for sequencing.
@@ -123,6 +125,12 @@ spec fn usable_in(run: Run, name: Name) -> Int {
 
 pub spec fn total_usable(runs: Map<Name, Run>, name: Name) -> Int {
   runs.values().sum(run => usable_in(run, name))
+}
+
+// The sample's usable reads reach the share of its target that the lab has set.
+pub spec fn has_enough_reads(ledger: Ledger, name: Name) -> Bool {
+  ledger.samples.get(name) is some(sample)
+    and 100 * total_usable(ledger.runs, name) >= ledger.settings.close_enough * sample.target
 }
 
 // The sample is in a pool that has no counts yet, and hasn't been withdrawn.

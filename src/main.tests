@@ -2,6 +2,7 @@
 import server/scenarios {
   CommandResult, check_all_or_nothing, check_concurrent, read_file, run_command, write_file,
 }
+import ./ledger { CloseEnough }
 import ./notebook { Notebook, Tally, Tube, microliters }
 
 const samples_sheet = """
@@ -574,6 +575,8 @@ test "init saves the settings given, and set keeps each one that it doesn't name
     ("--min-distance 4", "5 positions", "4 positions"),
     ("--min-volume 0.5", "2.50 µl", "0.50 µl"),
     ("--max-duplicates 30", "80%", "30%"),
+    ("--close-enough 50", "95%", "50%"),
+    ("--close-enough 100", "A sample is finished at 95% of its target.\n", ""),
   )
 
   chosen = """
@@ -581,13 +584,17 @@ test "init saves the settings given, and set keeps each one that it doesn't name
     Tags in a pool differ in at least 5 positions.
     The pipette's minimum is 2.50 µl.
     A library is exhausted once over 80% of its next reads would be duplicates.
+    A sample is finished at 95% of its target.
 
     """
 
   scenarios.run(main, autostart: false, () => {
-    _ = output_of("init --run-reads 700 --min-distance 5 --min-volume 2.5 --max-duplicates 80")
+    expect output_of(
+      "init --run-reads 700 --min-distance 5 --min-volume 2.5 --max-duplicates 80 "
+        + "--close-enough 95"
+    ) == chosen
     expect output_of("status").starts_with(chosen)
-    _ = output_of("set {option}")
+    expect output_of("set {option}") == chosen.replace(was, now)
     expect output_of("status").starts_with(chosen.replace(was, now))
   })
 }
@@ -595,6 +602,28 @@ test "init saves the settings given, and set keeps each one that it doesn't name
 test "a setting that's out of range is a usage error" with scenarios {
   option = each("--run-reads 0", "--min-distance 0", "--min-volume 0", "--max-duplicates 100")
   with_project(() => { expect run_command("set {option}").exit_code == 2 })
+}
+
+test "a percentage has to be a whole number in its range" with scenarios {
+  command = each("set", "--state b.json init --run-reads 9")
+  option = each("--close-enough 49", "--close-enough 101", "--close-enough 95.5")
+  with_project(() => {
+    before = read_file("topup.json")
+    expect run_command("{command} {option}").exit_code == 2
+    expect read_file("topup.json") == before and read_file("b.json") is none
+  })
+}
+
+test "a sample that's close enough is finished, until its reads or the setting change"
+    with scenarios {
+  with_project(() => {
+    _ = output_of("set --close-enough 76")
+    expect output_of("add run1 run1.csv").contains("\n2 finished, 1 to sequence, 0 waiting")
+    expect status_of("ash") == "ash CCCCCC 760,000 1,000,000 18.00 400,000 close enough"
+    expect status_of("elm").ends_with(" finished")
+    _ = output_of(each("set --close-enough 77", "withdraw run1"))
+    expect status_of("ash").ends_with(" sequence")
+  })
 }
 
 test "records whose counts don't match their pool are reported as damaged" with scenarios {
@@ -688,7 +717,7 @@ type Readings = [Reading; 5]
 type Action =
   | list(Plant, Stock)
   | reprep(Plant, preparation: Positions, Stock)
-  | set(min_volume: Dose, min_distance: Positions)
+  | set(min_volume: Dose, min_distance: Positions, CloseEnough)
   | follow_plan(RunName, pool: u8)
   | mix(RunName, Doses)
   | count(RunName, Readings, repeats_volumes: Bool)
@@ -769,10 +798,13 @@ fn carry_out(edit book: Notebook, action: Action) {
         ["{plant},{preparation},{tube.tag},{microliters(tube.left)}"],
       )
     }
-    :set(dose, min_distance) => {
+    :set(dose, min_distance, close_enough) => {
       min_volume = dose.hundredths
-      _ = output_of("set --min-volume {microliters(min_volume)} --min-distance {min_distance}")
-      book = Notebook { ..book, min_volume, min_distance }
+      _ = output_of(
+        "set --min-volume {microliters(min_volume)} --min-distance {min_distance} "
+          + "--close-enough {close_enough}"
+      )
+      book = Notebook { ..book, min_volume, min_distance, close_enough }
     }
     :follow_plan(run, choice) => {
       pools = printed_pools(book, output_of("plan"))
@@ -860,6 +892,9 @@ fn check_printouts(book: Notebook) {
     if tube.usable >= tube.target {
       finished += 1
       expect times_listed == 0 and line.ends_with(" finished")
+    } else if tube.usable >= (tube.target * book.close_enough).ceil_div(100) {
+      finished += 1
+      expect times_listed == 0 and line.ends_with(" close enough")
     } else if book.is_in_sequencer(name) {
       waiting += 1
       expect times_listed == 0 and line.contains(" wait for ")

@@ -1,5 +1,5 @@
 // What to do next with every sample.
-import ./ledger { Ledger, Settings, awaits_counts, total_usable }
+import ./ledger { Ledger, Settings, awaits_counts, has_enough_reads }
 import ./mixture { Ingredient }
 import ./pools { Member, times_in }
 import ./tags { positions_apart }
@@ -74,14 +74,14 @@ pub fn make_plan(ledger: Ledger) -> Plan {
   }
 
   // No sample is called finished too soon, and none that is finished uses up any more liquid.
-  claim every name, sample in ledger.samples {
-    result.finished.has(name) == (total_usable(ledger.runs, name) >= sample.target)
+  claim every name, _ in ledger.samples {
+    result.finished.has(name) == has_enough_reads(ledger, name)
   }
 
   // An unfinished sample waits if and only if it's in a pool that has no counts yet.
-  claim every name, sample in ledger.samples {
+  claim every name, _ in ledger.samples {
     result.waiting.has(name)
-      == (total_usable(ledger.runs, name) < sample.target and awaits_counts(ledger.runs, name))
+      == (not has_enough_reads(ledger, name) and awaits_counts(ledger.runs, name))
   }
 
   // A library is given up on only for a fault that it has, and one with a fault is never pooled.
@@ -101,15 +101,14 @@ pub fn make_plan(ledger: Ledger) -> Plan {
     invariant every member in members { is_faultless(ledger, forecast, member.sample) }
     invariant every spent in plan.afresh { has_fault(ledger, forecast, spent.sample, spent.fault) }
     invariant plan.pools.is_empty()
-    invariant every each, given in ledger.samples {
-      plan.finished.has(each)
-        == (not _rest.has(each) and total_usable(ledger.runs, each) >= given.target)
+    invariant every each, _ in ledger.samples {
+      plan.finished.has(each) == (not _rest.has(each) and has_enough_reads(ledger, each))
     }
 
-    invariant every each, given in ledger.samples {
+    invariant every each, _ in ledger.samples {
       plan.waiting.has(each)
         == (not _rest.has(each)
-          and total_usable(ledger.runs, each) < given.target
+          and not has_enough_reads(ledger, each)
           and awaits_counts(ledger.runs, each))
     }
 
@@ -119,7 +118,7 @@ pub fn make_plan(ledger: Ledger) -> Plan {
     }
 
     match standing(ledger, forecast, name) {
-      :finished => plan.finished.push(name)
+      :finished | :close_enough => plan.finished.push(name)
       :waiting(_) => plan.waiting.push(name)
       :prepare_afresh(fault) => plan.afresh.push(Spent { sample: name, fault })
       :top_up(need) => {

@@ -8,13 +8,19 @@ import ./triage { Fault, Forecast, Standing, standing }
 import ./units { Name }
 
 pub fn settings(chosen: Settings) -> Text {
-  """
+  var lines: Text = """
     A run gives {chosen.run_reads.with_commas()} reads.
     Tags in a pool differ in at least {chosen.min_distance.with_noun("position")}.
     The pipette's minimum is {chosen.min_volume} µl.
     A library is exhausted once over {chosen.max_duplicates}% of its next reads would be duplicates.
 
     """
+
+  if chosen.close_enough != 100 {
+    lines.add("A sample is finished at {chosen.close_enough}% of its target.\n")
+  }
+
+  lines
 }
 
 pub fn status(ledger: Ledger) -> Text {
@@ -44,6 +50,7 @@ fn sample_table(ledger: Ledger) -> Text {
 fn next_step(now: Standing) -> Text {
   match now {
     :finished => "finished"
+    :close_enough => "close enough"
     :waiting(run) => "wait for {run}"
     :prepare_afresh(_) => "prepare afresh"
     :top_up(_) => "sequence"

@@ -1,5 +1,5 @@
 // Decides what each sample needs next.
-import ./ledger { Ledger, awaits_counts, total_usable }
+import ./ledger { Ledger, awaits_counts, has_enough_reads, total_usable }
 import ./repeats { History }
 import ./units { Name, PositiveReads }
 import ./yields { is_sequenced }
@@ -11,7 +11,13 @@ pub type Fault = tube_empty | no_usable_reads | exhausted(next_duplicate_share: 
 // is how much of them is forecast to be duplicates.
 pub data Need { reads: F64, reads_per_ul: F64, duplicate_share: F64 = 0.0 }
 
-pub type Standing = finished | waiting(run: Name) | prepare_afresh(Fault) | top_up(Need)
+// `close_enough` is finished too, but below the whole target.
+pub type Standing =
+  | finished
+  | close_enough
+  | waiting(run: Name)
+  | prepare_afresh(Fault)
+  | top_up(Need)
 
 // The yields that we've learned, and how a typical library does. Until something has been
 // sequenced, all libraries are taken to be alike and to lose no reads, and the unit doesn't matter.
@@ -85,7 +91,9 @@ pub fn standing(ledger: Ledger, forecast: Forecast, name: Name) -> Standing {
   require ledger.samples.has(name)
   proved require forecast.yields.has(name) == is_sequenced(ledger, name)
   claim (result is :finished) == (total_usable(ledger.runs, name) >= ledger.samples[name].target)
-  claim (result is :waiting(_)) == (result is not :finished and awaits_counts(ledger.runs, name))
+  claim (result is :finished | :close_enough) == has_enough_reads(ledger, name)
+  claim (result is :waiting(_))
+    == (not has_enough_reads(ledger, name) and awaits_counts(ledger.runs, name))
   claim if result is :waiting(run_name) {
     ledger.runs.get(run_name) is some(run) and run.outcome is :waiting and run.draws.has(name)
   }
@@ -100,6 +108,7 @@ pub fn standing(ledger: Ledger, forecast: Forecast, name: Name) -> Standing {
   settings = ledger.settings
   usable = ledger.usable_reads(name)
   if usable >= sample.target { return :finished }
+  if 100 * usable >= settings.close_enough * sample.target { return :close_enough }
 
   for run_name, run in ledger.runs {
     if run.outcome is :waiting and run.draws.has(name) { return :waiting(run_name) }

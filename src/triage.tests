@@ -1,5 +1,5 @@
 import ./fixtures { four_samples, is_near, library, sequence, usual_settings }
-import ./ledger { Counts, Settings }
+import ./ledger { CloseEnough, Counts, Settings }
 import ./units { Microliters, Reads }
 
 fn standing_of(ledger: Ledger, name: Name) -> Standing { standing(ledger, Forecast(ledger), name) }
@@ -10,6 +10,31 @@ test "a sample is finished at exactly its target, even if its tube is empty" {
   expect standing_of(ledger, "a") is :finished
   expect standing_of(ledger, "b") is :top_up(need) and need.reads == 1.0
   expect standing_of(ledger, "c") is :prepare_afresh(:tube_empty)
+}
+
+test "a sample is close enough from exactly the share that's set, with no rounding" {
+  // 95% of 1,001 is 950.95, and 55% of 100 is just over 55 in floating point.
+  (target, close_enough, least) = each(
+    (1000, 95, 950),
+    (1001, 95, 951),
+    (1010, 99, 1000),
+    (100, 55, 55),
+    (3, 50, 2),
+    (1_000_000_000_000, 99, 990_000_000_000),
+  )
+
+  var ledger = four_samples(PositiveReads(target))
+  ledger.change_settings(Settings { ..usual_settings, close_enough: CloseEnough(close_enough) })
+  sequence(edit ledger, "run", [
+    ("a", 1, Reads(least - 1)),
+    ("b", 1, Reads(least)),
+    ("c", 1, Reads(target - 1)),
+    ("d", 1, Reads(target)),
+  ])
+
+  expect standing_of(ledger, "a") is :top_up(need) and need.reads == F64(target - least + 1)
+  expect standing_of(ledger, "b") is :close_enough and standing_of(ledger, "c") is :close_enough
+  expect standing_of(ledger, "d") is :finished
 }
 
 test "a sample in a pool that hasn't come back waits, until that run is withdrawn" {
@@ -76,6 +101,13 @@ test "a pipette with twice the minimum needs a library that's twice as strong" {
 test "a library that's halfway to its target can be half as strong" {
   (typical, is_weak) = each((3700, false), (3900, true))
   ledger = beside_typical(counts_of(100, 100), counts_of(typical, typical), target: 200)
+  expect is_b_too_weak(ledger) == is_weak
+}
+
+test "weakness goes by the whole target, whatever is close enough" {
+  (typical, is_weak) = each((3700, false), (3900, true))
+  var ledger = beside_typical(counts_of(100, 100), counts_of(typical, typical), target: 200)
+  ledger.change_settings(Settings { ..usual_settings, close_enough: 51 })
   expect is_b_too_weak(ledger) == is_weak
 }
 
