@@ -60,6 +60,10 @@ Files are UTF-8, separated by commas, semicolons or tabs. A dual tag is written 
 The settings are `--run-reads` (pools are filled up to this, so give a cautious figure),
 `--min-distance` (3 positions), `--min-volume` (1 µl) and `--max-duplicates` (50% of the next reads).
 
+`--margin` (0 to 100, default 0) is a percentage that's added to the reads that each pool needs, so
+that fewer samples come back short. A pool never asks for more than a run, and the plan says so where
+that cuts the margin. Volumes and warnings are worked out without it.
+
 `--close-enough` (50 to 100, default 100) is the percentage of its target at which a sample is
 finished. Below the whole target, `status` calls it `close enough`. Unfinished samples are still
 planned for the whole target.

@@ -9,6 +9,7 @@ import ./units { Name, PositiveReads, PositiveVolume, Reads, Volume }
 
 pub type Distance = Int where it >= 1, "has to be at least 1"
 pub type Percent = Int where 1 <= it <= 99
+pub type Margin = Int where 0 <= it <= 100
 pub type CloseEnough = Int where 50 <= it <= 100
 
 pub data Settings {
@@ -16,6 +17,7 @@ pub data Settings {
   min_distance: Distance,
   min_volume: PositiveVolume,
   max_duplicates: Percent,
+  margin: Margin = 0,               // the percentage to sequence beyond a pool's depth
   close_enough: CloseEnough = 100,  // the percentage of its target at which a sample is finished
 }
 

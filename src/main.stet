@@ -3,7 +3,7 @@ import cli
 import io
 import printf { replace_control_chars }
 import system
-import ./ledger { CloseEnough, Distance, Ledger, Library, Percent, Refusal, Settings }
+import ./ledger { CloseEnough, Distance, Ledger, Library, Margin, Percent, Refusal, Settings }
 import ./plan { make_plan }
 import ./repeats
 import ./report
@@ -50,6 +50,7 @@ data InitOptions {
   min_distance: Distance = 3,       // positions in which any two tags in a pool must differ
   min_volume: PositiveVolume = 1,   // the least that the pipette can measure, in µl
   max_duplicates: Percent = 50,     // give up on a library when its next reads would pass this
+  margin: Margin = 0,               // how much deeper to sequence each pool, if a run has room
   close_enough: CloseEnough = 100,  // a sample is finished at this share of its target
 }
 
@@ -58,6 +59,7 @@ data SetOptions {
   min_distance: Distance?,
   min_volume: PositiveVolume?,
   max_duplicates: Percent?,
+  margin: Margin?,
   close_enough: CloseEnough?,
 }
 
@@ -74,12 +76,14 @@ Options is cli.Cli { state as "--state FILE", command as "COMMAND" }
 InitOptions is cli.Cli {
   min_volume as "--min-volume UL"
   max_duplicates as "--max-duplicates PERCENT"
+  margin as "--margin PERCENT"
   close_enough as "--close-enough PERCENT"
 }
 
 SetOptions is cli.Cli {
   min_volume as "--min-volume UL"
   max_duplicates as "--max-duplicates PERCENT"
+  margin as "--margin PERCENT"
   close_enough as "--close-enough PERCENT"
 }
 
@@ -94,8 +98,9 @@ fn read_sheet<T: Owned, E: Shown>(file: cli.File, parse: pure fn(Str) -> T fails
 fn next_steps(ledger: Ledger) -> Text { report.instructions(ledger, make_plan(ledger)) }
 
 fn init(state: Path, options: InitOptions) -> Text {
-  InitOptions { run_reads, min_distance, min_volume, max_duplicates, close_enough } = options
-  settings = Settings { run_reads, min_distance, min_volume, max_duplicates, close_enough }
+  InitOptions { run_reads, min_distance, min_volume, max_duplicates, margin, close_enough } =
+    options
+  settings = Settings { run_reads, min_distance, min_volume, max_duplicates, margin, close_enough }
   storage.create(state, Ledger.new(settings))
   report.settings(settings)
 }
@@ -108,6 +113,7 @@ fn change_settings(state: Path, options: SetOptions) -> Text {
       min_distance: options.min_distance else was.min_distance,
       min_volume: options.min_volume else was.min_volume,
       max_duplicates: options.max_duplicates else was.max_duplicates,
+      margin: options.margin else was.margin,
       close_enough: options.close_enough else was.close_enough,
     })
   })

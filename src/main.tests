@@ -2,7 +2,7 @@
 import server/scenarios {
   CommandResult, check_all_or_nothing, check_concurrent, read_file, run_command, write_file,
 }
-import ./ledger { CloseEnough }
+import ./ledger { CloseEnough, Margin }
 import ./notebook { Notebook, Tally, Tube, microliters }
 
 const samples_sheet = """
@@ -575,6 +575,8 @@ test "init saves the settings given, and set keeps each one that it doesn't name
     ("--min-distance 4", "5 positions", "4 positions"),
     ("--min-volume 0.5", "2.50 µl", "0.50 µl"),
     ("--max-duplicates 30", "80%", "30%"),
+    ("--margin 100", "margin of 20%", "margin of 100%"),
+    ("--margin 0", "Pools get a margin of 20%.\n", ""),
     ("--close-enough 50", "95%", "50%"),
     ("--close-enough 100", "A sample is finished at 95% of its target.\n", ""),
   )
@@ -584,6 +586,7 @@ test "init saves the settings given, and set keeps each one that it doesn't name
     Tags in a pool differ in at least 5 positions.
     The pipette's minimum is 2.50 µl.
     A library is exhausted once over 80% of its next reads would be duplicates.
+    Pools get a margin of 20%.
     A sample is finished at 95% of its target.
 
     """
@@ -591,7 +594,7 @@ test "init saves the settings given, and set keeps each one that it doesn't name
   scenarios.run(main, autostart: false, () => {
     expect output_of(
       "init --run-reads 700 --min-distance 5 --min-volume 2.5 --max-duplicates 80 "
-        + "--close-enough 95"
+        + "--margin 20 --close-enough 95"
     ) == chosen
     expect output_of("status").starts_with(chosen)
     expect output_of("set {option}") == chosen.replace(was, now)
@@ -606,7 +609,14 @@ test "a setting that's out of range is a usage error" with scenarios {
 
 test "a percentage has to be a whole number in its range" with scenarios {
   command = each("set", "--state b.json init --run-reads 9")
-  option = each("--close-enough 49", "--close-enough 101", "--close-enough 95.5")
+  option = each(
+    "--margin -1",
+    "--margin 101",
+    "--margin 2.5",
+    "--close-enough 49",
+    "--close-enough 101",
+    "--close-enough 95.5",
+  )
   with_project(() => {
     before = read_file("topup.json")
     expect run_command("{command} {option}").exit_code == 2
@@ -623,6 +633,53 @@ test "a sample that's close enough is finished, until its reads or the setting c
     expect status_of("elm").ends_with(" finished")
     _ = output_of(each("set --close-enough 77", "withdraw run1"))
     expect status_of("ash").ends_with(" sequence")
+  })
+}
+
+test "a pool's heading has the margin, and says so if a run cuts it" with scenarios {
+  scenarios.run(main, autostart: false, () => {
+    write_file(
+      "s.csv",
+      """
+        sample,tag,volume_ul,target_reads
+        oak,AAAAAA,20,5000000
+        ash,AAACCC,20,4000000
+        elm,AAAACC,20,3000001
+        """,
+    )
+    for step in ["init --run-reads 10000000", "samples s.csv", "set --margin 30"] {
+      _ = output_of(step)
+    }
+
+    expect output_of("plan") == """
+      0 finished, 3 to sequence, 0 waiting for counts, 0 to prepare afresh.
+
+      Pool 1: 2.25 µl. Sequence at least 10,000,000 reads (100.0% of a run).
+      A run leaves room for a margin of only 11%.
+      sample  tag     pipette µl  leaves µl   short by  share
+      oak     AAAAAA        1.25      18.75  5,000,000  55.6%
+      ash     AAACCC        1.00      19.00  4,000,000  44.4%
+
+      Pool 2: 1.00 µl. Sequence at least 3,900,002 reads (39.0% of a run).
+      sample  tag     pipette µl  leaves µl   short by   share
+      elm     AAAACC        1.00      19.00  3,000,001  100.0%
+
+      """
+  })
+}
+
+test "a margin doesn't make a sample need more than one run" with scenarios {
+  (target, warning) = each((4_000_000, ""), (4_000_001, "Will need more than one run: fir\n"))
+  with_project(() => {
+    write_file("s.csv", "sample,tag,volume_ul,target_reads\nfir,ACACAC,20,{target}")
+    for step in ["samples s.csv", "mix run1 run1.csv", "set --margin 30"] { _ = output_of(step) }
+    sections = output_of("plan").split_text("\n\n").list()
+    expect sections[1].lines()[..2] == [
+      "Pool 1: 1.00 µl. Sequence at least 4,000,000 reads (100.0% of a run).",
+      "A run leaves room for a margin of only 0%.",
+    ]
+
+    expect sections[2..].join("") == warning
   })
 }
 
@@ -717,7 +774,7 @@ type Readings = [Reading; 5]
 type Action =
   | list(Plant, Stock)
   | reprep(Plant, preparation: Positions, Stock)
-  | set(min_volume: Dose, min_distance: Positions, CloseEnough)
+  | set(min_volume: Dose, min_distance: Positions, Margin, CloseEnough)
   | follow_plan(RunName, pool: u8)
   | mix(RunName, Doses)
   | count(RunName, Readings, repeats_volumes: Bool)
@@ -798,13 +855,13 @@ fn carry_out(edit book: Notebook, action: Action) {
         ["{plant},{preparation},{tube.tag},{microliters(tube.left)}"],
       )
     }
-    :set(dose, min_distance, close_enough) => {
+    :set(dose, min_distance, margin, close_enough) => {
       min_volume = dose.hundredths
       _ = output_of(
         "set --min-volume {microliters(min_volume)} --min-distance {min_distance} "
-          + "--close-enough {close_enough}"
+          + "--margin {margin} --close-enough {close_enough}"
       )
-      book = Notebook { ..book, min_volume, min_distance, close_enough }
+      book = Notebook { ..book, min_volume, min_distance, margin, close_enough }
     }
     :follow_plan(run, choice) => {
       pools = printed_pools(book, output_of("plan"))
@@ -842,7 +899,19 @@ fn carry_out(edit book: Notebook, action: Action) {
 
 // Returns the cells of each row under a section's heading and its column names.
 fn rows_of(section: Str) -> List<List<Text>> {
-  section.lines()[2..].map(line => line.words().map(word => "{word}"))
+  lines = section.lines()
+  first_row = if lines[1].starts_with("A run leaves room ") { 3 } else { 2 }
+  lines[first_row..].map(line => line.words().map(word => "{word}"))
+}
+
+// A pool never asks for more than the 5,000 reads of a run, and only a full one has its margin cut.
+fn check_heading(book: Notebook, section: Str) {
+  asked = section.words().get(7) else panic("not a heading: {section}")
+  reads = asked.replace(",", "").to_int() else panic("not a count: {asked}")
+  expect 1 <= reads <= 5000
+  if section.cut_text("margin of only ").1 is some(rest) {
+    expect reads == 5000 and rest.cut('%').0.to_int() is some(cut) and 0 <= cut < book.margin
+  }
 }
 
 // Reads the pools as a person at the bench would, and checks what's printed beside each volume.
@@ -851,6 +920,7 @@ fn printed_pools(book: Notebook, plan: Str) -> List<Map<Text, Int>> {
   for section in plan.split_text("\n\n") {
     if not section.starts_with("Pool ") { continue }
 
+    check_heading(book, section)
     var volumes = Map<Text, Int>()
     for row in rows_of(section) {
       [name, tag, pipette, leaves, short_by, _] = row else panic("not a portion: {row}")

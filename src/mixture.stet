@@ -23,6 +23,11 @@ pub fn exceeds_run(reads: F64, settings: Settings) -> Bool {
 
 pub fn Mixture.fits_in_run(self, settings: Settings) -> Bool { @reads <= F64(settings.run_reads) }
 
+// A pool's reads were rounded as it was mixed, so nothing is lost here.
+pub fn depth_of(reads: F64) -> Int {
+  reads.to_int() else panic("a pool's depth is near a run at most")
+}
+
 // Keeps half of every tube for another try if the pipette and the size of a run allow it.
 pub fn mix(ingredients: [Ingredient], settings: Settings) -> Mixture {
   proved require every each in ingredients { each.left >= settings.min_volume }

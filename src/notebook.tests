@@ -16,6 +16,7 @@ pub data Page {
 pub data Notebook {
   min_volume: Int = 100,
   min_distance: Int = 3,
+  margin: Int = 0,
   close_enough: Int = 100,
   tubes: Map<Text, Tube> = Map(),
   runs: Map<Text, Page> = Map(),

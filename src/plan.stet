@@ -8,7 +8,7 @@ import ./units { Name, Volume }
 
 pub data Portion { sample: Name, volume: Volume, share: F64 }
 
-// `reads` is how deeply to sequence the pool.
+// `reads` is the pool's depth, which leaves out the margin.
 pub data Pool { portions: List<Portion>, reads: F64 }
 
 pub data Spent { sample: Name, fault: Fault }

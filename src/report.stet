@@ -2,6 +2,8 @@
 import printf { replace_control_chars }
 import unicode
 import ./ledger { Ledger, Outcome, Settings }
+import ./margins
+import ./mixture { depth_of }
 import ./plan { Doubt, Plan, Pool, Portion, Spent }
 import ./repeats
 import ./triage { Fault, Forecast, Standing, standing }
@@ -16,6 +18,7 @@ pub fn settings(chosen: Settings) -> Text {
 
     """
 
+  if chosen.margin != 0 { lines.add("Pools get a margin of {chosen.margin}%.\n") }
   if chosen.close_enough != 100 {
     lines.add("A sample is finished at {chosen.close_enough}% of its target.\n")
   }
@@ -144,9 +147,16 @@ fn pool_table(ledger: Ledger, number: Int, pool: Pool) -> Text {
   }
 
   volume = pool.portions.sum(portion => portion.volume)
-  "Pool {number}: {volume} µl. Sequence at least {whole_number(pool.reads)} reads "
-    + "({percent(pool.reads / F64(ledger.settings.run_reads))} of a run).\n"
+  request = margins.request_for(depth_of(pool.reads), ledger.settings)
+  "Pool {number}: {volume} µl. Sequence at least {request.reads.with_commas()} reads "
+    + "({percent(F64(request.reads) / F64(ledger.settings.run_reads))} of a run).\n"
+    + cut_notice(request.cut_to)
     + unicode.format_table(rows, [:left, :left, :right, :right, :right, :right])
+}
+
+fn cut_notice(cut_to: Int?) -> Text {
+  margin = cut_to else return ""
+  "A run leaves room for a margin of only {margin}%.\n"
 }
 
 fn doubt_table(ledger: Ledger, doubts: [Doubt]) -> Text {
