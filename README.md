@@ -62,7 +62,9 @@ The settings are `--run-reads` (pools are filled up to this, so give a cautious 
 
 `--margin` (0 to 100, default 0) is a percentage that's added to the reads that each pool needs, so
 that fewer samples come back short. A pool never asks for more than a run, and the plan says so where
-that cuts the margin. Volumes and warnings are worked out without it.
+that cuts the margin. If a pool of several samples would be cut, the samples are spread more evenly
+over the same number of pools, provided that this makes the deepest such pool shallower. Volumes and
+warnings are worked out without the margin.
 
 `--close-enough` (50 to 100, default 100) is the percentage of its target at which a sample is
 finished. Below the whole target, `status` calls it `close enough`. Unfinished samples are still

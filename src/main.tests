@@ -668,6 +668,69 @@ test "a pool's heading has the margin, and says so if a run cuts it" with scenar
   })
 }
 
+// Runs the scene on a plate whose fir is at 95% of its target, and whose box is one read below
+// that.
+fn with_dragging_plate(scene: fn()) {
+  scenarios.run(main, autostart: false, () => {
+    header = "sample,volume_ul,reads,duplicates,usable_reads\n"
+    write_file(
+      "s.csv",
+      """
+        sample,tag,volume_ul,target_reads
+        oak,AAAAAA,20,6000000
+        ash,CCCCCC,20,5000000
+        elm,GGGGGG,20,3000000
+        fir,TTTTTT,20,4000000
+        box,ACACAC,20,10000000
+        yew,CACACA,20,1000000
+        """,
+    )
+    write_file(
+      "1.csv",
+      header + """
+        oak,2,1000000,0,1000000
+        ash,2,1000000,0,1000000
+        elm,2,1000000,0,1000000
+        fir,2,1900000,0,1900000
+        box,2,9499999,0,9499999
+        yew,2,0,0,0
+        """,
+    )
+    write_file("2.csv", header + "fir,2,1900000,0,1900000")
+    for step in ["init --run-reads 10000000", "samples s.csv", "add run1 1.csv", "add run2 2.csv"] {
+      _ = output_of(step)
+    }
+
+    _ = output_of("set --margin 30 --close-enough 95")
+    scene()
+  })
+}
+
+test "pools are evened out to make room for the margin, in the CSV too" with scenarios {
+  with_dragging_plate(() => {
+    expect output_of("plan") == """
+      1 finished, 4 to sequence, 0 waiting for counts, 1 to prepare afresh.
+
+      Pool 1: 19.00 µl. Sequence at least 9,930,556 reads (99.3% of a run).
+      sample  tag     pipette µl  leaves µl   short by  share
+      oak     AAAAAA       18.00       0.00  5,000,000  65.5%
+      box     ACACAC        1.00      17.00    500,001  34.5%
+
+      Pool 2: 3.00 µl. Sequence at least 7,800,000 reads (78.0% of a run).
+      sample  tag     pipette µl  leaves µl   short by  share
+      ash     CCCCCC        2.00      16.00  4,000,000  66.7%
+      elm     GGGGGG        1.00      17.00  2,000,000  33.3%
+
+      Prepare afresh:
+      sample   short by  why
+      yew     1,000,000  it gave no usable reads
+
+      """
+    expect output_of("plan --csv")
+      == "pool,sample,volume_ul\n1,oak,18.00\n1,box,1.00\n2,ash,2.00\n2,elm,1.00\n"
+  })
+}
+
 test "a margin doesn't make a sample need more than one run" with scenarios {
   (target, warning) = each((4_000_000, ""), (4_000_001, "Will need more than one run: fir\n"))
   with_project(() => {

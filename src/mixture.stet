@@ -15,10 +15,12 @@ pub data Mixture {
   reads: F64,         // how deeply to sequence the pool for all of them to get what they need
 }
 
-// A need is a quotient, so one of exactly a run can come out a hair over it, as 290,000 / 0.29
+// A need is a quotient, so one of exactly the limit can come out a hair over it, as 290,000 / 0.29
 // does. The allowance for that is a tenth of a read in the largest run.
+pub fn exceeds(reads: F64, limit: F64) -> Bool { reads > limit * (1.0 + 1e-13) }
+
 pub fn exceeds_run(reads: F64, settings: Settings) -> Bool {
-  reads > F64(settings.run_reads) * (1.0 + 1e-13)
+  exceeds(reads, F64(settings.run_reads))
 }
 
 pub fn Mixture.fits_in_run(self, settings: Settings) -> Bool { @reads <= F64(settings.run_reads) }

@@ -1,6 +1,6 @@
 import ./fixtures { four_samples, library, sequence, usual_settings }
-import ./ledger { Counts, Percent }
-import ./units { Microliters, PositiveVolume, Reads }
+import ./ledger { Counts, Margin, Percent }
+import ./units { Microliters, PositiveReads, PositiveVolume, Reads }
 
 fn Pool.volumes(self) -> Map<Name, PositiveVolume> {
   Map.of(@portions, portion => (portion.sample, PositiveVolume(portion.volume)))
@@ -53,13 +53,33 @@ type Target = Int where 1 <= it <= 12_000
 data Tube { bases: [Base; 4], strength: Strength, volume: Hundredths, target: Target }
 type Tubes = List<Tube> where it.size <= 24
 
+fn Plan.pooled(self) -> List<Name> {
+  @pools.flat_map(pool => pool.portions.map(portion => portion.sample)).sorted()
+}
+
+fn Plan.deepest_shared(self) -> F64 {
+  @pools.filter(pool => pool.portions.size > 1).max_by(pool => pool.reads)?.reads else 0.0
+}
+
+// Compares the plan with the one that the same records give without a margin.
+fn expect_margin_costs_nothing(ledger: Ledger, plan: Plan) {
+  var without = copy ledger
+  without.change_settings(Settings { ..ledger.settings, margin: 0 })
+  plain = make_plan(without)
+  expect plan.pools.size == plain.pools.size and plan.pooled() == plain.pooled()
+  expect plan.pools.all(pool => not pool.portions.is_empty())
+  expect Plan { ..plan, pools: [] } == Plan { ..plain, pools: [] }
+  expect plan.pools == plain.pools or plan.deepest_shared() < plain.deepest_shared()
+}
+
 // Plays the lab: pipettes each plan as written, on a sequencer that shares out a run's reads by the
 // amount of DNA. Every third run fails, if `has_failures`.
 test "following the plans ends with every sample finished or listed to prepare afresh" (
   tubes: Tubes,
   has_failures: Bool,
+  margin: Margin,
 ) {
-  var ledger = Ledger(usual_settings), by_name = Map<Name, Tube>()
+  var ledger = Ledger(Settings { ..usual_settings, margin }), by_name = Map<Name, Tube>()
   for at, tube in tubes {
     letters = tube.bases.map(base => base.name).join("")
     ledger.add_sample("s{at}", tube.target, library(letters, Microliters.units(tube.volume)))
@@ -68,6 +88,7 @@ test "following the plans ends with every sample finished or listed to prepare a
 
   loop {
     plan = make_plan(ledger)
+    expect_margin_costs_nothing(ledger, plan)
     if plan.pools.is_empty() {
       expect plan.finished.size + plan.afresh.size == tubes.size
       return
@@ -177,4 +198,124 @@ test "fresh libraries whose needs fill a run exactly fit in it, whatever the los
 
   plan = make_plan(ledger)
   expect (plan.pools.size == 1 and plan.oversized.is_empty()) == (extra == 0)
+}
+
+// Adds fresh samples, which are named by their places in the list, and returns the pools.
+fn grouping(ledger: Ledger, margin: Margin, samples: [(Text, Int)]) -> List<Text> {
+  var project = copy ledger
+  project.change_settings(Settings { ..usual_settings, margin })
+  for at, (tag, target) in samples {
+    project.add_sample("{at + 1}", PositiveReads(target), library(tag, 1000))
+  }
+
+  make_plan(project).pools.map(pool => pool.portions.map(each => each.sample).join(" "))
+}
+
+// Returns samples with these targets, any of which can share a pool.
+fn unlike(targets: [Int]) -> List<(Text, Int)> {
+  tags: List<Text> = ["AAAA", "CCCC", "GGGG", "TTTT", "ACGT", "CATG"]
+  List.filled_by(targets.size, at => (tags[at], targets[at]))
+}
+
+fn fresh_grouping(margin: Margin, targets: [Int]) -> List<Text> {
+  grouping(Ledger(usual_settings), margin, unlike(targets))
+}
+
+test "samples are dealt again only if a pool of several would have its margin cut" {
+  expect fresh_grouping(25, [4000, 4000, 3000]) == ["1 2", "3"]
+  expect fresh_grouping(26, [4000, 4000, 3000]) == ["1 3", "2"]
+
+  // Only the first sample's own pool is cut here.
+  expect fresh_grouping(25, [9500, 4000, 4000, 3000]) == ["1", "2 3", "4"]
+}
+
+test "a sample that needs a run or more keeps its pool, and they tie in list order" {
+  expect fresh_grouping(30, [10_000, 25_000, 4000, 4000, 3000]) == ["1", "2", "3 5", "4"]
+}
+
+test "a new grouping that's no shallower isn't kept" {
+  expect fresh_grouping(30, [4000, 4000, 4000, 4000]) == ["1 2", "3 4"]
+}
+
+test "a new grouping isn't kept if a sample finds no room" {
+  expect fresh_grouping(30, [4800, 4800, 3900, 3000, 3000]) == ["1 2", "3 4 5"]
+}
+
+test "a sample is dealt past a pool whose tags are too close to its own" {
+  samples: List<(Text, Int)> = [("AAAA", 5000), ("CCCC", 4000), ("CCGG", 2000), ("TTTT", 1000)]
+  expect grouping(Ledger(usual_settings), 0, samples) == ["1 2 4", "3"]
+  expect grouping(Ledger(usual_settings), 30, samples) == ["1 3", "2 4"]
+}
+
+// The last sample meets a pool that needs 5 parts, and one that needs 3 and 2.
+test "equal totals tie, whatever the losses that the needs allow for" {
+  kept = Percent(each(1..100))
+  samples = unlike([5, 3, 2, 1].map(parts => parts * (19 * kept).ceil_div(2)))
+  expect grouping(finished_with_losses([kept]), 100, samples) == ["1 4", "2 3"]
+}
+
+// The rest of this file is a plain model of the grouping, for fresh samples. The needs are chosen
+// so that every volume is exact, which makes a pool's depth the same as its total need.
+
+table Appetite | target: Int {
+  crumb        | 500
+  small        | 1000
+  medium       | 2000
+  large        | 4000
+  larger       | 5000
+  most         | 8000
+  whole_run    | 10_000
+  over_a_run   | 25_000
+}
+
+data Fresh { bases: [Base; 6], appetite: Appetite }
+type Plate = List<Fresh> where it.size <= 12
+
+fn Fresh.need(self) -> Int { min(@appetite.target, 10_000) }
+
+fn total_need(plate: Plate, pool: [Int]) -> Int { pool.sum(at => plate[at].need()) }
+
+fn fits(plate: Plate, pool: [Int], newcomer: Int) -> Bool {
+  total_need(plate, pool) + plate[newcomer].need() <= 10_000
+    and pool.all(
+      other => [0, 1, 2, 3, 4, 5].count(at => plate[other].bases[at] != plate[newcomer].bases[at])
+        >= 3
+    )
+}
+
+fn shared_depths(plate: Plate, pools: [List<Int>]) -> List<Int> {
+  pools.filter(pool => pool.size > 1).map(pool => total_need(plate, pool))
+}
+
+// Returns each pool's places in the list.
+fn model_grouping(plate: Plate, margin: Int) -> List<List<Int>> {
+  order = List.filled_by(plate.size, at => Int(at)).sorted_by(at => (-plate[at].need(), at))
+  var first = List<List<Int>>()
+  for sample in order {
+    if not first.any(pool => fits(plate, pool, sample)) { first.push([]) }
+    first[first.find_where(pool => fits(plate, pool, sample)) else panic("one has room")].push(
+      sample
+    )
+  }
+
+  if shared_depths(plate, first).all(depth => depth * (100 + margin) <= 100 * 10_000) {
+    return first
+  }
+
+  var second = List.filled(first.size, List<Int>())
+  for sample in order {
+    open = List.filled_by(second.size, at => Int(at)).filter(at => fits(plate, second[at], sample))
+    (_, chosen) =
+      open.map(at => (total_need(plate, second[at]), at)).sorted().first() else return first
+    second[chosen].push(sample)
+  }
+
+  deepest = shared_depths(plate, first).max() else panic("a shared pool was cut")
+  if shared_depths(plate, second).all(depth => depth < deepest) { second } else { first }
+}
+
+test "fresh samples are grouped as a plain model groups them" (plate: Plate, margin: Margin) {
+  samples = plate.map(each => (each.bases.map(base => base.name).join(""), each.appetite.target))
+  expect grouping(Ledger(usual_settings), margin, samples)
+    == model_grouping(plate, margin).map(pool => pool.sorted().map(at => "{at + 1}").join(" "))
 }

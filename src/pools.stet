@@ -1,6 +1,7 @@
 // Groups samples into pools that each fit in one run and keep their tags apart.
 import ./ledger { Settings }
-import ./mixture { Ingredient }
+import ./margins
+import ./mixture { Ingredient, depth_of }
 import ./tags { Tag, positions_apart }
 import ./units { Name }
 
@@ -24,7 +25,8 @@ spec fn is_among(member: Member, members: [Member]) -> Bool {
 }
 
 // Takes the neediest first, and puts each in the first pool that has room for it. That's usually
-// the fewest pools, but not always.
+// the fewest pools, but not always. If that leaves a pool of several samples too full for its
+// margin, the samples are spread over the same number of pools, where that helps.
 pub fn group(members: [Member], settings: Settings) -> List<List<Member>> {
   proved require every member in members { member.ingredient.left >= settings.min_volume }
   claim every pool in result { are_apart(pool, settings.min_distance) }
@@ -36,7 +38,34 @@ pub fn group(members: [Member], settings: Settings) -> List<List<Member>> {
     result.sum(pool => times_in(pool, name)) == times_in(members, name)
   }
 
-  first_fit(members.sorted_by(each => -each.ingredient.reads), settings).map(in_list_order)
+  neediest_first = members.sorted_by(each => -each.ingredient.reads)
+  packed = first_fit(neediest_first, settings).map(in_list_order)
+
+  // A single pool could only be dealt again as it is.
+  if packed.size == 1 { return packed }
+
+  // If any of these pools has its margin cut, the deepest does.
+  deepest = deepest_shared(packed, settings) else return packed
+  if margins.request_for(deepest, settings).cut_to is none { return packed }
+
+  dealt = deal(neediest_first, packed.size, settings) else return packed
+  spread = dealt.map(in_list_order)
+  if deepest_shared(spread, settings) is some(depth) and depth < deepest { spread } else { packed }
+}
+
+// Returns the greatest depth among the pools of several samples, if there are any.
+fn deepest_shared(pools: [List<Member>], settings: Settings) -> Int? {
+  proved require every pool in pools {
+    every member in pool { member.ingredient.left >= settings.min_volume }
+  }
+
+  var depths = List<Int>()
+  for pool in pools {
+    if pool.size < 2 { continue }
+    depths.push(depth_of(mixture.mix(pool.map(each => each.ingredient), settings).reads))
+  }
+
+  depths.max()
 }
 
 fn in_list_order(pool: List<Member>) -> List<Member> {
@@ -73,6 +102,56 @@ fn first_fit(members: [Member], settings: Settings) -> List<List<Member>> {
   }
 
   pools
+}
+
+// Puts each member in the least needy pool that it can join. Returns none if one can join no pool.
+fn deal(members: [Member], pool_count: Size, settings: Settings) -> List<List<Member>>? {
+  proved require every member in members { member.ingredient.left >= settings.min_volume }
+  claim if result is some(dealt) {
+    dealt.size == pool_count
+      and (every pool in dealt { are_apart(pool, settings.min_distance) })
+      and (every pool in dealt {
+        every member in pool { is_among(member, members) }
+      })
+      and every name: Name {
+        dealt.sum(pool => times_in(pool, name)) == times_in(members, name)
+      }
+  }
+
+  var pools = List.filled(pool_count, List<Member>())
+  for placed, member in members {
+    invariant pools.size == pool_count
+    invariant every pool in pools { are_apart(pool, settings.min_distance) }
+    invariant every name: Name {
+      pools.sum(pool => times_in(pool, name)) == times_in(members[..placed], name)
+    }
+
+    at = try least_needy_to_join(pools, member, settings)
+    pools[at].push(member)
+  }
+
+  pools
+}
+
+// Ties go to the first pool, even if rounding has left the totals a hair apart.
+fn least_needy_to_join(pools: [List<Member>], newcomer: Member, settings: Settings) -> Size? {
+  proved require every pool in pools {
+    every member in pool { member.ingredient.left >= settings.min_volume }
+  }
+
+  proved require newcomer.ingredient.left >= settings.min_volume
+  claim if result is some(at) { at < pools.size and can_join(pools[at], newcomer, settings) }
+
+  var chosen: Size? = none, least = F64.infinity()
+  for at, pool in pools {
+    needed = pool.sum(each => each.ingredient.reads)
+    if mixture.exceeds(least, needed) and can_join(pool, newcomer, settings) {
+      chosen = at
+      least = needed
+    }
+  }
+
+  chosen
 }
 
 fn can_join(pool: [Member], newcomer: Member, settings: Settings) -> Bool {
