@@ -41,6 +41,10 @@ A later run's duplicates may be repeats of a withdrawn run's reads, which can ma
 look exhausted. `withdraw` names any such runs. Recount them without it, withdraw them and add them
 again.
 
+When you give up on a sample, `shelve` it. Plans then only name it, on their last line. Your own
+pools may still include it, and its counts still count, so `unshelve` brings it back with nothing
+lost.
+
 ## Commands
 | Command | What it does | The file's columns |
 |-|-|-|
@@ -51,6 +55,7 @@ again.
 | `add RUN FILE` | Add a run's counts, and print the plan | `sample`, `reads`, `duplicates`, `usable_reads`, and `volume_ul` if you skipped `mix` |
 | `withdraw RUN` | Take back a failed run's reads, but not its liquid | |
 | `reprep FILE` | Replace libraries with fresh ones, keeping the reads so far | `sample`, `preparation` (2, then 3, …), `tag`, `volume_ul` |
+| `shelve SAMPLE...`, `unshelve SAMPLE...` | Set samples aside, or bring them back | |
 | `status` | Print the totals, tubes, yields and runs | |
 
 Files are UTF-8, separated by commas, semicolons or tabs. A dual tag is written `ACGTACGT+TTGACCAA`.

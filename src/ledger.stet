@@ -25,7 +25,13 @@ pub data Settings {
 pub data Library { tag: Tag, left: Volume }
 
 // `preparation` numbers a sample's libraries from 1. Only the latest is ever pipetted.
-pub data Sample { target: PositiveReads, library: Library, preparation: Int = 1 }
+// A shelved sample is left out of the plans, and is recorded like any other.
+pub data Sample {
+  target: PositiveReads,
+  library: Library,
+  preparation: Int = 1,
+  is_shelved: Bool = false,
+}
 
 // What was pipetted from one of a sample's libraries.
 pub data Draw { preparation: Int, volume: PositiveVolume }
@@ -71,6 +77,9 @@ pub Ledger is Json { is_saved = true }
 pub type Refusal =
   | sample_exists(Name)
   | unknown_sample(Name)
+  | named_twice(Name)
+  | already_shelved(Name)
+  | not_shelved(Name)
   | other_preparation(sample: Name, expected: Int)
   | run_exists(Name)
   | run_retyped(recorded: Name, given: Name)
@@ -89,6 +98,9 @@ pub Refusal is Shown {
     match self {
       :sample_exists(sample) => "there is already a sample called {sample}"
       :unknown_sample(sample) => "there is no sample called {sample}"
+      :named_twice(sample) => "{sample} is named twice"
+      :already_shelved(sample) => "{sample} is already shelved"
+      :not_shelved(sample) => "{sample} isn't shelved"
       :other_preparation(sample, expected) =>
         "the next preparation of {sample} is number {expected}"
       :run_exists(run) => "there is already a run called {run}"
@@ -162,7 +174,7 @@ pub fn Ledger.add_sample(edit self, name: Name, target: PositiveReads, library: 
   claim if fails { identical(self, old self) }
   claim changes_only_sample(old self, self, name)
   claim if succeeds {
-    @samples.get(name) == Sample { target, library, preparation: 1 }
+    @samples.get(name) == Sample { target, library, preparation: 1, is_shelved: false }
   }
 
   if @samples.has(name) { fail Refusal.sample_exists(name) }
@@ -177,7 +189,7 @@ pub fn Ledger.prepare_afresh(edit self, name: Name, preparation: Int, library: L
   // Only the next preparation is accepted, so giving the same sheet again can't refill a tube.
   claim succeeds == ((old @samples).get(name) is some(was) and preparation == was.preparation + 1)
   claim if succeeds {
-    @samples.get(name) == Sample { target: (old @samples)[name].target, library, preparation }
+    @samples.get(name) == Sample { ..(old @samples)[name], library, preparation }
   }
 
   edit sample = @samples.get(name) else fail Refusal.unknown_sample(name)
@@ -186,6 +198,23 @@ pub fn Ledger.prepare_afresh(edit self, name: Name, preparation: Int, library: L
 
   sample.library = library
   sample.preparation = preparation
+}
+
+// Sets a sample aside, or brings it back.
+pub fn Ledger.set_shelved(edit self, name: Name, is_shelved: Bool) {
+  claim succeeds == ((old @samples).get(name) is some(was) and was.is_shelved != is_shelved)
+  claim if fails { identical(self, old self) }
+
+  // Nothing else changes, not even the sample's place in the list.
+  claim changes_only_sample(old self, self, name) and @samples.keys() == (old @samples).keys()
+  claim if succeeds {
+    @samples.get(name) == Sample { ..(old @samples)[name], is_shelved }
+  }
+
+  edit sample = @samples.get(name) else fail Refusal.unknown_sample(name)
+  if is_shelved and sample.is_shelved { fail Refusal.already_shelved(name) }
+  if not is_shelved and not sample.is_shelved { fail Refusal.not_shelved(name) }
+  sample.is_shelved = is_shelved
 }
 
 spec fn are_available(
@@ -238,6 +267,7 @@ spec fn is_drawn_down(was: Sample, now: Sample, volume: Volume) -> Bool {
     and now.library.tag == was.library.tag
     and now.target == was.target
     and now.preparation == was.preparation
+    and now.is_shelved == was.is_shelved
 }
 
 // Each tube goes down by just what was pipetted from it, and no sample comes or goes.

@@ -42,8 +42,12 @@ type Command =
   | add(run: Name, file: cli.File)  // add a run's counts: sample, reads, duplicates, usable_reads
   | withdraw(run: Name)             // take back a failed run's reads, but not its liquid
   | reprep(file: cli.File)          // record fresh libraries: sample, preparation, tag, volume_ul
+  | shelve(samples: Names)          // set samples aside, so that plans leave them out
+  | unshelve(samples: Names)        // bring shelved samples back
   | plan(PlanOptions)               // print the next pools, and the samples to prepare afresh
   | status                          // print every sample's totals
+
+type Names = List<Name> where it.size > 0
 
 data InitOptions {
   run_reads: PositiveReads,         // how many reads one sequencing run gives
@@ -175,6 +179,20 @@ fn reprep(state: Path, file: cli.File) -> Text {
   "Recorded {rows.size.with_noun("fresh library", "fresh libraries")}.\n"
 }
 
+fn set_shelved(state: Path, names: [Name], is_shelved: Bool) -> Text {
+  _ = storage.change(state, (edit ledger) => {
+    var seen = Set<Name>()
+    for name in names {
+      if seen.has(name) { fail Refusal.named_twice(name) }
+      seen.add(name)
+      ledger.set_shelved(name, is_shelved)
+    }
+  })
+
+  verb = if is_shelved { "Shelved" } else { "Unshelved" }
+  "{verb} {names.size.with_noun("sample")}.\n"
+}
+
 // Returns what to print.
 fn run(state: Path, command: Command) -> Text {
   match command {
@@ -185,6 +203,8 @@ fn run(state: Path, command: Command) -> Text {
     :add(run_name, file) => add(state, run_name, file)
     :withdraw(run_name) => withdraw(state, run_name)
     :reprep(file) => reprep(state, file)
+    :shelve(names) => set_shelved(state, names, is_shelved: true)
+    :unshelve(names) => set_shelved(state, names, is_shelved: false)
     :plan(options) if options.csv => sheets.write_pools(make_plan(storage.load(state)))
     :plan(_) => next_steps(storage.load(state))
     :status => report.status(storage.load(state))

@@ -1,7 +1,14 @@
 // A plain model of the lab's records, written from the spec, which shares no code with the program.
 // Each change returns whether the program has to accept it. Volumes are in hundredths of a µl.
 
-pub data Tube { tag: Text, left: Int, target: Int, preparation: Int = 1, usable: Int = 0 }
+pub data Tube {
+  tag: Text,
+  left: Int,
+  target: Int,
+  preparation: Int = 1,
+  usable: Int = 0,
+  is_shelved: Bool = false,
+}
 
 pub data Tally { usable: Int, duplicates: Int }
 
@@ -65,6 +72,13 @@ pub fn Notebook.reprep(edit self, name: Str, preparation: Int, tag: Str, left: I
   was = @tubes.get(name) else return false
   if preparation != was.preparation + 1 { return false }
   @tubes[name] = Tube { ..was, preparation, tag, left }
+  true
+}
+
+pub fn Notebook.shelve(edit self, names: [Text], is_shelved: Bool) -> Bool {
+  if Set.of(names).size != names.size { return false }
+  if not names.all(name => @tubes.get(name)?.is_shelved == not is_shelved) { return false }
+  for name in names { @tubes[name].is_shelved = is_shelved }
   true
 }
 

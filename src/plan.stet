@@ -21,6 +21,7 @@ pub data Plan {
   afresh: List<Spent> = [],
   waiting: List<Name> = [],
   finished: List<Name> = [],
+  shelved: List<Name> = [],
   oversized: List<Name> = [],  // those in `pools` that need more than a whole run
   doubts: List<Doubt> = [],
 }
@@ -34,6 +35,7 @@ spec fn times_listed(plan: Plan, name: Name) -> Int {
     + plan.afresh.count(spent => spent.sample == name)
     + plan.waiting.count(each => each == name)
     + plan.finished.count(each => each == name)
+    + plan.shelved.count(each => each == name)
 }
 
 spec fn can_be_pipetted(ledger: Ledger, portion: Portion) -> Bool {
@@ -73,15 +75,20 @@ pub fn make_plan(ledger: Ledger) -> Plan {
     times_listed(result, name) == if ledger.samples.has(name) { 1 } else { 0 }
   }
 
+  // Since each is listed once, a shelved sample is never pooled or given up on.
+  claim every name, sample in ledger.samples { result.shelved.has(name) == sample.is_shelved }
+
   // No sample is called finished too soon, and none that is finished uses up any more liquid.
-  claim every name, _ in ledger.samples {
-    result.finished.has(name) == has_enough_reads(ledger, name)
+  claim every name, sample in ledger.samples {
+    result.finished.has(name) == (not sample.is_shelved and has_enough_reads(ledger, name))
   }
 
-  // An unfinished sample waits if and only if it's in a pool that has no counts yet.
-  claim every name, _ in ledger.samples {
+  // Any other sample waits if and only if it's in a pool that has no counts yet.
+  claim every name, sample in ledger.samples {
     result.waiting.has(name)
-      == (not has_enough_reads(ledger, name) and awaits_counts(ledger.runs, name))
+      == (not sample.is_shelved
+        and not has_enough_reads(ledger, name)
+        and awaits_counts(ledger.runs, name))
   }
 
   // A library is given up on only for a fault that it has, and one with a fault is never pooled.
@@ -101,13 +108,19 @@ pub fn make_plan(ledger: Ledger) -> Plan {
     invariant every member in members { is_faultless(ledger, forecast, member.sample) }
     invariant every spent in plan.afresh { has_fault(ledger, forecast, spent.sample, spent.fault) }
     invariant plan.pools.is_empty()
-    invariant every each, _ in ledger.samples {
-      plan.finished.has(each) == (not _rest.has(each) and has_enough_reads(ledger, each))
+    invariant every each, given in ledger.samples {
+      plan.shelved.has(each) == (not _rest.has(each) and given.is_shelved)
     }
 
-    invariant every each, _ in ledger.samples {
+    invariant every each, given in ledger.samples {
+      plan.finished.has(each)
+        == (not _rest.has(each) and not given.is_shelved and has_enough_reads(ledger, each))
+    }
+
+    invariant every each, given in ledger.samples {
       plan.waiting.has(each)
         == (not _rest.has(each)
+          and not given.is_shelved
           and not has_enough_reads(ledger, each)
           and awaits_counts(ledger.runs, each))
     }
@@ -118,6 +131,7 @@ pub fn make_plan(ledger: Ledger) -> Plan {
     }
 
     match standing(ledger, forecast, name) {
+      :shelved => plan.shelved.push(name)
       :finished | :close_enough => plan.finished.push(name)
       :waiting(_) => plan.waiting.push(name)
       :prepare_afresh(fault) => plan.afresh.push(Spent { sample: name, fault })

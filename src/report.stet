@@ -52,6 +52,7 @@ fn sample_table(ledger: Ledger) -> Text {
 
 fn next_step(now: Standing) -> Text {
   match now {
+    :shelved => "shelved"
     :finished => "finished"
     :close_enough => "close enough"
     :waiting(run) => "wait for {run}"
@@ -104,14 +105,19 @@ pub fn instructions(ledger: Ledger, plan: Plan) -> Text {
 
   if not plan.doubts.is_empty() { sections.push(doubt_table(ledger, plan.doubts)) }
   if not plan.afresh.is_empty() { sections.push(afresh_table(ledger, plan.afresh)) }
+  if not plan.shelved.is_empty() {
+    sections.push("Shelved: {replace_control_chars(plan.shelved.join(", "))}\n")
+  }
+
   sections.join("\n")
 }
 
 fn summary(plan: Plan) -> Text {
   pooled = plan.pools.sum(pool => pool.portions.size)
+  shelved = if plan.shelved.is_empty() { "" } else { ", {plan.shelved.size.with_commas()} shelved" }
   "{plan.finished.size.with_commas()} finished, {pooled.with_commas()} to sequence, "
     + "{plan.waiting.size.with_commas()} waiting for counts, "
-    + "{plan.afresh.size.with_commas()} to prepare afresh.\n"
+    + "{plan.afresh.size.with_commas()} to prepare afresh{shelved}.\n"
 }
 
 // The row's first cells are the portion's sample, its tag, what to pipette and what that leaves.

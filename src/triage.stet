@@ -13,6 +13,7 @@ pub data Need { reads: F64, reads_per_ul: F64, duplicate_share: F64 = 0.0 }
 
 // `close_enough` is finished too, but below the whole target.
 pub type Standing =
+  | shelved
   | finished
   | close_enough
   | waiting(run: Name)
@@ -90,10 +91,13 @@ fn Forecast.is_too_weak(self, ledger: Ledger, name: Name, history: History) -> B
 pub fn standing(ledger: Ledger, forecast: Forecast, name: Name) -> Standing {
   require ledger.samples.has(name)
   proved require forecast.yields.has(name) == is_sequenced(ledger, name)
-  claim (result is :finished) == (total_usable(ledger.runs, name) >= ledger.samples[name].target)
-  claim (result is :finished | :close_enough) == has_enough_reads(ledger, name)
+  spec is_active = not ledger.samples[name].is_shelved
+  claim (result is :shelved) == not is_active
+  claim (result is :finished)
+    == (is_active and total_usable(ledger.runs, name) >= ledger.samples[name].target)
+  claim (result is :finished | :close_enough) == (is_active and has_enough_reads(ledger, name))
   claim (result is :waiting(_))
-    == (not has_enough_reads(ledger, name) and awaits_counts(ledger.runs, name))
+    == (is_active and not has_enough_reads(ledger, name) and awaits_counts(ledger.runs, name))
   claim if result is :waiting(run_name) {
     ledger.runs.get(run_name) is some(run) and run.outcome is :waiting and run.draws.has(name)
   }
@@ -105,6 +109,8 @@ pub fn standing(ledger: Ledger, forecast: Forecast, name: Name) -> Standing {
   }
 
   sample = ledger.samples[name]
+  if sample.is_shelved { return :shelved }
+
   settings = ledger.settings
   usable = ledger.usable_reads(name)
   if usable >= sample.target { return :finished }
