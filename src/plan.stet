@@ -165,6 +165,10 @@ pub fn make_plan(ledger: Ledger) -> Plan {
   }
 
   plan.pools = groups.map(group => measure_out(group, ledger.settings))
+  prove every name: Name {
+    plan.pools.sum(pool => times_in_pool(pool, name)) == groups.sum(group => times_in(group, name))
+  }
+
   plan
 }
 
@@ -185,4 +189,12 @@ fn measure_out(members: [Member], settings: Settings) -> Pool {
   })
 
   Pool { portions, reads: mixed.reads }
+}
+
+// Records that differ only in their margin have the same samples pooled.
+pub proof fn margin_pools_the_same(one: Ledger, other: Ledger, name: Name) {
+  require identical(one.samples, other.samples) and identical(one.runs, other.runs)
+  require one.settings == Settings { ..other.settings, margin: one.settings.margin }
+  require one.samples.has(name)
+  claim identical(standing(one, Forecast(one), name), standing(other, Forecast(other), name))
 }

@@ -38,7 +38,10 @@ pub fn group(members: [Member], settings: Settings) -> List<List<Member>> {
     result.sum(pool => times_in(pool, name)) == times_in(members, name)
   }
 
-  neediest_first = members.sorted_by(each => -each.ingredient.reads)
+  // A margin never costs another run.
+  claim result.size == first_fit(by_need(members), Settings { ..settings, margin: 0 }).size
+
+  neediest_first = by_need(members)
   packed = first_fit(neediest_first, settings).map(in_list_order)
 
   // A single pool could only be dealt again as it is.
@@ -52,6 +55,9 @@ pub fn group(members: [Member], settings: Settings) -> List<List<Member>> {
   spread = dealt.map(in_list_order)
   if deepest_shared(spread, settings) is some(depth) and depth < deepest { spread } else { packed }
 }
+
+// Ties stay in list order.
+fn by_need(members: [Member]) -> List<Member> { members.sorted_by(each => -each.ingredient.reads) }
 
 // Returns the greatest depth among the pools of several samples, if there are any.
 fn deepest_shared(pools: [List<Member>], settings: Settings) -> Int? {

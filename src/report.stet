@@ -138,6 +138,9 @@ fn pool_table(ledger: Ledger, number: Int, pool: Pool) -> Text {
 
   claim any unicode.format_table returned table { result.ends_with(table) }
   claim result.starts_with("Pool {number}: ")
+  claim result.contains(
+    "Sequence at least {margins.request_for(depth_of(pool.reads), ledger.settings).reads.with_commas()} reads "
+  )
 
   var rows: List<List<Text>> = [["sample", "tag", "pipette µl", "leaves µl", "short by", "share"]]
   for portion in pool.portions {
