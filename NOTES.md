@@ -5,6 +5,10 @@
   its deepest pool, as the ticket says. In the ticket's first plan, that pairs oak with the much
   stronger box and takes all 18 µl of oak. If oak then comes back short, it has to be prepared
   afresh. We follow the ticket.
+- **With no margin, may a heading ask for a read more than a run?** A depth of a run and half a read
+  can round up, and used to be printed so: targets of 230, 400 and 370 asked for 1,001 reads of a
+  run of 1,000. The defaults are to change no answer, but a heading is never to pass a run. We take
+  the second to win, and print 1,000.
 
 ## Rules that must always hold
 1. Tags in one pool differ in at least the required number of positions, in my own pools too.

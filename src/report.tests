@@ -41,3 +41,13 @@ test "the reads that are planned finish a sample, unless the plan warns that the
     expect duplicate_share < limit + 0.001 and found > 0.999 * F64(target)
   }
 }
+
+// The depth is 1,000.5, which rounds down as the pool is fitted and up as it's measured out.
+test "a pool whose depth rounds to a read over a run asks for one run" {
+  var ledger = Ledger(Settings { ..usual_settings, run_reads: 1000 })
+  ledger.add_sample("a", 230, library("AAAA", 20))
+  ledger.add_sample("b", 400, library("CCCC", 20))
+  ledger.add_sample("c", 370, library("GGGG", 20))
+  expect instructions(ledger, make_plan(ledger))
+    .contains("Pool 1: 4.35 µl. Sequence at least 1,000 reads (100.0% of a run).\nsample ")
+}
