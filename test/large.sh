@@ -51,3 +51,20 @@ for layout in "10000 1" "2000 5"; do
   grep -q '^4,500 finished, 5,500 to sequence, 0 waiting for counts, 0 to prepare afresh' out
   run_pools second "$2"
 done
+
+# A full pool and a nearly empty one are evened out, which makes room for the margin.
+rm -f topup.json
+make_samples 10000 > samples.csv
+"$PROGRAM" init --run-reads 9000000000 --margin 30 > out
+"$PROGRAM" samples samples.csv > out
+"$PROGRAM" plan > before
+test "$(grep -c '^Pool .* at least 6,500,000,000 reads' before)" = 2
+
+# Every sample is shelved at once, and then brought back.
+names=$(tail -n +2 samples.csv | cut -d, -f1)
+"$PROGRAM" shelve $names > out
+"$PROGRAM" plan > out
+grep -q '^0 finished, 0 to sequence, .* 10,000 shelved\.$' out
+"$PROGRAM" unshelve $names > out
+"$PROGRAM" plan > after
+cmp before after
