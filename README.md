@@ -66,10 +66,10 @@ The settings are `--run-reads` (pools are filled up to this, so give a cautious 
 `--min-distance` (3 positions), `--min-volume` (1 µl) and `--max-duplicates` (50% of the next reads).
 
 `--margin` (0 to 100, default 0) is a percentage that's added to the reads that each pool needs, so
-that fewer samples come back short. A pool never asks for more than a run, and the plan says so where
-that cuts the margin. If a pool of several samples would be cut, the samples are spread more evenly
-over the same number of pools, provided that this makes the deepest such pool shallower. Volumes and
-warnings are worked out without the margin.
+that fewer samples come back short. A pool never asks for more than a run, and the plan says so
+where that cuts the margin. If a pool of several samples would be cut, the samples are spread more
+evenly over the same number of pools, provided that this makes the deepest such pool shallower.
+Volumes and warnings are worked out without the margin.
 
 `--close-enough` (50 to 100, default 100) is the percentage of its target at which a sample is
 finished. Below the whole target, `status` calls it `close enough`. Unfinished samples are still
@@ -89,6 +89,9 @@ a file that can't be read or saved; and with 3 if it did the work but couldn't p
   compare runs. So a truly very weak library can look stronger than it is after a run of its own.
 - For `withdraw`'s warning, "later" goes by the order in which pools were recorded, which `status`
   shows, and not by when they were sequenced or counted.
+- Dealing the samples again for a margin looks only at depth. It can pair a weak library with a
+  strong one, and take the weak one's whole tube.
+- An older topup ignores the margin, close enough and shelving, and drops them when it saves.
 
 ## What's proved
 The proofs start from the values that were read from your files. They say what a command does if it
@@ -97,9 +100,10 @@ runs to its end, and not that it can't crash.
 **Of every plan**
 - Any two tags in a pool differ in at least the required number of positions, and no volume is below
   the pipette's minimum or above what's left in the tube.
-- Each sample is listed exactly once. It's finished if and only if its usable reads have reached its
-  target. If it isn't finished, it waits if and only if it's in a pool that has no counts yet and
-  hasn't been withdrawn.
+- Each sample is listed exactly once, and as shelved if and only if it's shelved. Otherwise it's
+  finished if and only if its usable reads have reached the share of its target that you set. If
+  it's neither, it waits if and only if it's in a pool that has no counts yet and hasn't been
+  withdrawn.
 - Any other sample is pooled, unless its library has a fault, and then it's listed with a fault that
   it has: less than the pipette's minimum is left, or it has been sequenced and gave no usable reads,
   is exhausted or is too weak. Whether it's exhausted or too weak is an estimate that's only tested,
@@ -107,6 +111,9 @@ runs to its end, and not that it can't crash.
 - `plan --csv` has one line for each of the plan's portions, with its pool's number, its sample and
   its volume, and no others. The printed plan has a table for each pool under the same number, made
   from one row for each portion, with its sample, its tag, its volume and what that leaves.
+- A pool's heading asks for its depth plus the margin, rounded up, or for one run if that's less.
+- The margin doesn't change whether a sample is to be pooled, or what it needs. The same samples and
+  needs are grouped into the same number of pools, whatever the margin.
 
 **Of each change to the records**
 - A new pool, from `mix` or from `add`, is accepted if and only if its name isn't a recorded run's,
@@ -118,6 +125,9 @@ runs to its end, and not that it can't crash.
 - Withdrawing a run marks it withdrawn, lowers each total by exactly what it gave, and changes no
   tube. None of these three changes another run, or any tag, target or preparation.
 - Adding a sample or a fresh library changes no other sample and no run.
+- Shelving or unshelving a sample is accepted if and only if it's known and isn't in that state yet.
+  It changes nothing else: no run, tube, target or setting, and no sample's place in the list.
+  Pools, counts, withdrawals and fresh libraries never change whether a sample is shelved.
 - Of the rows in its file, `mix` leaves out only those that name another pool, and it never takes
   rows from two pools.
 
@@ -134,6 +144,13 @@ runs to its end, and not that it can't crash.
   is exhausted or too weak, and that the volumes finish the samples and fit in a run. They're tested
   on worked examples and a simulated sequencer, and not on a real lab's data.
 - That samples share a pool where they can. The proofs would allow a pool for each.
+- When the samples are dealt again, which pool each goes to and which grouping is kept. Generated
+  plates of fresh samples are compared with a plain model for these.
+- The line that says a margin was cut. Whether it's cut is proved, and so is the percentage for a
+  depth of up to a run, but printing them is only tested.
+- That a shelved sample's counts still go into the yields and the typical library, and that
+  unshelving after other commands leaves the same records as never shelving. So are the order of the
+  shelved names, and refusing a name that's given twice.
 - Reading your files, and that each command makes the right change with their values and prints the
   plan for the right records. So are the layout of the tables, how a tag is spelled, and the rest of
   what's printed, including `status`. Generated sessions of the whole command are compared with a
@@ -143,5 +160,6 @@ runs to its end, and not that it can't crash.
 - That the records read back as they were saved, and that `init` never overwrites them.
 - That a refusal, a crash or a full disk leaves the records whole, and that two commands at once lose
   nothing.
-- Size: 10,000 samples take up to about two seconds for each command. Twice as many unfinished
-  samples take four times as long, and 1,000 runs that all share libraries take about four seconds.
+- Size: 10,000 samples take up to about two seconds for each command, or three if they're dealt
+  again for a margin. Twice as many unfinished samples take four times as long, and 1,000 runs that
+  all share libraries take about four seconds.
