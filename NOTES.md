@@ -24,7 +24,8 @@
 8. A well that was all but missed never changes the ratios of the other libraries' yields.
 9. A margin never costs me another run: it never adds a pool, asks for more than a run, or changes
    which samples are pooled.
-10. A sample is called finished only while its usable reads reach the share of its target that I set.
+10. A sample is called finished only while its usable reads reach the share of its target that I
+    set.
 11. Shelving loses nothing: after unshelving, my totals, tubes and plan are as if I'd never shelved.
 
 ## Other rules
@@ -74,9 +75,9 @@
   always works, even in records that hold such a pair. Sample names are exact: `PHYB` isn't `phyB`.
 - If a run had counts, `withdraw` names each counted run that `status` lists after it and that has
   duplicates for a library they share (same sample and preparation). No counts are adjusted.
-- A shelved sample is only shelved, whatever its reads: never finished, waiting, pooled or to prepare
-  afresh. My own pools may include it, and then need its counts, which count toward its total, the
-  yields and the typical library. `withdraw` and `reprep` leave it shelved.
+- A shelved sample is only shelved, whatever its reads: never finished, waiting, pooled or to
+  prepare afresh. My own pools may include it, and then need its counts, which count toward its
+  total, the yields and the typical library. `withdraw` and `reprep` leave it shelved.
 - `shelve` and `unshelve` change nothing if a name is unknown, given twice or already in that state,
   and name the first such. No name, or a blank one, is a wrong command line.
 - A withdrawn run can be given new counts, which takes no more liquid.

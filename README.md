@@ -149,8 +149,8 @@ runs to its end, and not that it can't crash.
 - The line that says a margin was cut. Whether it's cut is proved, and so is the percentage for a
   depth of up to a run, but printing them is only tested.
 - That a shelved sample's counts still go into the yields and the typical library, and that
-  unshelving after other commands leaves the same records as never shelving. So are the order of the
-  shelved names, and refusing a name that's given twice.
+  unshelving after other commands leaves the same records as never shelving. So are the order of
+  the shelved names, and refusing a name that's given twice.
 - Reading your files, and that each command makes the right change with their values and prints the
   plan for the right records. So are the layout of the tables, how a tag is spelled, and the rest of
   what's printed, including `status`. Generated sessions of the whole command are compared with a

@@ -109,6 +109,8 @@ pub fn instructions(ledger: Ledger, plan: Plan) -> Text {
     sections.push("Shelved: {replace_control_chars(plan.shelved.join(", "))}\n")
   }
 
+  // The sections after the pools' tables leave those where they were.
+  prove every at, pool in plan.pools { sections[1 + at] == pool_table(ledger, at + 1, pool) }
   sections.join("\n")
 }
 
@@ -130,6 +132,10 @@ spec fn shows_portion(row: [Text], ledger: Ledger, portion: Portion) -> Bool {
     and row[3] == "{sample.library.left - portion.volume}"
 }
 
+spec fn reads_to_order(ledger: Ledger, pool: Pool) -> Int {
+  margins.request_for(depth_of(pool.reads), ledger.settings).reads
+}
+
 fn pool_table(ledger: Ledger, number: Int, pool: Pool) -> Text {
   claim before unicode.format_table(table, _) {
     table.size == 1 + pool.portions.size
@@ -138,9 +144,7 @@ fn pool_table(ledger: Ledger, number: Int, pool: Pool) -> Text {
 
   claim any unicode.format_table returned table { result.ends_with(table) }
   claim result.starts_with("Pool {number}: ")
-  claim result.contains(
-    "Sequence at least {margins.request_for(depth_of(pool.reads), ledger.settings).reads.with_commas()} reads "
-  )
+  claim result.contains("Sequence at least {reads_to_order(ledger, pool).with_commas()} reads ")
 
   var rows: List<List<Text>> = [["sample", "tag", "pipette µl", "leaves µl", "short by", "share"]]
   for portion in pool.portions {
