@@ -1,14 +1,15 @@
 # Notes
 
 ## Open questions about the spec
-- **Should dealing the pools again be allowed to empty a tube?** The new grouping is judged only by
-  its deepest pool, as the ticket says. In the ticket's first plan, that pairs oak with the much
-  stronger box and takes all 18 µl of oak. If oak then comes back short, it has to be prepared
-  afresh. We follow the ticket.
-- **With no margin, may a heading ask for a read more than a run?** A depth of a run and half a read
-  can round up, and used to be printed so: targets of 230, 400 and 370 asked for 1,001 reads of a
-  run of 1,000. The defaults are to change no answer, but a heading is never to pass a run. We take
-  the second to win, and print 1,000.
+- **What if the nearest step is below the pipette's minimum, or more than the tube holds?** Rule 2
+  wins, and we take the nearest step that keeps it. With a minimum of 1.00 and a step of 0.3, 1.00 µl
+  becomes 1.20 and not 0.90. The pool's other volumes aren't scaled up to match, so it can need more
+  reads. Setting the minimum to a whole number of steps avoids that.
+- **What if a tube holds the minimum, but no step fits between the two,** as with 1.10 µl there? We
+  list it to prepare afresh, and say why. It can still go in your own pool, with a finer pipette.
+- **At the default step, should exactly halfway always go up?** Floating point has always sent some
+  halves down, such as 1.005 µl to 1.00. The default is to change no answer, so they still go down.
+  With any other step they go up.
 
 ## Rules that must always hold
 1. Tags in one pool differ in at least the required number of positions, in my own pools too.
@@ -27,6 +28,8 @@
 10. A sample is called finished only while its usable reads reach the share of its target that I
     set.
 11. Shelving loses nothing: after unshelving, my totals, tubes and plan are as if I'd never shelved.
+12. Every volume that a plan tells me to pipette is a whole number of steps.
+13. A plan's shares and depths are those of the volumes that it prints.
 
 ## Other rules
 - Duplicates are marked against all of a library's earlier runs, so usable reads add up.
@@ -50,23 +53,28 @@
   finished or not. If there are none, it needs just its shortfall.
 - The share that's close enough is compared exactly, with no rounding. For an unfinished sample,
   "short by", its need and "too weak" go by the whole target.
-- A library is to be prepared afresh if less than the pipette's minimum is left, if it gave no usable
-  reads, if it's exhausted, or if it's too weak. Too weak means that its whole tube would fall short
-  in a pool where a median library reached the same target from the pipette's minimum. Both are
-  judged by their usable reads per µl so far.
+- A library is to be prepared afresh if less than the pipette's minimum is left, in all or in whole
+  steps, if it gave no usable reads, if it's exhausted, or if it's too weak. Too weak means that its
+  whole tube would fall short in a pool where a median library reached the same target from the
+  pipette's minimum. Both are judged by their usable reads per µl so far, whatever the step.
 - A sample in a pool that has no counts yet isn't pooled again until that run is added or withdrawn.
 - The neediest samples are placed first, each in the first pool with room, so the number of pools
   isn't always the least possible. A sample that needs more than a run gets a whole one.
 - A pool's depth is the whole number of reads that it needs. Its heading gives that plus the margin,
-  rounded up, but at most a run. If that cuts the margin, the next line gives the spare reads as a
-  percentage of the depth, rounded down. Depths, room, volumes, faults and warnings leave it out.
+  rounded up, but at most a run, even with no margin. If that cuts the margin, the next line gives
+  the spare reads as a percentage of the depth, rounded down. Depths, room, volumes, faults and
+  warnings leave it out.
 - If a pool of several samples would have its margin cut, all pooled samples are dealt again into as
   many empty pools, neediest first, with ties in list order. Each goes to the pool with the least
   total need among those whose tags and room allow it, and a need counts as one run at most. Ties go
   to the lowest number, and totals within a ten-trillionth of each other are tied. The new grouping
   is kept only if every sample found a place and its deepest pool of several samples is shallower.
+  It may empty a tube.
 - Volumes are as small as their ratios allow. They take at most half of a tube, unless the pipette's
   minimum or fitting the pool in one run needs more. Diluting the pool for loading is left to the lab.
+- Each volume is then rounded once, to the nearest step between the minimum and what's left, which
+  can take it past half of its tube. Halfway goes up, and with any step but 0.01, so does a volume
+  within a ten-trillionth of halfway. A sample has room in a pool if the rounded volumes fit in a run.
 - A tube's `volume_ul` is what can be pipetted from it, so leave out any dead volume.
 - A file for `mix` gives a pool for every row or for none, and lists each sample once.
 - Counts have to cover exactly the samples in their pool. A row such as Undetermined is refused.
