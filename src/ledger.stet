@@ -5,7 +5,7 @@ import ./rules {
   keeps_reads,
 }
 import ./tags { Tag, positions_apart }
-import ./units { Name, PositiveReads, PositiveVolume, Reads, Volume }
+import ./units { Name, PositiveReads, PositiveVolume, Reads, Volume, VolumeStep }
 
 pub type Distance = Int where it >= 1, "has to be at least 1"
 pub type Percent = Int where 1 <= it <= 99
@@ -19,6 +19,7 @@ pub data Settings {
   max_duplicates: Percent,
   margin: Margin = 0,               // the percentage to sequence beyond a pool's depth
   close_enough: CloseEnough = 100,  // the percentage of its target at which a sample is finished
+  volume_step: VolumeStep = 0.01,   // a plan's volumes are multiples of this
 }
 
 // A tube of DNA that has been prepared for sequencing.

@@ -12,7 +12,7 @@ import ./rules {
 }
 import ./sheets
 import ./storage
-import ./units { Name, PositiveReads, PositiveVolume }
+import ./units { Name, PositiveReads, PositiveVolume, VolumeStep }
 
 // Whichever command changes the records, what it saves follows from what it read by these rules.
 claim before storage.encode(now) {
@@ -56,6 +56,7 @@ data InitOptions {
   max_duplicates: Percent = 50,     // give up on a library when its next reads would pass this
   margin: Margin = 0,               // how much deeper to sequence each pool, if a run has room
   close_enough: CloseEnough = 100,  // a sample is finished at this share of its target
+  volume_step: VolumeStep = 0.01,   // the steps that the pipette is set in, in µl
 }
 
 data SetOptions {
@@ -65,6 +66,7 @@ data SetOptions {
   max_duplicates: Percent?,
   margin: Margin?,
   close_enough: CloseEnough?,
+  volume_step: VolumeStep?,
 }
 
 data MixOptions {
@@ -82,6 +84,7 @@ InitOptions is cli.Cli {
   max_duplicates as "--max-duplicates PERCENT"
   margin as "--margin PERCENT"
   close_enough as "--close-enough PERCENT"
+  volume_step as "--volume-step UL"
 }
 
 SetOptions is cli.Cli {
@@ -89,6 +92,7 @@ SetOptions is cli.Cli {
   max_duplicates as "--max-duplicates PERCENT"
   margin as "--margin PERCENT"
   close_enough as "--close-enough PERCENT"
+  volume_step as "--volume-step UL"
 }
 
 // A file that the user gave us and that we can't use.
@@ -102,9 +106,16 @@ fn read_sheet<T: Owned, E: Shown>(file: cli.File, parse: pure fn(Str) -> T fails
 fn next_steps(ledger: Ledger) -> Text { report.instructions(ledger, make_plan(ledger)) }
 
 fn init(state: Path, options: InitOptions) -> Text {
-  InitOptions { run_reads, min_distance, min_volume, max_duplicates, margin, close_enough } =
-    options
-  settings = Settings { run_reads, min_distance, min_volume, max_duplicates, margin, close_enough }
+  settings = Settings {
+    run_reads: options.run_reads,
+    min_distance: options.min_distance,
+    min_volume: options.min_volume,
+    max_duplicates: options.max_duplicates,
+    margin: options.margin,
+    close_enough: options.close_enough,
+    volume_step: options.volume_step,
+  }
+
   storage.create(state, Ledger.new(settings))
   report.settings(settings)
 }
@@ -119,6 +130,7 @@ fn change_settings(state: Path, options: SetOptions) -> Text {
       max_duplicates: options.max_duplicates else was.max_duplicates,
       margin: options.margin else was.margin,
       close_enough: options.close_enough else was.close_enough,
+      volume_step: options.volume_step else was.volume_step,
     })
   })
 

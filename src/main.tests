@@ -581,6 +581,8 @@ test "init saves the settings given, and set keeps each one that it doesn't name
     ("--margin 0", "Pools get a margin of 20%.\n", ""),
     ("--close-enough 50", "95%", "50%"),
     ("--close-enough 100", "A sample is finished at 95% of its target.\n", ""),
+    ("--volume-step 1", "0.10 µl", "1.00 µl"),
+    ("--volume-step 0.01", "The pipette is set in steps of 0.10 µl.\n", ""),
   )
 
   chosen = """
@@ -590,13 +592,14 @@ test "init saves the settings given, and set keeps each one that it doesn't name
     A library is exhausted once over 80% of its next reads would be duplicates.
     Pools get a margin of 20%.
     A sample is finished at 95% of its target.
+    The pipette is set in steps of 0.10 µl.
 
     """
 
   scenarios.run(main, autostart: false, () => {
     expect output_of(
       "init --run-reads 700 --min-distance 5 --min-volume 2.5 --max-duplicates 80 "
-        + "--margin 20 --close-enough 95"
+        + "--margin 20 --close-enough 95 --volume-step 0.1"
     ) == chosen
     expect output_of("status").starts_with(chosen)
     expect output_of("set {option}") == chosen.replace(was, now)
@@ -622,6 +625,17 @@ test "a percentage has to be a whole number in its range" with scenarios {
   with_project(() => {
     before = read_file("topup.json")
     expect run_command("{command} {option}").exit_code == 2
+    expect read_file("topup.json") == before and read_file("b.json") is none
+  })
+}
+
+test "a step has to be from 0.01 to 1, with at most two decimal places" with scenarios {
+  command = each("set", "--state b.json init --run-reads 9")
+  step = each("0", "-0.1", "0.005", "0.015", "1.01", "tenth")
+  with_project(() => {
+    before = read_file("topup.json")
+    outcome = run_command("{command} --volume-step {step}")
+    expect (outcome.exit_code, outcome.stdout) == (2, "") and outcome.stderr.contains("volume-step")
     expect read_file("topup.json") == before and read_file("b.json") is none
   })
 }
@@ -839,7 +853,7 @@ test "a pool needs a shelved sample's counts, which count as any others do" with
   })
 }
 
-test "records from before margins and shelving open with the defaults" with scenarios {
+test "records from before margins, shelving and steps open with the defaults" with scenarios {
   with_project(() => {
     write_file(
       "topup.json",

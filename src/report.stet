@@ -23,6 +23,10 @@ pub fn settings(chosen: Settings) -> Text {
     lines.add("A sample is finished at {chosen.close_enough}% of its target.\n")
   }
 
+  if chosen.volume_step != 0.01 {
+    lines.add("The pipette is set in steps of {chosen.volume_step} µl.\n")
+  }
+
   lines
 }
 

@@ -6,6 +6,7 @@ pub type Name = Text where is_name(it), "can't be blank or hold control characte
 pub type Microliters = Decimal(2)
 pub type Volume = Microliters where 0 <= it <= 1_000_000
 pub type PositiveVolume = Microliters where 0.01 <= it <= 1_000_000
+pub type VolumeStep = Microliters where 0.01 <= it <= 1
 
 pub type Reads = Int where 0 <= it <= 1_000_000_000_000
 pub type PositiveReads = Int where 1 <= it <= 1_000_000_000_000
