@@ -5,7 +5,7 @@ import ./rules {
   keeps_reads,
 }
 import ./tags { Tag, positions_apart }
-import ./units { Name, PositiveReads, PositiveVolume, Reads, Volume, VolumeStep }
+import ./units { Microliters, Name, PositiveReads, PositiveVolume, Reads, Volume, VolumeStep }
 
 pub type Distance = Int where it >= 1, "has to be at least 1"
 pub type Percent = Int where 1 <= it <= 99
@@ -20,6 +20,11 @@ pub data Settings {
   margin: Margin = 0,               // the percentage to sequence beyond a pool's depth
   close_enough: CloseEnough = 100,  // the percentage of its target at which a sample is finished
   volume_step: VolumeStep = 0.01,   // a plan's volumes are multiples of this
+}
+
+// The least that a plan can ask for, which is the pipette's minimum raised to a whole step.
+pub fn Settings.least_planned(self) -> Microliters {
+  Microliters.units(@min_volume.units.round_up(@volume_step.units))
 }
 
 // A tube of DNA that has been prepared for sequencing.

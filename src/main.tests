@@ -684,6 +684,94 @@ test "a pool's heading has the margin, and says so if a run cuts it" with scenar
   })
 }
 
+test "a plan goes by the pipette's step, and a pool of my own needn't" with scenarios {
+  with_project(() => {
+    _ = output_of("set --volume-step 0.5 --margin 30")
+    expect output_of("add run1 run1.csv") == """
+      Added 3,330,000 usable reads from run1.
+      1 finished, 2 to sequence, 0 waiting for counts, 1 to prepare afresh.
+
+      Pool 1: 6.50 µl. Sequence at least 1,265,170 reads (31.6% of a run).
+      sample  tag     pipette µl  leaves µl  short by  share
+      oak     AAAAAA        5.50      12.50   620,000  73.3%
+      ash     CCCCCC        1.00      17.00   240,000  26.7%
+
+      Prepare afresh:
+      sample  short by  why
+      yew      610,000  85.3% of its next reads would be duplicates
+
+      """
+    write_file("p.csv", "sample,volume_ul\noak,5.31\nash,1.07\n")
+    expect output_of("mix run2 p.csv") == "Recorded the pool for run2, with 2 samples.\n"
+    expect status_of("run2") == "run2 2 6.38 waiting for counts"
+  })
+}
+
+test "a sample has room in a pool only if the rounded volumes fit in a run" with scenarios {
+  scenarios.run(main, autostart: false, () => {
+    write_file(
+      "s.csv",
+      """
+        sample,tag,volume_ul,target_reads
+        oak,AAAAAA,20,1000000
+        ash,CCCCCC,20,1250000
+        elm,GGGGGG,20,1347000
+        yew,TTTTTT,20,1600000
+        """,
+    )
+    for step in ["init --run-reads 6000000", "samples s.csv", "set --volume-step 0.1"] {
+      _ = output_of(step)
+    }
+
+    expect output_of("plan") == """
+      0 finished, 4 to sequence, 0 waiting for counts, 0 to prepare afresh.
+
+      Pool 1: 5.20 µl. Sequence at least 5,388,000 reads (89.8% of a run).
+      sample  tag     pipette µl  leaves µl   short by  share
+      oak     AAAAAA        1.00      19.00  1,000,000  19.2%
+      ash     CCCCCC        1.30      18.70  1,250,000  25.0%
+      elm     GGGGGG        1.30      18.70  1,347,000  25.0%
+      yew     TTTTTT        1.60      18.40  1,600,000  30.8%
+
+      """
+    _ = output_of("set --run-reads 5300000")
+    expect output_of("plan --csv")
+      == "pool,sample,volume_ul\n1,ash,1.00\n1,elm,1.10\n1,yew,1.30\n2,oak,1.00\n"
+  })
+}
+
+test "a tube is given up on if no step fits between the minimum and what's left" with scenarios {
+  scenarios.run(main, autostart: false, () => {
+    write_file(
+      "s.csv",
+      """
+        sample,tag,volume_ul,target_reads
+        oak,AAAAAA,1.20,500
+        ash,CCCCCC,1.19,500
+        elm,GGGGGG,0.99,500
+        """,
+    )
+    for step in ["init --run-reads 1000 --volume-step 0.3", "samples s.csv"] { _ = output_of(step) }
+    expect output_of("plan") == """
+      0 finished, 1 to sequence, 0 waiting for counts, 2 to prepare afresh.
+
+      Pool 1: 1.20 µl. Sequence at least 500 reads (50.0% of a run).
+      sample  tag     pipette µl  leaves µl  short by   share
+      oak     AAAAAA        1.20       0.00       500  100.0%
+
+      Prepare afresh:
+      sample  short by  why
+      ash          500  less than the pipette's minimum is left in whole steps
+      elm          500  less than the pipette's minimum is left
+
+      """
+
+    // A finer pipette can still take the minimum from it.
+    write_file("p.csv", "sample,volume_ul\nash,1\n")
+    _ = output_of("mix run1 p.csv")
+  })
+}
+
 // Runs the scene on a plate whose fir is at 95% of its target, and whose box is one read below
 // that.
 fn with_dragging_plate(scene: fn()) {

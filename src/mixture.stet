@@ -2,9 +2,10 @@
 //
 // Ideally each library's share of the reads matches its need, which fixes the ratios of the volumes
 // and leaves their scale to choose. A library whose volume would be too small to pipette is raised
-// to the minimum, and gets more reads than it needs.
+// to the minimum, and gets more reads than it needs. Every volume is rounded to the pipette's step
+// before anything is worked out from it.
 import ./ledger { Settings }
-import ./units { Microliters, Volume }
+import ./units { Microliters, Volume, VolumeStep }
 
 // A library that has to give `reads` in this pool.
 pub data Ingredient { reads: F64, reads_per_ul: F64, left: Volume }
@@ -32,7 +33,7 @@ pub fn depth_of(reads: F64) -> Int {
 
 // Keeps half of every tube for another try if the pipette and the size of a run allow it.
 pub fn mix(ingredients: [Ingredient], settings: Settings) -> Mixture {
-  proved require every each in ingredients { each.left >= settings.min_volume }
+  proved require every each in ingredients { each.left >= settings.least_planned() }
   claim result.volumes.size == ingredients.size and result.shares.size == ingredients.size
   claim every at, volume in result.volumes { settings.min_volume <= volume <= ingredients[at].left }
 
@@ -51,8 +52,10 @@ pub fn mix(ingredients: [Ingredient], settings: Settings) -> Mixture {
 fn Ingredient.ideal_volume(self) -> F64 { @reads / @reads_per_ul }
 
 fn mix_at(scale: F64, ingredients: [Ingredient], settings: Settings) -> Mixture {
-  volumes =
-    ingredients.map(each => pipettable(scale * each.ideal_volume(), settings.min_volume, each.left))
+  least = settings.least_planned()
+  volumes = ingredients.map(
+    each => pipettable(scale * each.ideal_volume(), settings.volume_step, least, each.left)
+  )
   amounts = List.filled_by(ingredients.size, at => F64(volumes[at]) * ingredients[at].reads_per_ul)
   total = amounts.sum()
   shares = amounts.map(amount => amount / total)
@@ -62,9 +65,11 @@ fn mix_at(scale: F64, ingredients: [Ingredient], settings: Settings) -> Mixture 
   Mixture { volumes, shares, reads: reads.round() }
 }
 
-// Returns the nearest volume that can be measured out of the tube.
-fn pipettable(microliters: F64, minimum: Volume, left: Volume) -> Volume {
-  require minimum <= left
+// Returns the nearest whole number of steps that can be measured out of the tube.
+fn pipettable(microliters: F64, step: VolumeStep, least: Microliters, left: Volume) -> Volume {
+  require least <= left
 
-  Microliters.units((microliters * 100.0).round().to_int_clamped(minimum.units, left.units))
+  steps = microliters * 100.0 / F64(step.units)
+  count = steps.round().to_int_clamped(least.units / step.units, left.units / step.units)
+  Microliters.units(count * step.units)
 }

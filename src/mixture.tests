@@ -37,3 +37,25 @@ test "the ratios are kept when a whole tube is used" {
 test "a volume is rounded to the nearest hundredth" {
   expect mix([wants(3000.0, 500.0), wants(5000.0, 500.0)], usual_settings).volumes == [1, 1.67]
 }
+
+fn in_steps_of(volume_step: VolumeStep) -> Settings { Settings { ..usual_settings, volume_step } }
+
+test "a volume is rounded to the nearest step, and only once" {
+  (reads, hundredths) = each((1347.0, 130), (1351.0, 140), (1249.0, 120), (1250.0, 130))
+  mixture = mix([wants(1000.0, 1.0), wants(reads, 1.0)], in_steps_of(0.1))
+  expect mixture.volumes == [1, Microliters.units(hundredths)]
+}
+
+test "the shares and the depth go by the rounded volumes" {
+  mixture = mix([wants(1000.0, 1.0), wants(1200.0, 1.0)], in_steps_of(0.5))
+  expect mixture == Mixture { volumes: [1, 1], shares: [0.5, 0.5], reads: 2400.0 }
+}
+
+test "a volume whose nearest step is below the minimum gets the next, and the others stay" {
+  expect mix([wants(1000.0, 1.0), wants(3000.0, 1.0)], in_steps_of(0.3)).volumes == [1.2, 3]
+}
+
+test "a volume whose nearest step is more than its tube holds gets the one before" {
+  ingredients = [wants(1.0, 100.0), wants(9300.0, 100.0, left: 19.9)]
+  expect mix(ingredients, in_steps_of(0.5)).volumes == [1, 19.5]
+}

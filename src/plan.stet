@@ -53,7 +53,7 @@ spec fn is_current(ledger: Ledger, member: Member) -> Bool {
   ledger.samples.get(member.sample) is some(sample)
     and member.tag == sample.library.tag
     and member.ingredient.left == sample.library.left
-    and member.ingredient.left >= ledger.settings.min_volume
+    and member.ingredient.left >= ledger.settings.least_planned()
 }
 
 pub fn make_plan(ledger: Ledger) -> Plan {
@@ -173,7 +173,7 @@ pub fn make_plan(ledger: Ledger) -> Plan {
 }
 
 fn measure_out(members: [Member], settings: Settings) -> Pool {
-  proved require every member in members { member.ingredient.left >= settings.min_volume }
+  proved require every member in members { member.ingredient.left >= settings.least_planned() }
   claim result.portions.size == members.size
   claim every name: Name { times_in_pool(result, name) == times_in(members, name) }
   claim every at, portion in result.portions {

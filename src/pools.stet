@@ -28,7 +28,7 @@ spec fn is_among(member: Member, members: [Member]) -> Bool {
 // the fewest pools, but not always. If that leaves a pool of several samples too full for its
 // margin, the samples are spread over the same number of pools, where that helps.
 pub fn group(members: [Member], settings: Settings) -> List<List<Member>> {
-  proved require every member in members { member.ingredient.left >= settings.min_volume }
+  proved require every member in members { member.ingredient.left >= settings.least_planned() }
   claim every pool in result { are_apart(pool, settings.min_distance) }
   claim every pool in result {
     every member in pool { is_among(member, members) }
@@ -62,7 +62,7 @@ fn by_need(members: [Member]) -> List<Member> { members.sorted_by(each => -each.
 // Returns the greatest depth among the pools of several samples, if there are any.
 fn deepest_shared(pools: [List<Member>], settings: Settings) -> Int? {
   proved require every pool in pools {
-    every member in pool { member.ingredient.left >= settings.min_volume }
+    every member in pool { member.ingredient.left >= settings.least_planned() }
   }
 
   var depths = List<Int>()
@@ -82,7 +82,7 @@ fn in_list_order(pool: List<Member>) -> List<Member> {
 }
 
 fn first_fit(members: [Member], settings: Settings) -> List<List<Member>> {
-  proved require every member in members { member.ingredient.left >= settings.min_volume }
+  proved require every member in members { member.ingredient.left >= settings.least_planned() }
   claim every pool in result { are_apart(pool, settings.min_distance) }
   claim every pool in result {
     every member in pool { is_among(member, members) }
@@ -112,7 +112,7 @@ fn first_fit(members: [Member], settings: Settings) -> List<List<Member>> {
 
 // Puts each member in the least needy pool that it can join. Returns none if one can join no pool.
 fn deal(members: [Member], pool_count: Size, settings: Settings) -> List<List<Member>>? {
-  proved require every member in members { member.ingredient.left >= settings.min_volume }
+  proved require every member in members { member.ingredient.left >= settings.least_planned() }
   claim if result is some(dealt) {
     dealt.size == pool_count
       and (every pool in dealt { are_apart(pool, settings.min_distance) })
@@ -142,10 +142,10 @@ fn deal(members: [Member], pool_count: Size, settings: Settings) -> List<List<Me
 // Ties go to the first pool, even if rounding has left the totals a hair apart.
 fn least_needy_to_join(pools: [List<Member>], newcomer: Member, settings: Settings) -> Size? {
   proved require every pool in pools {
-    every member in pool { member.ingredient.left >= settings.min_volume }
+    every member in pool { member.ingredient.left >= settings.least_planned() }
   }
 
-  proved require newcomer.ingredient.left >= settings.min_volume
+  proved require newcomer.ingredient.left >= settings.least_planned()
   claim if result is some(at) { at < pools.size and can_join(pools[at], newcomer, settings) }
 
   var chosen: Size? = none, least = F64.infinity()
@@ -161,8 +161,8 @@ fn least_needy_to_join(pools: [List<Member>], newcomer: Member, settings: Settin
 }
 
 fn can_join(pool: [Member], newcomer: Member, settings: Settings) -> Bool {
-  proved require every member in pool { member.ingredient.left >= settings.min_volume }
-  proved require newcomer.ingredient.left >= settings.min_volume
+  proved require every member in pool { member.ingredient.left >= settings.least_planned() }
+  proved require newcomer.ingredient.left >= settings.least_planned()
   claim if result {
     every member in pool {
       positions_apart(member.tag, newcomer.tag) >= settings.min_distance

@@ -206,6 +206,7 @@ fn afresh_table(ledger: Ledger, afresh: [Spent]) -> Text {
 fn describe_fault(fault: Fault) -> Text {
   match fault {
     :tube_empty => "less than the pipette's minimum is left"
+    :no_step_fits => "less than the pipette's minimum is left in whole steps"
     :no_usable_reads => "it gave no usable reads"
     :exhausted(share) => "{percent(share)} of its next reads would be duplicates"
     :too_weak => "what's left in the tube is too little for its yield"

@@ -5,7 +5,12 @@ import ./units { Name, PositiveReads }
 import ./yields { is_sequenced }
 
 // Why a library can't finish its sample.
-pub type Fault = tube_empty | no_usable_reads | exhausted(next_duplicate_share: F64) | too_weak
+pub type Fault =
+  | tube_empty
+  | no_step_fits
+  | no_usable_reads
+  | exhausted(next_duplicate_share: F64)
+  | too_weak
 
 // `reads` is how many a sample needs, including those that won't be usable, and `duplicate_share`
 // is how much of them is forecast to be duplicates.
@@ -63,6 +68,10 @@ pub spec fn has_fault(ledger: Ledger, forecast: Forecast, name: Name, fault: Fau
   history = repeats.history(ledger, name)
   match fault {
     :tube_empty => sample.library.left < ledger.settings.min_volume
+    :no_step_fits => {
+      left = sample.library.left.units
+      left - left % ledger.settings.volume_step.units < ledger.settings.min_volume.units <= left
+    }
     :no_usable_reads => is_sequenced(ledger, name) and history.usable == 0
     :exhausted(_) =>
       is_sequenced(ledger, name) and history.is_exhausted(ledger.settings.max_duplicates)
@@ -105,7 +114,7 @@ pub fn standing(ledger: Ledger, forecast: Forecast, name: Name) -> Standing {
   claim if result is :prepare_afresh(fault) { has_fault(ledger, forecast, name, fault) }
   claim if result is :top_up(_) { is_faultless(ledger, forecast, name) }
   claim if result is :top_up(_) {
-    ledger.samples[name].library.left >= ledger.settings.min_volume
+    ledger.samples[name].library.left >= ledger.settings.least_planned()
   }
 
   sample = ledger.samples[name]
@@ -121,6 +130,7 @@ pub fn standing(ledger: Ledger, forecast: Forecast, name: Name) -> Standing {
   }
 
   if sample.library.left < settings.min_volume { return :prepare_afresh(:tube_empty) }
+  if sample.library.left < settings.least_planned() { return :prepare_afresh(:no_step_fits) }
 
   shortfall = PositiveReads(sample.target - usable)
   reads_per_ul = forecast.yields.get(name) else return :top_up(Need {
