@@ -8,7 +8,7 @@
 - **What if a tube holds the minimum, but no step fits between the two,** as with 1.10 µl there? We
   list it to prepare afresh, and say why. It can still go in your own pool, with a finer pipette.
 - **At the default step, should exactly halfway always go up?** Floating point has always sent some
-  halves down, such as 1.005 µl to 1.00. The default is to change no answer, so they still go down.
+  halves down, such as 1.025 µl to 1.02. The default is to change no answer, so they still go down.
   With any other step they go up.
 
 ## Rules that must always hold

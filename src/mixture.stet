@@ -16,9 +16,12 @@ pub data Mixture {
   reads: F64,         // how deeply to sequence the pool for all of them to get what they need
 }
 
+// The relative error that's put down to floating point. It's a tenth of a read in the largest run.
+const hair = 1e-13
+
 // A need is a quotient, so one of exactly the limit can come out a hair over it, as 290,000 / 0.29
-// does. The allowance for that is a tenth of a read in the largest run.
-pub fn exceeds(reads: F64, limit: F64) -> Bool { reads > limit * (1.0 + 1e-13) }
+// does.
+pub fn exceeds(reads: F64, limit: F64) -> Bool { reads > limit * (1.0 + hair) }
 
 pub fn exceeds_run(reads: F64, settings: Settings) -> Bool {
   exceeds(reads, F64(settings.run_reads))
@@ -69,7 +72,10 @@ fn mix_at(scale: F64, ingredients: [Ingredient], settings: Settings) -> Mixture 
 fn pipettable(microliters: F64, step: VolumeStep, least: Microliters, left: Volume) -> Volume {
   require least <= left
 
-  steps = microliters * 100.0 / F64(step.units)
+  // Exactly halfway goes up, but can come out a hair under, as 1.15 * 100 does. Hundredths get no
+  // allowance for that, since it would change the plans of projects that have never set a step.
+  allowance = if step == 0.01 { 1.0 } else { 1.0 + hair }
+  steps = microliters * (100.0 * allowance / F64(step.units))
   count = steps.round().to_int_clamped(least.units / step.units, left.units / step.units)
   Microliters.units(count * step.units)
 }

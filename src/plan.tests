@@ -1,6 +1,6 @@
 import ./fixtures { four_samples, library, sequence, usual_settings }
 import ./ledger { Counts, Margin, Percent }
-import ./units { Microliters, PositiveReads, PositiveVolume, Reads }
+import ./units { Microliters, PositiveReads, PositiveVolume, Reads, VolumeStep }
 
 fn Pool.volumes(self) -> Map<Name, PositiveVolume> {
   Map.of(@portions, portion => (portion.sample, PositiveVolume(portion.volume)))
@@ -198,6 +198,30 @@ test "fresh libraries whose needs fill a run exactly fit in it, whatever the los
 
   plan = make_plan(ledger)
   expect (plan.pools.size == 1 and plan.oversized.is_empty()) == (extra == 0)
+}
+
+// The first sample gets 1 µl, so the second's target is its ideal volume in billionths of a µl.
+test "halfway between two steps goes up, and a read less goes down, whatever the losses" {
+  step = each(2, 5, 10, 20, 25, 50, 100)
+  kept = Percent(each(7, 29, 99))
+  for below in 100 / step..1000 / step {
+    for (less, steps) in [(0, below + 1), (1, below)] {
+      var ledger = finished_with_losses([kept])
+      volume_step = VolumeStep(Microliters.units(step))
+      ledger.change_settings(Settings { ..usual_settings, run_reads: 500_000_000_000, volume_step })
+      halfway = (2 * below + 1) * step * 5_000_000
+      ledger.add_sample("x", 1_000_000_000, library("AAAA", 20))
+      ledger.add_sample("y", PositiveReads(halfway - less), library("CCCC", 20))
+      expect recipes(ledger) == ["x 1.00, y {Microliters.units(steps * step)}"]
+    }
+  }
+}
+
+test "at the default step, a half that has always gone down still does" {
+  var ledger = Ledger(usual_settings)
+  ledger.add_sample("a", 1000, library("AAAA", 20))
+  ledger.add_sample("b", 1025, library("CCCC", 20))
+  expect recipes(ledger) == ["a 1.00, b 1.02"]
 }
 
 // Adds fresh samples, which are named by their places in the list, and returns the pools.
