@@ -49,7 +49,11 @@ pub fn mix(ingredients: [Ingredient], settings: Settings) -> Mixture {
 
   thrifty = mix_at(min(exact, emptying / 2.0), ingredients, settings)
   if thrifty.fits_in_run(settings) { return thrifty }
-  mix_at(min(exact, emptying), ingredients, settings)
+
+  // A pool is fitted in one order and measured in another, so it can miss a run by a rounded read.
+  // Coarse steps can then make the larger volumes need far more.
+  generous = mix_at(min(exact, emptying), ingredients, settings)
+  if settings.volume_step != 0.01 and generous.reads > thrifty.reads { thrifty } else { generous }
 }
 
 fn Ingredient.ideal_volume(self) -> F64 { @reads / @reads_per_ul }
