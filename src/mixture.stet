@@ -80,6 +80,10 @@ fn pipettable(microliters: F64, step: VolumeStep, least: Microliters, left: Volu
   // allowance for that, since it would change the plans of projects that have never set a step.
   allowance = if step == 0.01 { 1.0 } else { 1.0 + hair }
   steps = microliters * (100.0 * allowance / F64(step.units))
-  count = steps.round().to_int_clamped(least.units / step.units, left.units / step.units)
-  Microliters.units(count * step.units)
+  nearest = steps.round().to_int_clamped(0, left.units) * step.units
+  if nearest > left.units {
+    return Microliters.units(left.units - left.units % step.units)
+  }
+
+  Microliters.units(max(nearest, least.units))
 }
