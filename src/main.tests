@@ -1011,6 +1011,7 @@ test "whatever fails, the records are the old ones or the new ones" with scenari
 type Plant = oak | ash | elm | yew | fir
 type Hundreds = Int where 0 <= it <= 30
 type Positions = Int where 1 <= it <= 4
+type Notch = Int where 1 <= it <= 100  // the pipette's step, in hundredths
 
 table RunName        | typed: Str {
   first              | "first"
@@ -1063,7 +1064,7 @@ type Readings = [Reading; 5]
 type Action =
   | list(Plant, Stock)
   | reprep(Plant, preparation: Positions, Stock)
-  | set(min_volume: Dose, min_distance: Positions, Margin, CloseEnough)
+  | set(min_volume: Dose, min_distance: Positions, Margin, CloseEnough, Notch)
   | follow_plan(RunName, pool: u8)
   | mix(RunName, Doses)
   | count(RunName, Readings, repeats_volumes: Bool)
@@ -1145,13 +1146,14 @@ fn carry_out(edit book: Notebook, action: Action) {
         ["{plant},{preparation},{tube.tag},{microliters(tube.left)}"],
       )
     }
-    :set(dose, min_distance, margin, close_enough) => {
+    :set(dose, min_distance, margin, close_enough, volume_step) => {
       min_volume = dose.hundredths
       _ = output_of(
         "set --min-volume {microliters(min_volume)} --min-distance {min_distance} "
-          + "--margin {margin} --close-enough {close_enough}"
+          + "--margin {margin} --close-enough {close_enough} "
+          + "--volume-step {microliters(volume_step)}"
       )
-      book = Notebook { ..book, min_volume, min_distance, margin, close_enough }
+      book = Notebook { ..book, min_volume, min_distance, margin, close_enough, volume_step }
     }
     :follow_plan(run, choice) => {
       pools = printed_pools(book, output_of("plan"))
@@ -1223,6 +1225,7 @@ fn printed_pools(book: Notebook, plan: Str) -> List<Map<Text, Int>> {
       tube = book.tubes[name]
       volume = pipette.replace(".", "").to_int() else panic("not a volume: {pipette}")
       expect not volumes.has(name) and pipette == microliters(volume)
+      expect volume % book.volume_step == 0
       expect (tag, leaves) == (tube.tag, microliters(tube.left - volume))
       expect short_by == (tube.target - tube.usable).with_commas()
       volumes[name] = volume

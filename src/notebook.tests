@@ -25,6 +25,7 @@ pub data Notebook {
   min_distance: Int = 3,
   margin: Int = 0,
   close_enough: Int = 100,
+  volume_step: Int = 1,
   tubes: Map<Text, Tube> = Map(),
   runs: Map<Text, Page> = Map(),
 }

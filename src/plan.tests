@@ -78,8 +78,11 @@ test "following the plans ends with every sample finished or listed to prepare a
   tubes: Tubes,
   has_failures: Bool,
   margin: Margin,
+  step: VolumeStep,
 ) {
-  var ledger = Ledger(Settings { ..usual_settings, margin }), by_name = Map<Name, Tube>()
+  volume_step = each(usual_settings.volume_step, step)
+  var ledger = Ledger(Settings { ..usual_settings, margin, volume_step })
+  var by_name = Map<Name, Tube>()
   for at, tube in tubes {
     letters = tube.bases.map(base => base.name).join("")
     ledger.add_sample("s{at}", tube.target, library(letters, Microliters.units(tube.volume)))

@@ -1,7 +1,7 @@
-import ./fixtures { library, usual_settings }
+import ./fixtures { library, sequence, usual_settings }
 import ./ledger { Counts, Percent }
 import ./plan { make_plan }
-import ./units { PositiveReads, Reads }
+import ./units { Microliters, PositiveReads, Reads, VolumeStep }
 
 type Hundredths = Int where 1 <= it <= 150
 
@@ -60,4 +60,46 @@ test "a pool whose depth rounds past a run isn't given volumes that need more st
   ledger.add_sample("c", 530, library("GGGG", 7.1))
   expect instructions(ledger, make_plan(ledger))
     .contains("Pool 1: 6.30 µl. Sequence at least 927 reads (100.0% of a run).\nsample ")
+}
+
+type Tens = Int where 1 <= it <= 1000
+
+// What a first run read of a microliter, and what that left to read and to pipette.
+data Tried { reads: Tens, shortfall: Tens, left: Tens }
+
+fn number_in(cell: Str) -> F64 {
+  cell.replace(",", "").trim_suffix("%").to_float() else panic("not a number: {cell}")
+}
+
+test "the shares and depths that are printed are those of the volumes that are printed" (
+  tubes: [Tried; 4],
+  volume_step: VolumeStep,
+  minimum: Hundredths,
+) {
+  names: List<Name> = ["a", "b", "c", "d"]
+  var ledger = Ledger(usual_settings)
+  for at, tag in ["AAAA", "CCCC", "GGGG", "TTTT"] {
+    target = PositiveReads(10 * (tubes[at].reads + tubes[at].shortfall))
+    ledger.add_sample(names[at], target, library(tag, Microliters.units(100 + 3 * tubes[at].left)))
+  }
+
+  sequence(edit ledger, "run", List.filled_by(4, at => (names[at], 1, 10 * tubes[at].reads)))
+  min_volume = Microliters.units(minimum)
+  ledger.change_settings(Settings { ..usual_settings, min_volume, volume_step })
+  for section in instructions(ledger, make_plan(ledger)).split_text("\n\n") {
+    if not section.starts_with("Pool ") { continue }
+
+    lines = section.lines().map(line => line.words().list())
+    rows = lines[2..]
+    tried = rows.map(row => tubes[names.find(row[0]) else panic("not a sample: {row}")])
+    amounts = List.filled_by(rows.size, at => number_in(rows[at][2]) * F64(tried[at].reads))
+    var depth = 0.0
+    for at, row in rows {
+      share = amounts[at] / amounts.sum()
+      expect (number_in(row[5]) - 100.0 * share).abs() <= 0.0501
+      depth = max(depth, F64(10 * tried[at].shortfall) / share)
+    }
+
+    expect (number_in(lines[0][7]) - depth).abs() <= 0.501
+  }
 }

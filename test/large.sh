@@ -52,6 +52,13 @@ for layout in "10000 1" "2000 5"; do
   run_pools second "$2"
 done
 
+# Libraries of many strengths are topped up in coarse steps that the minimum isn't a multiple of.
+"$PROGRAM" withdraw second-1 > out
+"$PROGRAM" set --volume-step 0.3 > out
+"$PROGRAM" plan --csv > plan.csv
+awk -F, 'NR > 1 { volume = int($3 * 100 + 0.5); if (volume % 30 != 0 || volume < 100) exit 1 }
+  END { if (NR < 1000) exit 1 }' plan.csv
+
 # A full pool and a nearly empty one are evened out, which makes room for the margin.
 rm -f topup.json
 make_samples 10000 > samples.csv
