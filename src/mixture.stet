@@ -34,11 +34,35 @@ pub fn depth_of(reads: F64) -> Int {
   reads.to_int() else panic("a pool's depth is near a run at most")
 }
 
+spec fn amounts_of(volumes: [Volume], ingredients: [Ingredient]) -> [F64] {
+  if volumes.size != ingredients.size { return [] }
+  range_list(0, volumes.size).map(at => F64(volumes[at]) * ingredients[at].reads_per_ul)
+}
+
+spec fn greatest_depth(ingredients: [Ingredient], shares: [F64], count: Int) -> F64 {
+  if count <= 0 or count > ingredients.size or count > shares.size { return 0.0 }
+  last = count - 1
+  max(greatest_depth(ingredients, shares, last), ingredients[last].reads / shares[last])
+}
+
+// Each share is a library's part of what these volumes give, and the depth is the greatest that any
+// library needs at its share.
+pub spec fn follows_from_volumes(mixture: Mixture, ingredients: [Ingredient]) -> Bool {
+  count = ingredients.size
+  if mixture.volumes.size != count or mixture.shares.size != count { return false }
+
+  amounts = amounts_of(mixture.volumes, ingredients)
+  (every at, share in mixture.shares { identical(share, amounts[at] / amounts.sum()) })
+    and identical(mixture.reads, greatest_depth(ingredients, mixture.shares, count).round())
+}
+
 // Keeps half of every tube for another try if the pipette and the size of a run allow it.
 pub fn mix(ingredients: [Ingredient], settings: Settings) -> Mixture {
   proved require every each in ingredients { each.left >= settings.least_planned() }
   claim result.volumes.size == ingredients.size and result.shares.size == ingredients.size
   claim every at, volume in result.volumes { settings.min_volume <= volume <= ingredients[at].left }
+  claim every volume in result.volumes { volume.units % settings.volume_step.units == 0 }
+  claim follows_from_volumes(result, ingredients)
 
   // The scale at which nothing has to be raised to the minimum, and the one that empties a tube.
   var exact = 0.0, emptying = F64.infinity()
@@ -59,16 +83,24 @@ pub fn mix(ingredients: [Ingredient], settings: Settings) -> Mixture {
 fn Ingredient.ideal_volume(self) -> F64 { @reads / @reads_per_ul }
 
 fn mix_at(scale: F64, ingredients: [Ingredient], settings: Settings) -> Mixture {
+  claim follows_from_volumes(result, ingredients)
+
   least = settings.least_planned()
   volumes = ingredients.map(
     each => pipettable(scale * each.ideal_volume(), settings.volume_step, least, each.left)
   )
   amounts = List.filled_by(ingredients.size, at => F64(volumes[at]) * ingredients[at].reads_per_ul)
+  prove identical(amounts[..], amounts_of(volumes, ingredients))
   total = amounts.sum()
   shares = amounts.map(amount => amount / total)
 
   var reads = 0.0
-  for at, each in ingredients { reads = max(reads, each.reads / shares[at]) }
+  for at, each in ingredients {
+    invariant identical(reads, greatest_depth(ingredients, shares, at))
+
+    reads = max(reads, each.reads / shares[at])
+  }
+
   Mixture { volumes, shares, reads: reads.round() }
 }
 

@@ -1,6 +1,6 @@
 // What to do next with every sample.
 import ./ledger { Ledger, Settings, awaits_counts, has_enough_reads }
-import ./mixture { Ingredient }
+import ./mixture { Ingredient, follows_from_volumes }
 import ./pools { Member, times_in }
 import ./tags { positions_apart }
 import ./triage { Fault, Forecast, has_fault, is_faultless, standing }
@@ -41,6 +41,7 @@ spec fn times_listed(plan: Plan, name: Name) -> Int {
 spec fn can_be_pipetted(ledger: Ledger, portion: Portion) -> Bool {
   ledger.samples.get(portion.sample) is some(sample)
     and ledger.settings.min_volume <= portion.volume <= sample.library.left
+    and portion.volume.units % ledger.settings.volume_step.units == 0
 }
 
 spec fn can_be_told_apart(ledger: Ledger, one: Name, other: Name) -> Bool {
@@ -179,6 +180,16 @@ fn measure_out(members: [Member], settings: Settings) -> Pool {
   claim every at, portion in result.portions {
     portion.sample == members[at].sample
       and settings.min_volume <= portion.volume <= members[at].ingredient.left
+      and portion.volume.units % settings.volume_step.units == 0
+  }
+
+  // The volumes, the shares and the depth all come from one mixture of these libraries.
+  claim any mixture.mix returned mixed {
+    follows_from_volumes(mixed, members.map(member => member.ingredient))
+      and identical(result.reads, mixed.reads)
+      and every at, portion in result.portions {
+        portion.volume == mixed.volumes[at] and identical(portion.share, mixed.shares[at])
+      }
   }
 
   mixed = mixture.mix(members.map(member => member.ingredient), settings)
