@@ -94,6 +94,7 @@ fn first_fit(members: [Member], settings: Settings) -> List<List<Member>> {
 
   var pools = List<List<Member>>()
   for placed, member in members {
+    // A member joins a pool only if its tag is apart from all that are there.
     invariant every pool in pools { are_apart(pool, settings.min_distance) }
 
     invariant every name: Name {
