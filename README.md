@@ -75,6 +75,11 @@ Volumes and warnings are worked out without the margin.
 finished. Below the whole target, `status` calls it `close enough`. Unfinished samples are still
 planned for the whole target.
 
+`--volume-step` (0.01 to 1 µl, default 0.01) is the step that your pipette is set in. A plan rounds
+each volume to the nearest step that's at least the minimum and that the tube holds. Its totals,
+shares and depths, and which samples fit in a pool, go by the rounded volumes. A tube with no such
+step is listed to prepare afresh. `mix` and `add` record your volumes as given, whatever the step.
+
 The records are kept in topup.json, or in the file that `--state` names.
 
 It exits with 1 if it refuses your data, which changes nothing; with 2 for a wrong command line or
@@ -91,7 +96,10 @@ a file that can't be read or saved; and with 3 if it did the work but couldn't p
   shows, and not by when they were sequenced or counted.
 - Dealing the samples again for a margin looks only at depth. It can pair a weak library with a
   strong one, and take the weak one's whole tube.
-- An older topup ignores the margin, close enough and shelving, and drops them when it saves.
+- A coarse step makes the ratios rougher, so a pool can need more reads, and a plan more pools.
+- At the default step, a volume that's exactly halfway can go down, as it always could.
+- An older topup either refuses records that this one has saved, or drops what it doesn't know of
+  the step, the margin, close enough and shelving.
 
 ## What's proved
 The proofs start from the values that were read from your files. They say what a command does if it
@@ -100,14 +108,17 @@ runs to its end, and not that it can't crash.
 **Of every plan**
 - Any two tags in a pool differ in at least the required number of positions, and no volume is below
   the pipette's minimum or above what's left in the tube.
+- Every volume is a whole number of steps.
+- A pool's shares and depth are worked out from its rounded volumes, in floating point, for the
+  yields and needs that were estimated. Printing the shares is only tested.
 - Each sample is listed exactly once, and as shelved if and only if it's shelved. Otherwise it's
   finished if and only if its usable reads have reached the share of its target that you set. If
   it's neither, it waits if and only if it's in a pool that has no counts yet and hasn't been
   withdrawn.
 - Any other sample is pooled, unless its library has a fault, and then it's listed with a fault that
-  it has: less than the pipette's minimum is left, or it has been sequenced and gave no usable reads,
-  is exhausted or is too weak. Whether it's exhausted or too weak is an estimate that's only tested,
-  except that a library with no duplicates is never called exhausted.
+  it has: less than the pipette's minimum is left, in all or in whole steps, or it has been sequenced
+  and gave no usable reads, is exhausted or is too weak. Whether it's exhausted or too weak is an
+  estimate that's only tested, except that a library with no duplicates is never called exhausted.
 - `plan --csv` has one line for each of the plan's portions, with its pool's number, its sample and
   its volume, and no others. The printed plan has a table for each pool under the same number, made
   from one row for each portion, with its sample, its tag, its volume and what that leaves.
@@ -143,6 +154,8 @@ runs to its end, and not that it can't crash.
   what an unsequenced library needs, the forecast of duplicates and its warning, whether a library
   is exhausted or too weak, and that the volumes finish the samples and fit in a run. They're tested
   on worked examples and a simulated sequencer, and not on a real lab's data.
+- That a volume goes to the nearest step, and up from halfway. The proofs would allow any step
+  between the minimum and what's left.
 - That samples share a pool where they can. The proofs would allow a pool for each.
 - When the samples are dealt again, which pool each goes to and which grouping is kept. Generated
   plates of fresh samples are compared with a plain model for these.
