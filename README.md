@@ -109,8 +109,8 @@ runs to its end, and not that it can't crash.
 - Any two tags in a pool differ in at least the required number of positions, and no volume is below
   the pipette's minimum or above what's left in the tube.
 - Every volume is a whole number of steps.
-- A pool's shares and depth are worked out from its rounded volumes, in floating point, for the
-  yields and needs that were estimated. Printing the shares is only tested.
+- As a pool is measured out, its shares and depth are worked out from its rounded volumes, in
+  floating point. That the printout has those shares and that depth is only tested.
 - Each sample is listed exactly once, and as shelved if and only if it's shelved. Otherwise it's
   finished if and only if its usable reads have reached the share of its target that you set. If
   it's neither, it waits if and only if it's in a pool that has no counts yet and hasn't been
