@@ -131,6 +131,8 @@ pub fn make_plan(ledger: Ledger) -> Plan {
         == if ledger.samples.has(each) and not _rest.has(each) { 1 } else { 0 }
     }
 
+    spec was_listed = plan
+    spec was_pooled = members
     match standing(ledger, forecast, name) {
       :shelved => plan.shelved.push(name)
       :finished | :close_enough => plan.finished.push(name)
@@ -155,6 +157,14 @@ pub fn make_plan(ledger: Ledger) -> Plan {
           ingredient,
         })
       }
+    }
+
+    // This sample has been listed once, and no other has.
+    prove every each: Name {
+      times_listed(plan, each) + times_in(members, each)
+        == times_listed(was_listed, each)
+          + times_in(was_pooled, each)
+          + if each == name { 1 } else { 0 }
     }
   }
 
