@@ -106,35 +106,42 @@ The proofs start from the values that were read from your files. They say what a
 runs to its end, and not that it can't crash.
 
 **Of every plan**
-- Any two tags in a pool differ in at least the required number of positions, and no volume is below
-  the pipette's minimum or above what's left in the tube.
-- Every volume is a whole number of steps.
-- As a pool is measured out, its shares and depth are worked out from its rounded volumes, in
-  floating point. That the printout has those shares and that depth is only tested.
-- Each sample is listed exactly once, and as shelved if and only if it's shelved. Otherwise it's
-  finished if and only if its usable reads have reached the share of its target that you set. If
-  it's neither, it waits if and only if it's in a pool that has no counts yet and hasn't been
-  withdrawn.
-- Any other sample is pooled, unless its library has a fault, and then it's listed with a fault that
-  it has: less than the pipette's minimum is left, in all or in whole steps, or it has been sequenced
-  and gave no usable reads, is exhausted or is too weak. Whether it's exhausted or too weak is an
-  estimate that's only tested, except that a library with no duplicates is never called exhausted.
-- `plan --csv` has one line for each of the plan's portions, with its pool's number, its sample and
-  its volume, and no others. The printed plan has a table for each pool under the same number, made
-  from one row for each portion, with its sample, its tag, its volume and what that leaves.
+- Any two tags in a pool differ in at least the required number of positions.
+- Every volume is a whole number of steps, and none is below the pipette's minimum or above what's
+  left in the tube.
+- Each sample is just one of these, and it's the first that applies:
+  1. Shelved, if you've shelved it.
+  2. Finished, if its usable reads have reached the share of its target that you set.
+  3. Waiting, if it's in a pool that has no counts yet and hasn't been withdrawn.
+  4. To prepare afresh, if its library has a fault. The reason given is a fault that it has: less
+     than the pipette's minimum is left, in all or in whole steps, or it has been sequenced and gave
+     no usable reads, is exhausted or is too weak. The last two are estimates that are only tested,
+     except that a library with no duplicates is never called exhausted.
+  5. Pooled, in exactly one pool.
+- `plan --csv` has one line for each pooled sample, with its pool's number and its volume, and no
+  others. The printed plan has a table for each pool under the same number, with a row for each of
+  its samples: the name, the tag, the volume and what that leaves.
+- A pool's shares and its depth, which is the reads that it needs, are worked out from its rounded
+  volumes. That those same figures reach the printout is only tested.
 - A pool's heading asks for its depth plus the margin, rounded up, or for one run if that's less.
-- The margin doesn't change whether a sample is to be pooled, or what it needs. The same samples and
-  needs are grouped into the same number of pools, whatever the margin.
+  That one run is enough for the pool is only tested.
+- The margin doesn't change whether a sample is to be pooled, what it needs, or how many pools those
+  needs are grouped into. That the plan hands the needs on unchanged for grouping is only tested.
 
 **Of each change to the records**
-- A new pool, from `mix` or from `add`, is accepted if and only if its name isn't a recorded run's,
-  even with other capitals or spaces at either end, its samples are known and it keeps those rules
-  about tags and volumes. It's recorded with just the volumes given, and takes exactly those from
-  the tubes. A run that's on record never takes liquid again.
+- A new pool, from `mix` or from `add`, is accepted if and only if its run's name is new, its samples
+  are known, its tags are far enough apart, and each volume is between the pipette's minimum and
+  what's left. A name isn't new if it differs from a recorded one only in the capitals A to Z or in
+  plain spaces at either end.
+- A pool is recorded with just the volumes given, and takes exactly those from the tubes. A run
+  that's on record never takes liquid again.
 - Counts are accepted if and only if they're for just the samples of a recorded pool that's waiting
-  or withdrawn. They raise each total by exactly their usable reads, and change no tube.
+  or withdrawn, and any volumes beside them are that pool's. They raise each total by exactly their
+  usable reads, and change no tube.
 - Withdrawing a run marks it withdrawn, lowers each total by exactly what it gave, and changes no
-  tube. None of these three changes another run, or any tag, target or preparation.
+  tube.
+- Recording a pool, adding counts or withdrawing a run changes no other run, and no tag, target or
+  preparation.
 - Adding a sample or a fresh library changes no other sample and no run.
 - Shelving or unshelving a sample is accepted if and only if it's known and isn't in that state yet.
   It changes nothing else: no run, tube, target or setting, and no sample's place in the list.
@@ -144,7 +151,7 @@ runs to its end, and not that it can't crash.
 
 **Of whatever any command saves,** compared with the records that it read
 - Every pool stays on record with its volumes, and a new one keeps the rules about tags and volumes.
-- No new run has a recorded run's name with other capitals or with spaces at either end.
+- Every run that's added has a new name, in the sense above.
 - A run's counts stay as they are until it's withdrawn.
 - No sample is dropped. Until it's prepared afresh, it keeps its tag, its tube never gains liquid,
   and the tube loses just what the pools on record gain.
