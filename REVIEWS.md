@@ -1,5 +1,53 @@
 # Reviews
 
+## 2027-01-09, second review, at 96f0a80
+No new bug, and six more gaps for the owner to decide. The first review's bug, below, is still there.
+
+### What I tried
+All of it was on the built program, where the first review didn't look.
+- The estimates, against an outside model written from NOTES.md: 1,500 sessions that follow their
+  plans on a simulated sequencer, with duplicates, missed wells, fresh libraries, shelving, and runs
+  withdrawn and added again. In all 12,000 plans it agreed on the yields, each sample's next step,
+  the depths and the warning of duplicates, and so it did on the runs to recount.
+- Projects of 30 to 40 plates, where each plate is pooled with the last one's top-ups.
+- Sheets with a byte order mark, in other encodings, or with ragged rows or oddly written numbers.
+  Names that look like options or JSON, and run names that aren't UTF-8.
+- Records from the first full build, edited by hand, or of 117 MB. Commands that were killed, hit a
+  limit on file size or had no output. 30 `init`s at once, and 60 `mix`es on one tube by two paths.
+
+### Gaps for the owner to decide
+None of these breaks a rule in README.md or NOTES.md, but each could hurt. The worst are first. Tubes
+hold 20 µl and targets are 1,000,000, unless it says otherwise.
+1. **In a long project, each plate is rated weaker than the last, until most of it comes back
+   short.** A well that got too little is topped up with the next plate. Its pipetting error is taken
+   for its library's strength, and passed on to that whole plate. Nothing warns of it.
+   - Take plates of 8 identical libraries, runs of 20,000,000 and a margin of 10%. Follow each plan,
+     except that one new well in each plate gets half its volume. Plates 2 to 5 are rated at 1/2, 1/4,
+     1/8 and 1/16 of plate 1. From plate 5 on, each run leaves eight samples short instead of one.
+   - Random errors do it too. I took plates of 48, runs of 100,000,000, a margin of 20%, libraries
+     that vary by 20% and pipetting that varies by 15%, and averaged ten projects. Plate 30 is rated
+     at under 5% of its true strength beside plate 1, and 40 of its samples come back short, against
+     13 of plate 2's. With pipetting that varies by 10%, it's rated at 17%, and 18 come back short.
+2. **Pools are numbered afresh after each `mix`, so the wrong one can be recorded.** With a, b and c
+   all tagged AAAAAA, the plan gives them pools 1, 2 and 3. Pipette those, and repeat README.md's
+   `plan --csv > pools.csv` before each `mix`. `--pool 2` then takes c's liquid instead of b's, and
+   says only "with 1 sample". A recorded pool can't be corrected. Keeping the first file avoids it.
+3. **Keeping half of one small tube can cost the whole margin, and nearly double the reads.** With
+   runs of 40,000,000 and a margin of 30%, add a sample that has 2 µl and needs 4,000,000, and nine
+   that need 100,000. All get 1.00 µl and a whole run, with "room for a margin of only 0%". With 2.00 µl
+   of the first, they'd need 22,000,000, as the plan itself says if a run is set to 39,000,000.
+4. **A sample's target, tag or volume can't be corrected.** `samples` refuses it again, and no command
+   changes a target. `reprep` can mend a tag or a volume, but forgets the library's duplicates and
+   can't be undone. Used that way on the example's exhausted yew, it has yew pooled with no warning.
+5. **A pool that's loaded a second time can't be added as a run of its own.** Under a new name, its
+   counts are refused without volumes, and with them the liquid is taken again. Withdrawing the first
+   run and adding the summed counts would do it, but README.md doesn't say so.
+6. **`mix` merges pools if their column is renamed.** Change `pool` to `Pool no` in a plan of two
+   pools whose tags are apart, and `mix` without `--pool` records both as one, for good.
+
+Also, with the same control library in every run, `plan` takes 2 s for 1,000 runs, 28 s for 2,000 and
+two minutes for 3,000. I don't count that as a bug, since no real tube would last that long.
+
 ## 2027-01-09, at 4ed5c13
 One bug, which is small and very rare, and seven gaps for the owner to decide.
 
