@@ -14,6 +14,12 @@ pub fn library(tag: Str, left: Volume) -> Library {
   Library { tag: Tag.read(tag) else panic("not a tag: {tag}"), left }
 }
 
+// Returns one of 256 tags, any two of which differ in at least 3 positions.
+pub fn numbered_tag(number: Int) -> Text {
+  bases: List<Text> = ["AAA", "CCC", "GGG", "TTT"]
+  [64, 16, 4, 1].map(place => bases[number / place % 4]).join("")
+}
+
 // Returns a ledger whose samples a, b, c and d can all share a pool.
 pub fn four_samples(target: PositiveReads = 1000, left: Volume = 20) -> Ledger {
   var ledger = Ledger.new(usual_settings)

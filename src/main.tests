@@ -2,6 +2,7 @@
 import server/scenarios {
   CommandResult, check_all_or_nothing, check_concurrent, read_file, run_command, write_file,
 }
+import ./fixtures { numbered_tag }
 import ./ledger { CloseEnough, Margin }
 import ./notebook { Notebook, Tally, Tube, microliters }
 
@@ -422,6 +423,39 @@ test "a count of exactly 1% of the median still compares two plates" with scenar
     b2      1,000,000  what's left in the tube is too little for its yield
 
     """)
+}
+
+// Returns a sheet for a run of 1 µl of each sample, all of whose reads are usable.
+fn run_sheet(counts: [(Text, Int)]) -> Text {
+  "sample,volume_ul,reads,duplicates,usable_reads\n"
+    + counts.map(((name, reads)) => "{name},1,{reads},0,{reads}\n").join("")
+}
+
+// The newest are r1 and r2, and then all of the q's, which tie. p1 dates from the first run.
+test "a fresh library is planned like the newest ones, however many came before" with scenarios {
+  first: List<(Text, Int)> =
+    List.filled_by(14, at => ("p{at + 1}", if at == 0 { 600_000 } else { 1_200_000 }))
+  second: List<(Text, Int)> =
+    List.filled_by(8, at => ("q{at + 1}", if at == 0 { 600_000 } else { 1_040_000 + 40_000 * at }))
+  names = (first + second).map(count => count.0) + ["r1", "r2", "fresh"]
+  rows = List.filled_by(names.size, at => "{names[at]},{numbered_tag(at)},20,1000000\n")
+  scenarios.run(main, autostart: false, () => {
+    write_file("s.csv", "sample,tag,volume_ul,target_reads\n" + rows.join(""))
+    write_file("1.csv", run_sheet(first))
+    write_file("2.csv", run_sheet(second + [("p1", 1_200_000)]))
+    write_file("3.csv", run_sheet([("q1", 300_000), ("r1", 1_000_000), ("r2", 1_100_000)]))
+    for step in ["init --run-reads 60000000", "samples s.csv"] { _ = output_of(step) }
+    for run in 1..=3 { _ = output_of("add run{run} {run}.csv") }
+    expect output_of("plan") == """
+      23 finished, 2 to sequence, 0 waiting for counts, 0 to prepare afresh.
+
+      Pool 1: 5.92 µl. Sequence at least 1,100,400 reads (1.8% of a run).
+      sample  tag           pipette µl  leaves µl   short by  share
+      q1      AAAAAATTTGGG        1.00      17.00    100,000   9.1%
+      fresh   AAACCCGGGAAA        4.92      15.08  1,000,000  90.9%
+
+      """
+  })
 }
 
 // A million reads with 25% duplicates come from about 1.65 million molecules.

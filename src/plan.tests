@@ -1,5 +1,6 @@
-import ./fixtures { four_samples, library, sequence, usual_settings }
+import ./fixtures { four_samples, library, numbered_tag, sequence, usual_settings }
 import ./ledger { Counts, Margin, Percent }
+import ./margins
 import ./units { Microliters, PositiveReads, PositiveVolume, Reads, VolumeStep }
 
 fn Pool.volumes(self) -> Map<Name, PositiveVolume> {
@@ -132,6 +133,44 @@ test "libraries that behave as they did are finished by one top-up" {
     .map((name, volume) => (name, volume, Reads(3000 * volume.units * strengths[name] / amount)))
   sequence(edit ledger, "second", rows)
   expect make_plan(ledger).finished.size == 4
+}
+
+type PlateSize = Int where 8 <= it <= 12
+type Well = Int where 0 <= it <= 7
+type Delivered = Int where 50 <= it <= 80
+
+// A plate of identical libraries, one of whose wells gets only a percentage of its volume.
+data Slip { plate_size: PlateSize, well: Well, delivered: Delivered }
+
+// Pools each plate with the last one's top-ups as planned, and sequences what the heading asks for.
+fn expect_only_slips_come_back_short(slips: [Slip]) {
+  var ledger = Ledger(Settings { ..usual_settings, run_reads: 20_000_000, margin: 10 })
+  for plate, slip in slips {
+    for well in 0..slip.plate_size {
+      ledger.add_sample("{plate}/{well}", 1_000_000, library(numbered_tag(ledger.samples.size), 20))
+    }
+
+    slipped: Name = "{plate}/{slip.well}"
+    [pool] = make_plan(ledger).pools else panic("expected one pool")
+    reads = margins.request_for(mixture.depth_of(pool.reads), ledger.settings).reads
+    amounts = Map.of(
+      pool.portions,
+      each => (
+        each.sample,
+        each.volume.units * if each.sample == slipped { slip.delivered } else { 100 },
+      ),
+    )
+
+    total = amounts.values().sum()
+    rows =
+      pool.volumes().map((name, volume) => (name, volume, Reads(reads * amounts[name] / total)))
+    sequence(edit ledger, "run {plate}", rows)
+    expect ledger.samples.keys().filter(name => ledger.usable_reads(name) < 1_000_000) == [slipped]
+  }
+}
+
+test "a well that gets half its volume on every plate leaves only that sample short" {
+  expect_only_slips_come_back_short(List.filled(10, Slip { plate_size: 8, well: 0, delivered: 50 }))
 }
 
 // Returns a project whose samples are finished, and kept these percentages of their reads.
