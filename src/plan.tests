@@ -173,6 +173,12 @@ test "a well that gets half its volume on every plate leaves only that sample sh
   expect_only_slips_come_back_short(List.filled(10, Slip { plate_size: 8, well: 0, delivered: 50 }))
 }
 
+test "however the earlier plates were pipetted, only a well that got too little comes back short" (
+  slips: [Slip; 8],
+) {
+  expect_only_slips_come_back_short(slips)
+}
+
 // Returns a project whose samples are finished, and kept these percentages of their reads.
 fn finished_with_losses(kept: [Percent]) -> Ledger {
   names: List<Name> = ["a", "b", "c", "d"]
