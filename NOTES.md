@@ -46,17 +46,21 @@
   sample's total and its own library's yield.
 - A library that has only been missed counts toward the typical one if it gave usable reads.
 - The median of an even number of values is halfway between the middle two.
-- A library that hasn't been sequenced is planned as if it had the median yield. A run that read
+- A library that hasn't been sequenced is planned as if it had the typical yield. A run that read
   nothing at all doesn't count as having sequenced it.
+- The typical yield is the median among the newest 8 of the samples' current libraries that have
+  given usable reads, and any that tie with the eighth. Each is dated by the first counted run that
+  sequenced it, in `status`'s order, even if its well was missed there.
 - An unsequenced library needs its shortfall divided by the typical usable share. That's the median
   of usable reads over all reads, among the samples' current libraries that have given usable reads,
-  finished or not. If there are none, it needs just its shortfall.
+  finished or not, and however old. If there are none, it needs just its shortfall.
 - The share that's close enough is compared exactly, with no rounding. For an unfinished sample,
   "short by", its need and "too weak" go by the whole target.
 - A library is to be prepared afresh if less than the pipette's minimum is left, in all or in whole
   steps, if it gave no usable reads, if it's exhausted, or if it's too weak. Too weak means that its
-  whole tube would fall short in a pool where a median library reached the same target from the
-  pipette's minimum. Both are judged by their usable reads per µl so far, whatever the step.
+  whole tube would fall short in a pool where a typical library reached the same target from the
+  pipette's minimum. Both are judged by their usable reads per µl so far, whatever the step, and
+  the typical one is the median of the same newest libraries.
 - A sample in a pool that has no counts yet isn't pooled again until that run is added or withdrawn.
 - The neediest samples are placed first, each in the first pool with room, so the number of pools
   isn't always the least possible. A sample that needs more than a run gets a whole one.

@@ -25,7 +25,9 @@ duplicates, it's pooled and also listed under "Pooled, but may run out of new re
 to sequence it or prepare it afresh. A shallow run's optical duplicates can make this a false alarm.
 
 A library that hasn't been sequenced is planned with a typical library's yield and losses. If half of
-a typical library's reads are usable, a fresh one that lacks 1,000,000 is given 2,000,000.
+a typical library's reads are usable, a fresh one that lacks 1,000,000 is given 2,000,000. The typical
+yield, which "too weak" also goes by, comes from the 8 libraries that were first sequenced most
+recently, and any others from the same runs.
 
 Record a pool when you pipette it, so that the tubes' volumes stay right while it's being sequenced.
 If you pipetted something else, edit the file first.
@@ -92,6 +94,8 @@ a file that can't be read or saved; and with 3 if it did the work but couldn't p
   Other look-alike names aren't caught, so the same counts can be added as `run1` and `run 1`.
 - A count under 1% of its run's median reads per µl is taken for a missed well, and isn't used to
   compare runs. So a truly very weak library can look stronger than it is after a run of its own.
+- `status`'s reads per µl can drift between distant plates. Plates are compared through the top-ups
+  that they share, so each top-up's pipetting error is passed on to all the later ones.
 - For `withdraw`'s warning, "later" goes by the order in which pools were recorded, which `status`
   shows, and not by when they were sequenced or counted.
 - Dealing the samples again for a margin looks only at depth. It can pair a weak library with a

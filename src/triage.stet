@@ -34,26 +34,40 @@ pub type Forecast {
   typical_usable_share: F64,
 }
 
+// A sequenced library that has given usable reads. `date` is higher for a newer one.
+data Working { date: Int, reads_per_ul: F64, usable_share: F64 }
+
 pub fn Forecast.new(ledger: Ledger) -> Forecast {
   claim every name: Name { result.yields.has(name) == is_sequenced(ledger, name) }
 
   learned = yields.learn(ledger)
-  var all_reads = List<F64>(), usable_reads = List<F64>(), usable_shares = List<F64>()
+  dates = yields.first_runs(ledger)
+  var working = List<Working>()
   for name, reads_per_ul in learned {
     history = repeats.history(ledger, name)
     if history.usable == 0 { continue }
 
-    all_reads.push(reads_per_ul)
-    usable_reads.push(reads_per_ul * history.usable_share())
-    usable_shares.push(history.usable_share())
+    working.push(Working { date: dates[name], reads_per_ul, usable_share: history.usable_share() })
   }
 
+  recent = newest(working)
   Forecast {
     yields: learned,
-    typical_yield: median(all_reads) else 1.0,
-    typical_usable_yield: median(usable_reads) else 1.0,
-    typical_usable_share: median(usable_shares) else 1.0,
+    typical_yield: median(recent.map(each => each.reads_per_ul)) else 1.0,
+    typical_usable_yield: median(recent.map(each => each.reads_per_ul * each.usable_share))
+      else 1.0,
+    typical_usable_share: median(working.map(each => each.usable_share)) else 1.0,
   }
+}
+
+const newest_count = 8
+
+// Plates are only compared through their top-ups, whose pipetting errors add up from one plate to
+// the next. So a fresh library is taken to be like the newest ones, and any that tie with them.
+fn newest(libraries: [Working]) -> List<Working> {
+  dates = libraries.map(each => each.date).sorted()
+  earliest = dates.last_items(newest_count).first() else return []
+  libraries.filter(each => each.date >= earliest)
 }
 
 fn median(values: [F64]) -> F64? {

@@ -44,6 +44,28 @@ pub spec fn is_sequenced(ledger: Ledger, name: Name) -> Bool {
     and any _, run in ledger.runs { has_sequenced(run, name, sample.preparation) }
 }
 
+// Such a run says nothing about one library against another.
+fn read_nothing(counts: Map<Name, Counts>) -> Bool { counts.all((_, each) => each.reads == 0) }
+
+// Dates each sample's latest library by the first run that sequenced it. The runs are numbered in
+// the order in which their pools were recorded.
+pub fn first_runs(ledger: Ledger) -> Map<Name, Int> {
+  var dates = Map<Name, Int>(), run_count = 0
+  for _, run in ledger.runs {
+    :counted(counts) = run.outcome else continue
+    if read_nothing(counts) { continue }
+
+    for name, draw in run.draws {
+      is_latest = ledger.samples.get(name)?.preparation == draw.preparation
+      if is_latest and not dates.has(name) { dates[name] = run_count }
+    }
+
+    run_count += 1
+  }
+
+  dates
+}
+
 // Returns the reads per microliter, in an average run, of each sample whose latest library has been
 // sequenced.
 pub fn learn(ledger: Ledger) -> Map<Name, F64> {
@@ -58,9 +80,7 @@ pub fn learn(ledger: Ledger) -> Map<Name, F64> {
     }
 
     :counted(counts) = run.outcome else continue
-
-    // A run that read nothing at all says nothing about one library against another.
-    if counts.all((_, each) => each.reads == 0) { continue }
+    if read_nothing(counts) { continue }
 
     least_rate = least_credible_rate(counts, run.draws)
     spec earlier = libraries
