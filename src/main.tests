@@ -392,13 +392,13 @@ test "a well that was all but missed doesn't condemn the next plate" with scenar
   expect_plan_for_two_plates(20, """
     0 finished, 7 to sequence, 0 waiting for counts, 0 to prepare afresh.
 
-    Pool 1: 8.00 µl. Sequence at least 7,000,020 reads (35.0% of a run).
+    Pool 1: 7.00 µl. Sequence at least 7,000,000 reads (35.0% of a run).
     sample  tag     pipette µl  leaves µl   short by  share
     a1      AAAAAA        1.00      17.00  1,000,000  14.3%
     a2      CCCCCC        1.00      17.00  1,000,000  14.3%
     a3      GGGGGG        1.00      17.00  1,000,000  14.3%
     a4      TGTGTG        1.00      17.00  1,000,000  14.3%
-    x       TTTTTT        2.00      14.00    999,980  14.3%
+    x       TTTTTT        1.00      15.00    999,980  14.3%
     b1      ACACAC        1.00      17.00  1,000,000  14.3%
     b2      CACACA        1.00      17.00  1,000,000  14.3%
 
@@ -453,6 +453,49 @@ test "a fresh library is planned like the newest ones, however many came before"
       sample  tag           pipette µl  leaves µl   short by  share
       q1      AAAAAATTTGGG        1.00      17.00    100,000   9.1%
       fresh   AAACCCGGGAAA        4.92      15.08  1,000,000  90.9%
+
+      """
+  })
+}
+
+test "one missed well doesn't condemn a good library, but two out of three do" with scenarios {
+  scenarios.run(main, autostart: false, () => {
+    write_file(
+      "s.csv",
+      """
+        sample,tag,volume_ul,target_reads
+        a,AAAAAA,20,2000000
+        b,CCCCCC,20,2000000
+        c,GGGGGG,20,2000000
+        """,
+    )
+    write_file("1.csv", run_sheet([("a", 100_000), ("b", 100_000), ("c", 100_000)]))
+    write_file("2.csv", run_sheet([("a", 0), ("b", 4_000_000)]))
+    write_file("3.csv", run_sheet([("a", 0), ("c", 3_800_000)]))
+    for step in ["init --run-reads 4000000", "samples s.csv", "add run1 1.csv"] {
+      _ = output_of(step)
+    }
+
+    expect output_of("add run2 2.csv") == """
+      Added 4,000,000 usable reads from run2.
+      1 finished, 2 to sequence, 0 waiting for counts, 0 to prepare afresh.
+
+      Pool 1: 2.00 µl. Sequence at least 3,800,000 reads (95.0% of a run).
+      sample  tag     pipette µl  leaves µl   short by  share
+      a       AAAAAA        1.00      17.00  1,900,000  50.0%
+      c       GGGGGG        1.00      18.00  1,900,000  50.0%
+
+      """
+
+    // The four microliters that weren't missed gave 4,300,000 reads.
+    expect status_of("a") == "a AAAAAA 100,000 2,000,000 18.00 1,075,000 sequence"
+    expect output_of("add run3 3.csv") == """
+      Added 3,800,000 usable reads from run3.
+      2 finished, 0 to sequence, 0 waiting for counts, 1 to prepare afresh.
+
+      Prepare afresh:
+      sample   short by  why
+      a       1,900,000  what's left in the tube is too little for its yield
 
       """
   })
