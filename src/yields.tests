@@ -158,8 +158,8 @@ test "whichever libraries share runs, and however deep, each yield follows its l
   ledger.add_sample("f", 1000, library("CATG", 100))
 
   // Libraries are in one group if a chain of runs has read them side by side.
-  var groups = List.filled_by(6, place => place), read = Set<Int>(), dropped = Set<Int>()
-  var volumes = List.filled(6, 0), total_reads = 0
+  var groups = List.filled_by(6, place => place), total_reads = 0
+  var wells = Map<Int, List<Part>>()
   for at, run in runs {
     parts = Map.of(run.parts, part => (part.place, part)).values()
     good = parts.filter(part => not part.drops_out())
@@ -178,25 +178,75 @@ test "whichever libraries share runs, and however deep, each yield follows its l
     joined = good.map(part => groups[part.place])
     groups = groups.map(group => if joined.has(group) { joined[0] } else { group })
     total_reads += rows.sum(row => row.2)
-    for part in parts {
-      volumes[part.place] += part.volume
-      if part.drops_out() { dropped.add(part.place) } else { read.add(part.place) }
-    }
+    for part in parts { wells.get_or_insert(part.place, []).push(part) }
   }
+
+  read = wells.keys().filter(place => wells[place].any(part => not part.drops_out()))
+  sound = read.filter(place => wells[place].sum(part => if part.drops_out() { -1 } else { 1 }) >= 0)
 
   // Groups are equally strong on average, so all yields are in one proportion to these.
   yields = learn(ledger)
-  proportions = read.difference(dropped).keys().map(place => {
-    peers = read.keys().filter(peer => groups[peer] == groups[place])
+  proportions = sound.map(place => {
+    peers = read.filter(peer => groups[peer] == groups[place])
     average = F64(peers.sum(peer => strengths[peer])) / F64(peers.size)
     yields[names[place]] / (F64(strengths[place]) / average)
   })
 
   expect proportions.all(each => is_near(each, proportions[0]))
 
-  // In an average run, the liquid that was used would give the reads that were seen.
-  explained = read.keys().sum(place => F64(volumes[place]) * yields[names[place]])
+  // In an average run, the liquid that counts would give the reads that were seen.
+  explained = read.sum(place => {
+    counted = wells[place].filter(part => not (part.drops_out() and sound.has(place)))
+    F64(counted.sum(part => part.volume)) * yields[names[place]]
+  })
+
   expect is_near(explained, F64(total_reads))
+}
+
+// What a well gives, in thousandths of what it should.
+table Luck | thousandths: Int {
+  good     | 1000
+  trace    | 1
+  dry      | 0
+}
+
+// A run of a and b, which are never missed, and of c. At a depth of 0 it reads nothing at all.
+data Attempt { depth: Digits, volume: Factor, luck: Luck }
+type Attempts = List<Attempt> where it.size <= 8
+
+fn Attempt.thousands_per_ul(self) -> Int {
+  if @depth == 0 { 0 } else { 5.pow(@depth) }
+}
+
+test "a missed well lowers a library's yield only if most of its counts are missed" (
+  strength: Factor,
+  attempts: Attempts,
+) {
+  reads_of_c =
+    attempts.map(each => each.volume * strength * each.luck.thousandths * each.thousands_per_ul())
+
+  var ledger = four_samples(left: 100)
+  for at, each in attempts {
+    usual = Reads(1000 * each.thousands_per_ul())
+    sequence(edit ledger, "run {at}", [
+      ("a", 1, usual),
+      ("b", 1, usual),
+      ("c", PositiveVolume(each.volume), Reads(reads_of_c[at])),
+    ])
+  }
+
+  read = attempts.filter(each => each.depth > 0)
+  if read.is_empty() { return }
+
+  yields = learn(ledger)
+  expected = if read.count(each => each.luck is :good)
+      >= read.count(each => each.luck is not :good) {
+    F64(strength)
+  } else {
+    F64(reads_of_c.sum()) / F64(read.sum(each => 1000 * each.volume * each.thousands_per_ul()))
+  }
+
+  expect is_near(yields["c"] / yields["a"], expected)
 }
 
 type Hundredths = Int where 100 <= it <= 999
