@@ -30,6 +30,7 @@
 11. Shelving loses nothing: after unshelving, my totals, tubes and plan are as if I'd never shelved.
 12. Every volume that a plan tells me to pipette is a whole number of steps.
 13. A plan's shares and depths are those of the volumes that it prints.
+14. A missed well doesn't lower a library's yield while at least half of its counts are good.
 
 ## Other rules
 - Duplicates are marked against all of a library's earlier runs, so usable reads add up.
@@ -41,9 +42,12 @@
 - Yields allow for each run's depth, through the libraries that runs share. Groups of libraries that
   no run ties together are taken to be equally strong on average. `status` shows reads per µl in an
   average run.
-- A count isn't used to compare runs if it's 0, or if its reads per µl are under 1% of the median
-  among that run's samples, including those with 0. Exactly 1% is used. Its reads still count in its
-  sample's total and its own library's yield.
+- A count is a missed well if it's 0, or if its reads per µl are under 1% of the median among that
+  run's samples, including those with 0. Exactly 1% isn't missed. A missed well is never used to
+  compare runs, and always counts in its sample's total and its library's duplicates and usable share.
+- If at most half of a library's counts are missed wells, those are left out of all yields and of
+  `status`'s average run. Otherwise they count in its own yield and in the average run. The counts
+  of a run that read nothing at all are neither good nor missed.
 - A library that has only been missed counts toward the typical one if it gave usable reads.
 - The median of an even number of values is halfway between the middle two.
 - A library that hasn't been sequenced is planned as if it had the typical yield. A run that read

@@ -93,7 +93,11 @@ a file that can't be read or saved; and with 3 if it did the work but couldn't p
 - A run's name that's retyped with other capitals (A to Z) or with spaces at either end is refused.
   Other look-alike names aren't caught, so the same counts can be added as `run1` and `run 1`.
 - A count under 1% of its run's median reads per µl is taken for a missed well, and isn't used to
-  compare runs. So a truly very weak library can look stronger than it is after a run of its own.
+  compare runs. Nor does it count in its own library's yield, unless most of that library's counts
+  are missed. So a truly very weak library can look stronger than it is after a run of its own.
+- Missed wells aren't noticed when they're most of a pool, as is easy in a small top-up, because the
+  median is then one of them. Unless they gave exactly 0, they're taken for true counts, and the
+  pool's other libraries look far too strong.
 - `status`'s reads per µl can drift between distant plates. Plates are compared through the top-ups
   that they share, so each top-up's pipetting error is passed on to all the later ones.
 - For `withdraw`'s warning, "later" goes by the order in which pools were recorded, which `status`

@@ -104,7 +104,7 @@ pub fn learn(ledger: Ledger) -> Map<Name, F64> {
     run_count += 1
   }
 
-  fitted = fit(observations, libraries.size, run_count)
+  fitted = fit(without_accidents(observations, libraries.size), libraries.size, run_count)
   var yields = Map<Name, F64>()
   for name, sample in ledger.samples {
     invariant every each: Name {
@@ -115,6 +115,19 @@ pub fn learn(ledger: Ledger) -> Map<Name, F64> {
   }
 
   yields
+}
+
+// Missed wells are put down to pipetting, and left out, unless they're most of a library's counts.
+fn without_accidents(observations: [Observation], library_count: Size) -> List<Observation> {
+  var counts = List.filled(library_count, 0), missed = List.filled(library_count, 0)
+  for seen in observations {
+    counts[seen.library] += 1
+    if seen.was_missed { missed[seen.library] += 1 }
+  }
+
+  observations.filter(
+    seen => not seen.was_missed or 2 * missed[seen.library] > counts[seen.library]
+  )
 }
 
 // A library's yield is its reads over its volumes, each weighted by its run's depth.

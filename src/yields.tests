@@ -95,7 +95,7 @@ test "a chain of impossible counts that are all believed still gives yields to p
   expect learn(ledger).all((_, each) => 0.0 < each < F64.infinity())
 }
 
-test "a missed well's reads still count in its own library's yield" {
+test "a missed well's reads count in the yield of a library that has only been missed" {
   var ledger = four_samples()
   sequence(edit ledger, "first", [("a", 1, 1000), ("b", 1, 1000), ("c", 1, 9)])
   expect is_near(learn(ledger)["c"], 9.0)
