@@ -5,6 +5,7 @@ import server/scenarios {
 import ./fixtures { numbered_tag }
 import ./ledger { CloseEnough, Margin }
 import ./notebook { Notebook, Tally, Tube, microliters }
+import ./units { Microliters }
 
 const samples_sheet = """
   sample,tag,volume_ul,target_reads
@@ -814,6 +815,32 @@ test "a sample has room in a pool only if the rounded volumes fit in a run" with
     _ = output_of("set --run-reads 5300000")
     expect output_of("plan --csv")
       == "pool,sample,volume_ul\n1,ash,1.00\n1,elm,1.10\n1,yew,1.30\n2,oak,1.00\n"
+  })
+}
+
+// Returns the pools that are planned for fresh samples a, b and so on, from each one's target and
+// the microliters in its tube.
+fn fresh_pools(settings: Str, samples: [(Int, Microliters)]) -> Text {
+  known = [("a", "AAAAAA"), ("b", "CCCCCC"), ("c", "GGGGGG")]
+  var sheet = "sample,tag,volume_ul,target_reads\n"
+  for at, (target, left) in samples { sheet.add("{known[at].0},{known[at].1},{left},{target}\n") }
+  write_file("s.csv", sheet)
+  for step in ["init {settings}", "samples s.csv"] { _ = output_of(step) }
+
+  summary = "0 finished, {samples.size} to sequence, 0 waiting for counts, 0 to prepare afresh.\n\n"
+  output_of("plan").trim_prefix(summary)
+}
+
+test "a minimum that's between two steps doesn't cost a run" with scenarios {
+  scenarios.run(main, autostart: false, () => {
+    samples: List<(Int, Microliters)> = [(1_000_000, 20), (3_000_000, 20)]
+    expect fresh_pools("--run-reads 4000000 --volume-step 0.3", samples) == """
+      Pool 1: 4.80 µl. Sequence at least 4,000,000 reads (100.0% of a run).
+      sample  tag     pipette µl  leaves µl   short by  share
+      a       AAAAAA        1.20      18.80  1,000,000  25.0%
+      b       CCCCCC        3.60      16.40  3,000,000  75.0%
+
+      """
   })
 }
 
