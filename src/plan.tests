@@ -248,6 +248,56 @@ test "fresh libraries whose needs fill a run exactly fit in it, whatever the los
   expect (plan.pools.size == 1 and plan.oversized.is_empty()) == (extra == 0)
 }
 
+type Minimum = Int where 1 <= it <= 300
+type ExtraSteps = Int where 0 <= it <= 30
+
+// Returns the least number of steps that reaches the minimum, which is in hundredths.
+fn steps_to_reach(minimum: Int, step: VolumeStep) -> Int {
+  var steps = 1
+  while steps * step.units < minimum { steps += 1 }
+  steps
+}
+
+test "two needs that fill a run in a ratio that can be dialed share it, at any minimum and step" (
+  minimum: Minimum,
+  volume_step: VolumeStep,
+  extra: ExtraSteps,
+) {
+  least = steps_to_reach(minimum, volume_step)
+  steps = [least, least + extra]
+  run_reads = PositiveReads(1000 * steps.sum())
+  min_volume = Microliters.units(minimum)
+  var ledger = Ledger(Settings { ..usual_settings, run_reads, min_volume, volume_step })
+  for at, count in steps {
+    ledger.add_sample("s{at}", PositiveReads(1000 * count), library(numbered_tag(at), 100))
+  }
+
+  expect make_plan(ledger).pools.map(pool => pool.portions.map(each => each.volume.units))
+    == [steps.map(count => count * volume_step.units)]
+}
+
+test "fresh samples are pooled as if the minimum were the next step up" (
+  tubes: Tubes,
+  minimum: Minimum,
+  volume_step: VolumeStep,
+  margin: Margin,
+) {
+  var ledger = Ledger(usual_settings)
+  for at, tube in tubes {
+    letters = tube.bases.map(base => base.name).join("")
+    ledger.add_sample("s{at}", tube.target, library(letters, Microliters.units(tube.volume)))
+  }
+
+  var plans = List<Plan>()
+  for hundredths in [minimum, steps_to_reach(minimum, volume_step) * volume_step.units] {
+    min_volume = PositiveVolume(Microliters.units(hundredths))
+    ledger.change_settings(Settings { ..usual_settings, min_volume, volume_step, margin })
+    plans.push(make_plan(ledger))
+  }
+
+  expect plans[0].pools == plans[1].pools
+}
+
 // The first sample gets 1 µl, so the second's target is its ideal volume in billionths of a µl.
 test "halfway between two steps goes up, and a read less goes down, whatever the losses" {
   step = each(2, 5, 10, 20, 25, 50, 100)

@@ -98,6 +98,13 @@ test "a pipette with twice the minimum needs a library that's twice as strong" {
   expect is_b_too_weak(ledger) == is_weak
 }
 
+test "weakness goes by the true minimum, even if it's between two steps" {
+  (reads, is_weak) = each((52, true), (53, false))
+  var ledger = beside_typical(counts_of(reads, reads), counts_of(1000, 1000))
+  ledger.change_settings(Settings { ..usual_settings, volume_step: 0.3 })
+  expect is_b_too_weak(ledger) == is_weak
+}
+
 test "a library that's halfway to its target can be half as strong" {
   (typical, is_weak) = each((3700, false), (3900, true))
   ledger = beside_typical(counts_of(100, 100), counts_of(typical, typical), target: 200)
