@@ -1,12 +1,6 @@
 # Notes
 
 ## Open questions about the spec
-- **What if the nearest step is below the pipette's minimum, or more than the tube holds?** Rule 2
-  wins, and we take the nearest step that keeps it. With a minimum of 1.00 and a step of 0.3, 1.00 µl
-  becomes 1.20 and not 0.90. The pool's other volumes aren't scaled up to match, so it can need more
-  reads. Setting the minimum to a whole number of steps avoids that.
-- **What if a tube holds the minimum, but no step fits between the two,** as with 1.10 µl there? We
-  list it to prepare afresh, and say why. It can still go in your own pool, with a finer pipette.
 - **At the default step, should exactly halfway always go up?** Floating point has always sent some
   halves down, such as 1.025 µl to 1.02. The default is to change no answer, so they still go down.
   With any other step they go up.
@@ -80,6 +74,8 @@
   It may empty a tube.
 - Volumes are as small as their ratios allow. They take at most half of a tube, unless the pipette's
   minimum or fitting the pool in one run needs more. Diluting the pool for loading is left to the lab.
+- If the minimum isn't a whole number of steps, a plan's volumes and room are worked out as if it
+  were the next step up. "Too weak", `mix` and `add` go by the true minimum.
 - Each volume is then rounded once, to the nearest step between the minimum and what's left, which
   can take it past half of its tube. Halfway goes up, and with any step but 0.01, so does a volume
   within a ten-trillionth of halfway. A sample has room in a pool if the rounded volumes fit in a run.

@@ -80,7 +80,8 @@ planned for the whole target.
 `--volume-step` (0.01 to 1 µl, default 0.01) is the step that your pipette is set in. A plan rounds
 each volume to the nearest step that's at least the minimum and that the tube holds. Its totals,
 shares and depths, and which samples fit in a pool, go by the rounded volumes. A tube with no such
-step is listed to prepare afresh. `mix` and `add` record your volumes as given, whatever the step.
+step is listed to prepare afresh. If the minimum is between two steps, a plan's volumes are scaled
+from the higher one. `mix` and `add` record your volumes as given, whatever the step.
 
 The records are kept in topup.json, or in the file that `--state` names.
 

@@ -65,9 +65,10 @@ pub fn mix(ingredients: [Ingredient], settings: Settings) -> Mixture {
   claim follows_from_volumes(result, ingredients)
 
   // The scale at which nothing has to be raised to the minimum, and the one that empties a tube.
+  least = F64(settings.least_planned())
   var exact = 0.0, emptying = F64.infinity()
   for each in ingredients {
-    exact = max(exact, F64(settings.min_volume) / each.ideal_volume())
+    exact = max(exact, least / each.ideal_volume())
     emptying = min(emptying, F64(each.left) / each.ideal_volume())
   }
 

@@ -51,8 +51,8 @@ test "the shares and the depth go by the rounded volumes" {
   expect mixture == Mixture { volumes: [1, 1], shares: [0.5, 0.5], reads: 2400.0 }
 }
 
-test "a volume whose nearest step is below the minimum gets the next, and the others stay" {
-  expect mix([wants(1000.0, 1.0), wants(3000.0, 1.0)], in_steps_of(0.3)).volumes == [1.2, 3]
+test "a volume whose nearest step is below the minimum gets the next, and the others follow" {
+  expect mix([wants(1000.0, 1.0), wants(3000.0, 1.0)], in_steps_of(0.3)).volumes == [1.2, 3.6]
 }
 
 test "a volume whose nearest step is more than its tube holds gets the one before" {

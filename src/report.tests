@@ -52,12 +52,12 @@ test "a pool whose depth rounds to a read over a run asks for one run" {
     .contains("Pool 1: 4.35 µl. Sequence at least 1,000 reads (100.0% of a run).\nsample ")
 }
 
-// The depth is 927.5 likewise. Taking more from the tubes would give c 3.90 µl, and need 968 reads.
+// The depth is 927.5 likewise. Taking more from the tubes would give c 3.90 µl, and need 938 reads.
 test "a pool whose depth rounds past a run isn't given volumes that need more still" {
   var ledger = Ledger(Settings { ..usual_settings, run_reads: 927, volume_step: 0.3 })
-  ledger.add_sample("a", 220, library("AAAA", 5.7))
-  ledger.add_sample("b", 140, library("CCCC", 8))
-  ledger.add_sample("c", 530, library("GGGG", 7.1))
+  ledger.add_sample("a", 220, library("AAAA", 4.6))
+  ledger.add_sample("b", 160, library("CCCC", 5.9))
+  ledger.add_sample("c", 530, library("GGGG", 7.4))
   expect instructions(ledger, make_plan(ledger))
     .contains("Pool 1: 6.30 µl. Sequence at least 927 reads (100.0% of a run).\nsample ")
 }
