@@ -844,6 +844,18 @@ test "a minimum that's between two steps doesn't cost a run" with scenarios {
   })
 }
 
+test "exactly halfway goes up at the default step too" with scenarios {
+  scenarios.run(main, autostart: false, () => {
+    expect fresh_pools("--run-reads 5000000", [(1_000_000, 20), (1_025_000, 20)]) == """
+      Pool 1: 2.03 µl. Sequence at least 2,030,000 reads (40.6% of a run).
+      sample  tag     pipette µl  leaves µl   short by  share
+      a       AAAAAA        1.00      19.00  1,000,000  49.3%
+      b       CCCCCC        1.03      18.97  1,025,000  50.7%
+
+      """
+  })
+}
+
 test "a tube is given up on if no step fits between the minimum and what's left" with scenarios {
   scenarios.run(main, autostart: false, () => {
     write_file(

@@ -300,7 +300,7 @@ test "fresh samples are pooled as if the minimum were the next step up" (
 
 // The first sample gets 1 µl, so the second's target is its ideal volume in billionths of a µl.
 test "halfway between two steps goes up, and a read less goes down, whatever the losses" {
-  step = each(2, 5, 10, 20, 25, 50, 100)
+  step = each(1, 2, 5, 10, 20, 25, 50, 100)
   kept = Percent(each(7, 29, 99))
   for below in 100 / step..1000 / step {
     for (less, steps) in [(0, below + 1), (1, below)] {
@@ -313,13 +313,6 @@ test "halfway between two steps goes up, and a read less goes down, whatever the
       expect recipes(ledger) == ["x 1.00, y {Microliters.units(steps * step)}"]
     }
   }
-}
-
-test "at the default step, a half that has always gone down still does" {
-  var ledger = Ledger(usual_settings)
-  ledger.add_sample("a", 1000, library("AAAA", 20))
-  ledger.add_sample("b", 1025, library("CCCC", 20))
-  expect recipes(ledger) == ["a 1.00, b 1.02"]
 }
 
 // Adds fresh samples, which are named by their places in the list, and returns the pools.
