@@ -1,9 +1,7 @@
 # Notes
 
 ## Open questions about the spec
-- **At the default step, should exactly halfway always go up?** Floating point has always sent some
-  halves down, such as 1.025 µl to 1.02. The default is to change no answer, so they still go down.
-  With any other step they go up.
+None.
 
 ## Rules that must always hold
 1. Tags in one pool differ in at least the required number of positions, in my own pools too.
@@ -77,8 +75,8 @@
 - If the minimum isn't a whole number of steps, a plan's volumes and room are worked out as if it
   were the next step up. "Too weak", `mix` and `add` go by the true minimum.
 - Each volume is then rounded once, to the nearest step between the minimum and what's left, which
-  can take it past half of its tube. Halfway goes up, and with any step but 0.01, so does a volume
-  within a ten-trillionth of halfway. A sample has room in a pool if the rounded volumes fit in a run.
+  can take it past half of its tube. Halfway goes up, and so does a volume within a ten-trillionth
+  of halfway. A sample has room in a pool if the rounded volumes fit in a run.
 - A tube's `volume_ul` is what can be pipetted from it, so leave out any dead volume.
 - A file for `mix` gives a pool for every row or for none, and lists each sample once.
 - Counts have to cover exactly the samples in their pool. A row such as Undetermined is refused.

@@ -106,7 +106,6 @@ a file that can't be read or saved; and with 3 if it did the work but couldn't p
 - Dealing the samples again for a margin looks only at depth. It can pair a weak library with a
   strong one, and take the weak one's whole tube.
 - A coarse step makes the ratios rougher, so a pool can need more reads, and a plan more pools.
-- At the default step, a volume that's exactly halfway can go down, as it always could.
 - An older topup either refuses records that this one has saved, or drops what it doesn't know of
   the step, the margin, close enough and shelving.
 

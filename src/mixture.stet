@@ -109,10 +109,8 @@ fn mix_at(scale: F64, ingredients: [Ingredient], settings: Settings) -> Mixture 
 fn pipettable(microliters: F64, step: VolumeStep, least: Microliters, left: Volume) -> Volume {
   require least <= left
 
-  // Exactly halfway goes up, but can come out a hair under, as 1.15 * 100 does. Hundredths get no
-  // allowance for that, since it would change the plans of projects that have never set a step.
-  allowance = if step == 0.01 { 1.0 } else { 1.0 + hair }
-  steps = microliters * (100.0 * allowance / F64(step.units))
+  // Exactly halfway goes up, but can come out a hair under, as 1.15 * 100 does.
+  steps = microliters * (100.0 * (1.0 + hair) / F64(step.units))
   nearest = steps.round().to_int_clamped(0, left.units) * step.units
   if nearest > left.units {
     return Microliters.units(left.units - left.units % step.units)
