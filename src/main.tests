@@ -856,6 +856,15 @@ test "exactly halfway goes up at the default step too" with scenarios {
   })
 }
 
+// These volumes need 4,000,000.5 reads. With 3.92 µl of b they'd need 4,010,133.
+test "a pool that just fills a run isn't given volumes that need more" with scenarios {
+  scenarios.run(main, autostart: false, () => {
+    expect fresh_pools("--run-reads 4000000", [(660_000, 40), (2_587_065, 7.8), (749_000, 40)])
+      .starts_with("Pool 1: 6.03 µl. Sequence at least 4,000,000 reads (100.0% of a run).\nsample ")
+    expect output_of("plan --csv") == "pool,sample,volume_ul\n1,a,1.00\n1,b,3.90\n1,c,1.13\n"
+  })
+}
+
 test "a tube is given up on if no step fits between the minimum and what's left" with scenarios {
   scenarios.run(main, autostart: false, () => {
     write_file(
