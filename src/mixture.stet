@@ -56,6 +56,11 @@ pub spec fn follows_from_volumes(mixture: Mixture, ingredients: [Ingredient]) ->
     and identical(mixture.reads, greatest_depth(ingredients, mixture.shares, count).round())
 }
 
+// The depth of a pool in which no tube is to give more than this part of what's in it.
+spec fn depth_on(part: F64, ingredients: [Ingredient], settings: Settings) -> F64 {
+  mix_at(scales_of(ingredients, settings).within(part), ingredients, settings).reads
+}
+
 // Keeps half of every tube for another try if the pipette and the size of a run allow it.
 pub fn mix(ingredients: [Ingredient], settings: Settings) -> Mixture {
   proved require every each in ingredients { each.left >= settings.least_planned() }
@@ -64,7 +69,25 @@ pub fn mix(ingredients: [Ingredient], settings: Settings) -> Mixture {
   claim every volume in result.volumes { volume.units % settings.volume_step.units == 0 }
   claim follows_from_volumes(result, ingredients)
 
-  // The scale at which nothing has to be raised to the minimum, and the one that empties a tube.
+  // Going past half of a tube never costs reads.
+  claim not (result.reads > depth_on(0.5, ingredients, settings))
+
+  scales = scales_of(ingredients, settings)
+  thrifty = mix_at(scales.within(0.5), ingredients, settings)
+  if thrifty.fits_in_run(settings) { return thrifty }
+
+  // A pool is fitted in one order and measured in another, so it can miss a run by a rounded read.
+  // Coarse steps can then make the larger volumes need far more.
+  generous = mix_at(scales.within(1.0), ingredients, settings)
+  if settings.volume_step != 0.01 and generous.reads > thrifty.reads { thrifty } else { generous }
+}
+
+fn Ingredient.ideal_volume(self) -> F64 { @reads / @reads_per_ul }
+
+// The scale at which nothing has to be raised to the minimum, and the one that empties a tube.
+data Scales { exact: F64, emptying: F64 }
+
+fn scales_of(ingredients: [Ingredient], settings: Settings) -> Scales {
   least = F64(settings.least_planned())
   var exact = 0.0, emptying = F64.infinity()
   for each in ingredients {
@@ -72,16 +95,11 @@ pub fn mix(ingredients: [Ingredient], settings: Settings) -> Mixture {
     emptying = min(emptying, F64(each.left) / each.ideal_volume())
   }
 
-  thrifty = mix_at(min(exact, emptying / 2.0), ingredients, settings)
-  if thrifty.fits_in_run(settings) { return thrifty }
-
-  // A pool is fitted in one order and measured in another, so it can miss a run by a rounded read.
-  // Coarse steps can then make the larger volumes need far more.
-  generous = mix_at(min(exact, emptying), ingredients, settings)
-  if settings.volume_step != 0.01 and generous.reads > thrifty.reads { thrifty } else { generous }
+  Scales { exact, emptying }
 }
 
-fn Ingredient.ideal_volume(self) -> F64 { @reads / @reads_per_ul }
+// The scale that's nearest to exact, of those that take at most this part of any tube.
+fn Scales.within(self, part: F64) -> F64 { min(@exact, part * @emptying) }
 
 fn mix_at(scale: F64, ingredients: [Ingredient], settings: Settings) -> Mixture {
   claim follows_from_volumes(result, ingredients)

@@ -1,3 +1,4 @@
+import ./dials { Bench, Order }
 import ./fixtures { four_samples, library, numbered_tag, sequence, usual_settings }
 import ./ledger { Counts, Margin, Percent }
 import ./margins
@@ -312,6 +313,54 @@ test "halfway between two steps goes up, and a read less goes down, whatever the
       ledger.add_sample("y", PositiveReads(halfway - less), library("CCCC", 20))
       expect recipes(ledger) == ["x 1.00, y {Microliters.units(steps * step)}"]
     }
+  }
+}
+
+// Plans the bench's samples, each of which is named by its place in the list.
+fn plan_for(bench: Bench, run_reads: Int, margin: Margin = 0) -> Plan {
+  var ledger = Ledger(Settings {
+    ..usual_settings,
+    run_reads: PositiveReads(run_reads),
+    min_volume: Microliters.units(bench.least),
+    volume_step: Microliters.units(bench.step),
+    margin,
+  })
+
+  for at, each in bench.orders {
+    tube = library(numbered_tag(at), Microliters.units(each.left))
+    ledger.add_sample("{at}", PositiveReads(each.need), tube)
+  }
+
+  make_plan(ledger)
+}
+
+fn Pool.hundredths(self) -> List<Int> { @portions.map(each => each.volume.units) }
+
+type Need = Int where 1000 <= it <= 4000
+
+// Whether a pool fits is only in doubt if it needs exactly half a read more than a run, which is
+// too rare to be drawn. So this looks for such pools near the one that's drawn. Half of the last
+// tube is just too little for the ideal ratios.
+test "a pool at the very edge of a run needs no more than its heading asks for, to within a read" (
+  needs: [Need; 3],
+  coarse: VolumeStep,
+) {
+  step = each(1, coarse.units)
+  least = step * 100.ceil_div(step)
+  for nudge in 0..2000 {
+    nudged = List.filled_by(3, at => needs[at] + (at + 1) * nudge)
+    need = 5 * nudged.sum() / 3
+    ideal = least * need / nudged.sorted()[0]
+    orders = nudged.map(each => Order { need: each, left: 4000 })
+    bench = Bench { orders: orders + [Order { need, left: 2 * (ideal - step) }], least, step }
+    on_half = bench.fine_depth(bench.volumes_on(5))
+    if on_half % 100 != 50 { continue }
+
+    run_reads = on_half / 100
+    [pool] = plan_for(bench, run_reads).pools else continue
+    settings = Settings { ..usual_settings, run_reads: PositiveReads(run_reads) }
+    asked = margins.request_for(mixture.depth_of(pool.reads), settings).reads
+    expect bench.depth(pool.hundredths()) <= asked + 1
   }
 }
 
