@@ -23,6 +23,8 @@ None.
 12. Every volume that a plan tells me to pipette is a whole number of steps.
 13. A plan's shares and depths are those of the volumes that it prints.
 14. A missed well doesn't lower a library's yield while at least half of its counts are good.
+15. A pool of several samples never needs more than its heading asks for, beyond one read of
+    rounding.
 
 ## Other rules
 - Duplicates are marked against all of a library's earlier runs, so usable reads add up.
@@ -72,6 +74,7 @@ None.
   It may empty a tube.
 - Volumes are as small as their ratios allow. They take at most half of a tube, unless the pipette's
   minimum or fitting the pool in one run needs more. Diluting the pool for loading is left to the lab.
+- A pool never goes past half of a tube for volumes whose depth is greater than the half's.
 - If the minimum isn't a whole number of steps, a plan's volumes and room are worked out as if it
   were the next step up. "Too weak", `mix` and `add` go by the true minimum.
 - Each volume is then rounded once, to the nearest step between the minimum and what's left, which

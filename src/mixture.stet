@@ -77,9 +77,9 @@ pub fn mix(ingredients: [Ingredient], settings: Settings) -> Mixture {
   if thrifty.fits_in_run(settings) { return thrifty }
 
   // A pool is fitted in one order and measured in another, so it can miss a run by a rounded read.
-  // Coarse steps can then make the larger volumes need far more.
+  // Rounding to a step can then make the larger volumes need far more.
   generous = mix_at(scales.within(1.0), ingredients, settings)
-  if settings.volume_step != 0.01 and generous.reads > thrifty.reads { thrifty } else { generous }
+  if generous.reads > thrifty.reads { thrifty } else { generous }
 }
 
 fn Ingredient.ideal_volume(self) -> F64 { @reads / @reads_per_ul }
