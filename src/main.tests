@@ -865,6 +865,30 @@ test "a pool that just fills a run isn't given volumes that need more" with scen
   })
 }
 
+test "a tube isn't emptied where a little over half of it fits in a run" with scenarios {
+  scenarios.run(main, autostart: false, () => {
+    expect fresh_pools("--run-reads 4000000", [(10_000, 20), (3_650_000, 20)]) == """
+      Pool 1: 13.00 µl. Sequence at least 3,954,167 reads (98.9% of a run).
+      sample  tag     pipette µl  leaves µl   short by  share
+      a       AAAAAA        1.00      19.00     10,000   7.7%
+      b       CCCCCC       12.00       8.00  3,650,000  92.3%
+
+      """
+    _ = output_of("set --margin 3")
+    expect output_of("plan").ends_with("""
+      Pool 1: 17.00 µl. Sequence at least 3,994,469 reads (99.9% of a run).
+      sample  tag     pipette µl  leaves µl   short by  share
+      a       AAAAAA        1.00      19.00     10,000   5.9%
+      b       CCCCCC       16.00       4.00  3,650,000  94.1%
+
+      """)
+
+    // No part of the tube leaves room for this much.
+    _ = output_of("set --margin 4")
+    expect output_of("plan --csv") == "pool,sample,volume_ul\n1,a,1.00\n1,b,20.00\n"
+  })
+}
+
 test "a tube is given up on if no step fits between the minimum and what's left" with scenarios {
   scenarios.run(main, autostart: false, () => {
     write_file(
