@@ -34,3 +34,5 @@ pub fn Bench.fine_depth(self, volumes: [Int]) -> Int {
 }
 
 pub fn Bench.depth(self, volumes: [Int]) -> Int { (@fine_depth(volumes) + 50) / 100 }
+
+pub fn Bench.depth_on(self, tenths: Int) -> Int { @depth(@volumes_on(tenths)) }

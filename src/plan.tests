@@ -336,6 +336,61 @@ fn plan_for(bench: Bench, run_reads: Int, margin: Margin = 0) -> Plan {
 
 fn Pool.hundredths(self) -> List<Int> { @portions.map(each => each.volume.units) }
 
+type Appetites = List<Target> where 1 <= it.size <= 3
+type Slack = Int where -1 <= it <= 1
+type SmallMargin = Int where 0 <= it <= 10
+
+// The run is about what one part of the tubes needs, with or without the margin. Needs are
+// multiples of 4,096, so that no depth is halfway between two reads, where either would do.
+test "a pool takes the least part of its tubes that fits in a run and costs none of the margin" (
+  needs: Appetites,
+  lefts: [Hundredths; 3],
+  coarse: VolumeStep,
+  margin: SmallMargin,
+  slack: Slack,
+) {
+  step = each(1, coarse.units)
+  least = step * 100.ceil_div(step)
+  var orders: List<Order> = [Order { need: 4096, left: 200 }]
+  for at, need in needs {
+    orders.push(Order { need: 4096 * (100 + need), left: 200 + lefts[at] })
+  }
+
+  orders.sort_by(each => -each.need)
+
+  bench = Bench { orders, least, step }
+  filling = List.filled_by(orders.size, at => Bench { orders: orders[..at + 1], least, step })
+  for fitted in 5..=10 {
+    for room in [100, 100 + margin] {
+      run_reads = (bench.depth_on(fitted) * room).ceil_div(100) + slack
+      pools = plan_for(bench, run_reads, margin).pools
+
+      // Each sample in turn has to find room on half of a tube, or on all of it.
+      has_room = filling.all(so_far => min(so_far.depth_on(5), so_far.depth_on(10)) <= run_reads)
+      expect (pools.size == 1) == has_room
+      if not has_room { continue }
+
+      spared = [6, 7, 8, 9].filter(part => bench.depth_on(part) * (100 + margin) <= 100 * run_reads)
+      tenths = if bench.depth_on(5) <= run_reads { 5 } else { spared.min() else 10 }
+      expect pools[0].hundredths() == bench.volumes_on(tenths)
+      expect pools[0].reads == F64(bench.depth_on(tenths))
+    }
+  }
+}
+
+// In whole µl, the first two need 9,375 reads on half of a tube, 8,750 on 70% and 9,000 on all.
+fn pools_in_whole_microliters(needs: [Int], run_reads: Int, margin: Margin) -> List<Text> {
+  bench = Bench { orders: needs.map(need => Order { need, left: 800 }), least: 100, step: 100 }
+  plan_for(bench, run_reads, margin).pools
+    .map(pool => pool.portions.map(each => "{each.sample} {each.volume}").join(", "))
+}
+
+test "room and dealing again go by the half or the whole tube, even where a part would do better" {
+  expect pools_in_whole_microliters([7500, 1000], 9200, 5) == ["0 6.00, 1 1.00"]
+  expect pools_in_whole_microliters([7500, 1000], 8999, 0) == ["0 1.00", "1 1.00"]
+  expect pools_in_whole_microliters([7500, 1000, 2000], 9200, 5) == ["0 1.00", "1 1.00, 2 2.00"]
+}
+
 type Need = Int where 1000 <= it <= 4000
 
 // Whether a pool fits is only in doubt if it needs exactly half a read more than a run, which is
