@@ -25,6 +25,7 @@ None.
 14. A missed well doesn't lower a library's yield while at least half of its counts are good.
 15. A pool of several samples never needs more than its heading asks for, beyond one read of
     rounding.
+16. Sparing a tube never costs me a pool or any of my margin.
 
 ## Other rules
 - Duplicates are marked against all of a library's earlier runs, so usable reads add up.
@@ -64,8 +65,8 @@ None.
   isn't always the least possible. A sample that needs more than a run gets a whole one.
 - A pool's depth is the whole number of reads that it needs. Its heading gives that plus the margin,
   rounded up, but at most a run, even with no margin. If that cuts the margin, the next line gives
-  the spare reads as a percentage of the depth, rounded down. Depths, room, volumes, faults and
-  warnings leave it out.
+  the spare reads as a percentage of the depth, rounded down. Depths, room, faults and warnings
+  leave it out, and so do volumes, except in sparing a tube.
 - If a pool of several samples would have its margin cut, all pooled samples are dealt again into as
   many empty pools, neediest first, with ties in list order. Each goes to the pool with the least
   total need among those whose tags and room allow it, and a need counts as one run at most. Ties go
@@ -74,6 +75,9 @@ None.
   It may empty a tube.
 - Volumes are as small as their ratios allow. They take at most half of a tube, unless the pipette's
   minimum or fitting the pool in one run needs more. Diluting the pool for loading is left to the lab.
+- A pool that doesn't fit in a run on half of a tube takes the first of 60%, 70%, 80% and 90% whose
+  rounded volumes fit with the whole margin, or else up to the whole tube. Room and dealing again
+  go by the half or the whole tube alone.
 - A pool never goes past half of a tube for volumes whose depth is greater than the half's.
 - If the minimum isn't a whole number of steps, a plan's volumes and room are worked out as if it
   were the next step up. "Too weak", `mix` and `add` go by the true minimum.

@@ -29,6 +29,10 @@ a typical library's reads are usable, a fresh one that lacks 1,000,000 is given 
 yield, which "too weak" also goes by, comes from the 8 libraries that were first sequenced most
 recently, and any others from the same runs.
 
+A plan keeps half of each tube for another try, if the pool fits in a run that way. If it doesn't,
+the plan spares what it can: it takes the first of 60%, 70%, 80% and 90% of a tube that fits with
+your whole margin, and only otherwise up to all of it.
+
 Record a pool when you pipette it, so that the tubes' volumes stay right while it's being sequenced.
 If you pipetted something else, edit the file first.
 
@@ -71,7 +75,7 @@ The settings are `--run-reads` (pools are filled up to this, so give a cautious 
 that fewer samples come back short. A pool never asks for more than a run, and the plan says so
 where that cuts the margin. If a pool of several samples would be cut, the samples are spread more
 evenly over the same number of pools, provided that this makes the deepest such pool shallower.
-Volumes and warnings are worked out without the margin.
+Warnings are worked out without the margin, and so are volumes, except in sparing a tube.
 
 `--close-enough` (50 to 100, default 100) is the percentage of its target at which a sample is
 finished. Below the whole target, `status` calls it `close enough`. Unfinished samples are still

@@ -5,6 +5,7 @@
 // to the minimum, and gets more reads than it needs. Every volume is rounded to the pipette's step
 // before anything is worked out from it.
 import ./ledger { Settings }
+import ./margins
 import ./units { Microliters, Volume, VolumeStep }
 
 // A library that has to give `reads` in this pool.
@@ -28,6 +29,10 @@ pub fn exceeds_run(reads: F64, settings: Settings) -> Bool {
 }
 
 pub fn Mixture.fits_in_run(self, settings: Settings) -> Bool { @reads <= F64(settings.run_reads) }
+
+fn Mixture.fits_with_margin(self, settings: Settings) -> Bool {
+  @fits_in_run(settings) and margins.request_for(depth_of(@reads), settings).cut_to is none
+}
 
 // A pool's reads were rounded as it was mixed, so nothing is lost here.
 pub fn depth_of(reads: F64) -> Int {
@@ -61,7 +66,8 @@ spec fn depth_on(part: F64, ingredients: [Ingredient], settings: Settings) -> F6
   mix_at(scales_of(ingredients, settings).within(part), ingredients, settings).reads
 }
 
-// Keeps half of every tube for another try if the pipette and the size of a run allow it.
+// Keeps half of every tube for another try if the pipette and the size of a run allow it. Samples
+// are grouped by this mixture, so it mustn't depend on the margin.
 pub fn mix(ingredients: [Ingredient], settings: Settings) -> Mixture {
   proved require every each in ingredients { each.left >= settings.least_planned() }
   claim result.volumes.size == ingredients.size and result.shares.size == ingredients.size
@@ -80,6 +86,38 @@ pub fn mix(ingredients: [Ingredient], settings: Settings) -> Mixture {
   // Rounding to a step can then make the larger volumes need far more.
   generous = mix_at(scales.within(1.0), ingredients, settings)
   if generous.reads > thrifty.reads { thrifty } else { generous }
+}
+
+spec fn has_whole_margin(mixture: Mixture, settings: Settings) -> Bool {
+  mixture.reads.to_int() is some(depth)
+    and depth * (100 + settings.margin) <= 100 * settings.run_reads
+}
+
+const sparing_parts = [0.6, 0.7, 0.8, 0.9]
+
+// The volumes to pipette, once the samples are grouped. Where half of a tube is too little, this
+// looks for a part of it that will do, before it lets `mix` take the whole.
+pub fn mix_sparingly(ingredients: [Ingredient], settings: Settings) -> Mixture {
+  proved require every each in ingredients { each.left >= settings.least_planned() }
+  claim result.volumes.size == ingredients.size and result.shares.size == ingredients.size
+  claim every at, volume in result.volumes { settings.min_volume <= volume <= ingredients[at].left }
+  claim every volume in result.volumes { volume.units % settings.volume_step.units == 0 }
+  claim follows_from_volumes(result, ingredients)
+  claim not (result.reads > depth_on(0.5, ingredients, settings))
+
+  // Sparing a tube never costs any of the margin.
+  claim identical(result, mix(ingredients, settings)) or has_whole_margin(result, settings)
+
+  scales = scales_of(ingredients, settings)
+  thrifty = mix_at(scales.within(0.5), ingredients, settings)
+  if not thrifty.fits_in_run(settings) {
+    for part in sparing_parts {
+      spared = mix_at(scales.within(part), ingredients, settings)
+      if spared.fits_with_margin(settings) { return spared }
+    }
+  }
+
+  mix(ingredients, settings)
 }
 
 fn Ingredient.ideal_volume(self) -> F64 { @reads / @reads_per_ul }

@@ -194,7 +194,7 @@ fn measure_out(members: [Member], settings: Settings) -> Pool {
   }
 
   // The volumes, the shares and the depth all come from one mixture of these libraries.
-  claim any mixture.mix returned mixed {
+  claim any mixture.mix_sparingly returned mixed {
     follows_from_volumes(mixed, members.map(member => member.ingredient))
       and identical(result.reads, mixed.reads)
       and every at, portion in result.portions {
@@ -202,7 +202,7 @@ fn measure_out(members: [Member], settings: Settings) -> Pool {
       }
   }
 
-  mixed = mixture.mix(members.map(member => member.ingredient), settings)
+  mixed = mixture.mix_sparingly(members.map(member => member.ingredient), settings)
   portions = List.filled_by(members.size, at => Portion {
     sample: members[at].sample,
     volume: mixed.volumes[at],

@@ -59,8 +59,30 @@ fn Plan.pooled(self) -> List<Name> {
   @pools.flat_map(pool => pool.portions.map(portion => portion.sample)).sorted()
 }
 
-fn Plan.deepest_shared(self) -> F64 {
-  @pools.filter(pool => pool.portions.size > 1).max_by(pool => pool.reads)?.reads else 0.0
+fn deepest_shared(pools: [Pool]) -> F64 {
+  pools.filter(pool => pool.portions.size > 1).max_by(pool => pool.reads)?.reads else 0.0
+}
+
+// Returns the pool as it was when the samples were grouped, on half of a tube or all of it.
+fn Pool.unspared(self, ledger: Ledger) -> Pool {
+  forecast = Forecast(ledger)
+  ingredients = @portions.map(portion => {
+    :top_up(need) = standing(ledger, forecast, portion.sample) else panic("it was pooled")
+    Ingredient {
+      reads: min(need.reads, F64(ledger.settings.run_reads)),
+      reads_per_ul: need.reads_per_ul,
+      left: ledger.samples[portion.sample].library.left,
+    }
+  })
+
+  mixed = mixture.mix(ingredients, ledger.settings)
+  portions = List.filled_by(@portions.size, at => Portion {
+    ..@portions[at],
+    volume: mixed.volumes[at],
+    share: mixed.shares[at],
+  })
+
+  Pool { portions, reads: mixed.reads }
 }
 
 // Compares the plan with the one that the same records give without a margin.
@@ -71,7 +93,13 @@ fn expect_margin_costs_nothing(ledger: Ledger, plan: Plan) {
   expect plan.pools.size == plain.pools.size and plan.pooled() == plain.pooled()
   expect plan.pools.all(pool => not pool.portions.is_empty())
   expect Plan { ..plan, pools: [] } == Plan { ..plain, pools: [] }
-  expect plan.pools == plain.pools or plan.deepest_shared() < plain.deepest_shared()
+
+  grouped = plan.pools.map(pool => pool.unspared(ledger))
+  packed = plain.pools.map(pool => pool.unspared(without))
+  expect grouped == packed or deepest_shared(grouped) < deepest_shared(packed)
+  for at, pool in plan.pools {
+    expect pool == grouped[at] or pool.reads * F64(100 + ledger.settings.margin) <= 100.0 * 10_000.0
+  }
 }
 
 // Plays the lab: pipettes each plan as written, on a sequencer that shares out a run's reads by the
