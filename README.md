@@ -139,6 +139,9 @@ runs to its end, and not that it can't crash.
   That one run is enough for the pool is only tested.
 - The margin doesn't change whether a sample is to be pooled, what it needs, or how many pools those
   needs are grouped into. That the plan hands the needs on unchanged for grouping is only tested.
+- Measuring out a pool spares a tube only if the pool then fits in a run with its whole margin, and
+  never gives a greater depth than half of a tube would. Working out the volumes for each part of a
+  tube, and that the plan measures out its pools with your settings, are only tested.
 
 **Of each change to the records**
 - A new pool, from `mix` or from `add`, is accepted if and only if its run's name is new, its samples
@@ -169,12 +172,16 @@ runs to its end, and not that it can't crash.
   and the tube loses just what the pools on record gain.
 
 ## What's only tested
-- The estimates: yields, that a missed well doesn't change how the other libraries' yields compare,
-  what an unsequenced library needs, the forecast of duplicates and its warning, whether a library
-  is exhausted or too weak, and that the volumes finish the samples and fit in a run. They're tested
-  on worked examples and a simulated sequencer, and not on a real lab's data.
-- That a volume goes to the nearest step, and up from halfway. The proofs would allow any step
-  between the minimum and what's left.
+- The estimates: yields, that a missed well doesn't change how the other libraries' yields compare
+  or lower its own while at least half of its counts are good, which libraries are typical, what an
+  unsequenced library needs, the forecast of duplicates and its warning, whether a library is
+  exhausted or too weak, and that the volumes finish the samples and fit in a run. They're tested on
+  worked examples and a simulated sequencer, and not on a real lab's data.
+- Which part of a tube a pool takes, that sparing one doesn't change which samples share a pool, and
+  that a pool of several samples needs at most a read more than its heading asks for. Generated
+  pools of fresh samples are compared with a plain model for these.
+- That a volume goes to the nearest step, and up from halfway, and that volumes are scaled from the
+  minimum in whole steps. The proofs would allow any step between the minimum and what's left.
 - That samples share a pool where they can. The proofs would allow a pool for each.
 - When the samples are dealt again, which pool each goes to and which grouping is kept. Generated
   plates of fresh samples are compared with a plain model for these.
