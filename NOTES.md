@@ -1,7 +1,9 @@
 # Notes
 
 ## Open questions about the spec
-None.
+- **Should a missed well be left out of its library's usable share too?** We keep it in, since that
+  share comes from the totals, which stay as they are. So if a missed well gave a trace of reads and
+  none were usable, its library needs somewhat more reads, and is that much nearer to "too weak".
 
 ## Rules that must always hold
 1. Tags in one pool differ in at least the required number of positions, in my own pools too.
@@ -39,7 +41,7 @@ None.
   average run.
 - A count is a missed well if it's 0, or if its reads per µl are under 1% of the median among that
   run's samples, including those with 0. Exactly 1% isn't missed. A missed well is never used to
-  compare runs, and always counts in its sample's total and its library's duplicates and usable share.
+  compare runs, and always counts in its sample's total and its library's duplicates.
 - If at most half of a library's counts are missed wells, those are left out of all yields and of
   `status`'s average run. Otherwise they count in its own yield and in the average run. The counts
   of a run that read nothing at all are neither good nor missed.

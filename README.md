@@ -25,9 +25,9 @@ duplicates, it's pooled and also listed under "Pooled, but may run out of new re
 to sequence it or prepare it afresh. A shallow run's optical duplicates can make this a false alarm.
 
 A library that hasn't been sequenced is planned with a typical library's yield and losses. If half of
-a typical library's reads are usable, a fresh one that lacks 1,000,000 is given 2,000,000. The typical
-yield, which "too weak" also goes by, comes from the 8 libraries that were first sequenced most
-recently, and any others from the same runs.
+a typical library's reads are usable, a fresh one that lacks 1,000,000 is given 2,000,000. The
+typical yield, which "too weak" also goes by, comes from the newest 8 libraries and any that tie
+with them. A library is dated by the first run that sequenced it.
 
 A plan keeps half of each tube for another try, if the pool fits in a run that way. If it doesn't,
 the plan spares what it can: it takes the first of 60%, 70%, 80% and 90% of a tube that fits with
