@@ -1,5 +1,6 @@
 // Builds ledgers for the other modules' tests.
-import ./ledger { Counts, Ledger, Library, Settings }
+import ./ledger { Counts, Ledger, Library }
+import ./settings { Settings }
 import ./tags { Tag }
 import ./units { Name, PositiveReads, PositiveVolume, Reads, Volume }
 

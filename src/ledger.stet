@@ -4,28 +4,9 @@ import ./rules {
   accounts_for_liquid, adds_only_new_names, adds_only_sound_pools, is_new_name, keeps_pools,
   keeps_reads,
 }
+import ./settings { Settings }
 import ./tags { Tag, positions_apart }
-import ./units { Microliters, Name, PositiveReads, PositiveVolume, Reads, Volume, VolumeStep }
-
-pub type Distance = Int where it >= 1, "has to be at least 1"
-pub type Percent = Int where 1 <= it <= 99
-pub type Margin = Int where 0 <= it <= 100
-pub type CloseEnough = Int where 50 <= it <= 100
-
-pub data Settings {
-  run_reads: PositiveReads,
-  min_distance: Distance,
-  min_volume: PositiveVolume,
-  max_duplicates: Percent,
-  margin: Margin = 0,               // the percentage to sequence beyond a pool's depth
-  close_enough: CloseEnough = 100,  // the percentage of its target at which a sample is finished
-  volume_step: VolumeStep = 0.01,   // a plan's volumes are multiples of this
-}
-
-// The least that a plan can ask for, which is the pipette's minimum raised to a whole step.
-pub fn Settings.least_planned(self) -> Microliters {
-  Microliters.units(@min_volume.units.round_up(@volume_step.units))
-}
+import ./units { Name, PositiveReads, PositiveVolume, Reads, Volume }
 
 // A tube of DNA that has been prepared for sequencing.
 pub data Library { tag: Tag, left: Volume }

@@ -3,12 +3,16 @@ import cli
 import io
 import printf { replace_control_chars }
 import system
-import ./ledger { CloseEnough, Distance, Ledger, Library, Margin, Percent, Refusal, Settings }
+import ./ledger { Ledger, Library, Refusal }
 import ./plan { make_plan }
 import ./repeats
 import ./report
 import ./rules {
   accounts_for_liquid, adds_only_new_names, adds_only_sound_pools, keeps_pools, keeps_reads,
+}
+import ./settings {
+  CloseEnough, Distance, Margin, Percent, Settings, default_close_enough, default_margin,
+  default_volume_step,
 }
 import ./sheets
 import ./storage
@@ -54,9 +58,10 @@ data InitOptions {
   min_distance: Distance = 3,       // positions in which any two tags in a pool must differ
   min_volume: PositiveVolume = 1,   // the least that the pipette can measure, in µl
   max_duplicates: Percent = 50,     // give up on a library when its next reads would pass this
-  margin: Margin = 0,               // how much deeper to sequence each pool, if a run has room
-  close_enough: CloseEnough = 100,  // a sample is finished at this share of its target
-  volume_step: VolumeStep = 0.01,   // the steps that the pipette is set in, in µl
+  margin: Margin = default_margin,  // how much deeper to sequence each pool, if a run has room
+  // a sample is finished at this share of its target
+  close_enough: CloseEnough = default_close_enough,
+  volume_step: VolumeStep = default_volume_step,  // the steps that the pipette is set in, in µl
 }
 
 data SetOptions {

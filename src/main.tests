@@ -3,8 +3,8 @@ import server/scenarios {
   CommandResult, check_all_or_nothing, check_concurrent, read_file, run_command, write_file,
 }
 import ./fixtures { numbered_tag }
-import ./ledger { CloseEnough, Margin }
 import ./notebook { Notebook, Tally, Tube, microliters }
+import ./settings { CloseEnough, Margin }
 import ./units { Microliters }
 
 const samples_sheet = """

@@ -1,5 +1,5 @@
 // Adds the lab's margin to a pool's depth, as far as one run allows.
-import ./ledger { Settings }
+import ./settings { Settings }
 
 // How many reads to ask of the sequencer. If a run can't hold the whole margin, `cut_to` is the
 // percentage that it can.

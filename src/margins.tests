@@ -1,5 +1,5 @@
 import ./fixtures { usual_settings }
-import ./ledger { Margin }
+import ./settings { Margin }
 
 fn in_usual_run(depth: Int, margin: Margin) -> Request {
   request_for(depth, Settings { ..usual_settings, margin })

@@ -4,8 +4,8 @@
 // and leaves their scale to choose. A library whose volume would be too small to pipette is raised
 // to the minimum, and gets more reads than it needs. Every volume is rounded to the pipette's step
 // before anything is worked out from it.
-import ./ledger { Settings }
 import ./margins
+import ./settings { Settings }
 import ./units { Microliters, Volume, VolumeStep }
 
 // A library that has to give `reads` in this pool.

@@ -1,7 +1,8 @@
 // What to do next with every sample.
-import ./ledger { Ledger, Settings, awaits_counts, has_enough_reads }
+import ./ledger { Ledger, awaits_counts, has_enough_reads }
 import ./mixture { Ingredient, follows_from_volumes }
 import ./pools { Member, times_in }
+import ./settings { Settings }
 import ./tags { positions_apart }
 import ./triage { Fault, Forecast, has_fault, is_faultless, standing }
 import ./units { Name, Volume }

@@ -1,7 +1,8 @@
 import ./dials { Bench, Order }
 import ./fixtures { four_samples, library, numbered_tag, sequence, usual_settings }
-import ./ledger { Counts, Margin, Percent }
+import ./ledger { Counts }
 import ./margins
+import ./settings { Margin, Percent }
 import ./units { Microliters, PositiveReads, PositiveVolume, Reads, VolumeStep }
 
 fn Pool.volumes(self) -> Map<Name, PositiveVolume> {

@@ -1,7 +1,7 @@
 // Groups samples into pools that each fit in one run and keep their tags apart.
-import ./ledger { Settings }
 import ./margins
 import ./mixture { Ingredient, depth_of }
+import ./settings { Settings }
 import ./tags { Tag, positions_apart }
 import ./units { Name }
 

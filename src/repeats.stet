@@ -3,7 +3,8 @@
 // This is the Lander-Waterman model: reads are drawn at random from a fixed stock of molecules.
 // Once each molecule has been read `coverage` times on average, a share of e^-coverage is still
 // unread, and that's the chance that the next read is new.
-import ./ledger { Counts, Ledger, Percent, Run }
+import ./ledger { Counts, Ledger, Run }
+import ./settings { Percent }
 import ./units { Name, PositiveReads }
 
 // What all of its runs have read of one library.

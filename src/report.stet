@@ -1,11 +1,12 @@
 // Words and tables for the person at the bench.
 import printf { replace_control_chars }
 import unicode
-import ./ledger { Ledger, Outcome, Settings }
+import ./ledger { Ledger, Outcome }
 import ./margins
 import ./mixture { depth_of }
 import ./plan { Doubt, Plan, Pool, Portion, Spent }
 import ./repeats
+import ./settings { Settings, default_close_enough, default_margin, default_volume_step }
 import ./triage { Fault, Forecast, Standing, standing }
 import ./units { Name }
 
@@ -18,12 +19,12 @@ pub fn settings(chosen: Settings) -> Text {
 
     """
 
-  if chosen.margin != 0 { lines.add("Pools get a margin of {chosen.margin}%.\n") }
-  if chosen.close_enough != 100 {
+  if chosen.margin != default_margin { lines.add("Pools get a margin of {chosen.margin}%.\n") }
+  if chosen.close_enough != default_close_enough {
     lines.add("A sample is finished at {chosen.close_enough}% of its target.\n")
   }
 
-  if chosen.volume_step != 0.01 {
+  if chosen.volume_step != default_volume_step {
     lines.add("The pipette is set in steps of {chosen.volume_step} µl.\n")
   }
 

@@ -1,6 +1,7 @@
 import ./fixtures { library, sequence, usual_settings }
-import ./ledger { Counts, Percent }
+import ./ledger { Counts }
 import ./plan { make_plan }
+import ./settings { Percent }
 import ./units { Microliters, PositiveReads, Reads, VolumeStep }
 
 type Hundredths = Int where 1 <= it <= 150

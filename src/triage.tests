@@ -1,5 +1,6 @@
 import ./fixtures { four_samples, is_near, library, numbered_tag, sequence, usual_settings }
-import ./ledger { CloseEnough, Counts, Settings }
+import ./ledger { Counts }
+import ./settings { CloseEnough, Settings }
 import ./units { Microliters, Reads }
 
 fn standing_of(ledger: Ledger, name: Name) -> Standing { standing(ledger, Forecast(ledger), name) }
