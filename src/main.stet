@@ -3,8 +3,9 @@ import cli
 import io
 import printf { replace_control_chars }
 import system
-import ./ledger { Ledger, Library, Refusal }
+import ./ledger { Ledger, Library }
 import ./plan { make_plan }
+import ./refusals { Refusal }
 import ./repeats
 import ./report
 import ./rules {
