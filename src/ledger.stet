@@ -1,12 +1,16 @@
 // All that the lab has recorded, and the only ways to change it.
 import json { Json }
+import ./pool_specs {
+  apart_in_any_order, are_available, holds_pool, is_drawn_down, keeps_pool_rules,
+  tags_differ_enough, takes_liquid,
+}
 import ./refusals { Refusal }
 import ./rules {
   accounts_for_liquid, adds_only_new_names, adds_only_sound_pools, is_new_name, keeps_pools,
   keeps_reads,
 }
 import ./settings { Settings }
-import ./tags { Tag, positions_apart }
+import ./tags { Tag }
 import ./units { Name, PositiveReads, PositiveVolume, Reads, Volume }
 
 // A tube of DNA that has been prepared for sequencing.
@@ -155,76 +159,6 @@ pub fn Ledger.set_shelved(edit self, name: Name, is_shelved: Bool) {
   sample.is_shelved = is_shelved
 }
 
-spec fn are_available(
-  samples: Map<Name, Sample>,
-  volumes: Map<Name, PositiveVolume>,
-  minimum: Volume,
-) -> Bool {
-  every name, volume in volumes {
-    samples.get(name) is some(sample) and minimum <= volume <= sample.library.left
-  }
-}
-
-spec fn are_apart(samples: Map<Name, Sample>, names: [Name], required: Int) -> Bool {
-  every later in 0..names.size {
-    every earlier in 0..later {
-      samples.get(names[earlier]) is some(first)
-        and samples.get(names[later]) is some(second)
-        and positions_apart(first.library.tag, second.library.tag) >= required
-    }
-  }
-}
-
-// Comparing each tag with those before it covers every pair, since distance is symmetric.
-proof fn apart_in_any_order(
-  samples: Map<Name, Sample>,
-  volumes: Map<Name, PositiveVolume>,
-  required: Int,
-) {
-  require every name, _ in volumes { samples.has(name) }
-  claim are_apart(samples, volumes.keys(), required) == every one, _ in volumes {
-    every other, _ in volumes {
-      one == other
-        or positions_apart(samples[one].library.tag, samples[other].library.tag) >= required
-    }
-  }
-
-  prove every a: Tag {
-    every b: Tag { positions_apart(a, b) == positions_apart(b, a) }
-  }
-}
-
-spec fn keeps_pool_rules(ledger: Ledger, volumes: Map<Name, PositiveVolume>) -> Bool {
-  are_available(ledger.samples, volumes, ledger.settings.min_volume)
-    and are_apart(ledger.samples, volumes.keys(), ledger.settings.min_distance)
-}
-
-// `now` is `was` with this much less in its tube, and is the same in every other way.
-spec fn is_drawn_down(was: Sample, now: Sample, volume: Volume) -> Bool {
-  now.library.left == was.library.left - volume
-    and now.library.tag == was.library.tag
-    and now.target == was.target
-    and now.preparation == was.preparation
-    and now.is_shelved == was.is_shelved
-}
-
-// Each tube goes down by just what was pipetted from it, and no sample comes or goes.
-spec fn takes_liquid(was: Ledger, now: Ledger, volumes: Map<Name, PositiveVolume>) -> Bool {
-  (every name, sample in was.samples {
-    now.samples.get(name) is some(after) and is_drawn_down(sample, after, volumes.get(name) else 0)
-  }) and (every name, _ in now.samples { was.samples.has(name) })
-}
-
-// The run holds just these volumes, each from the library that its sample had in `was`.
-spec fn holds_pool(run: Run, was: Ledger, volumes: Map<Name, PositiveVolume>) -> Bool {
-  (every name, volume in volumes {
-    run.draws.get(name) is some(draw)
-      and was.samples.get(name) is some(sample)
-      and draw.volume == volume
-      and draw.preparation == sample.preparation
-  }) and (every name, _ in run.draws { volumes.has(name) })
-}
-
 spec fn keeps_other_runs(was: Ledger, now: Ledger, run_name: Name) -> Bool {
   every other: Name {
     other == run_name or identical(now.runs.get(other), was.runs.get(other))
@@ -303,7 +237,7 @@ fn Ledger.check_volumes(self, volumes: Map<Name, PositiveVolume>) {
 
 fn Ledger.check_tags(self, names: [Name]) {
   proved require every name in names { @samples.has(name) }
-  claim succeeds == are_apart(@samples, names, @settings.min_distance)
+  claim succeeds == tags_differ_enough(@samples, names, @settings.min_distance)
 
   required = @settings.min_distance
   tags = names.map(name => @samples[name].library.tag)
