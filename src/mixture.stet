@@ -11,6 +11,11 @@ import ./units { Microliters, Volume, VolumeStep }
 // A library that has to give `reads` in this pool.
 pub data Ingredient { reads: F64, reads_per_ul: F64, left: Volume }
 
+// Only such a library can go into a mixture.
+pub spec fn Ingredient.has_enough_left(self, settings: Settings) -> Bool {
+  @left >= settings.least_planned()
+}
+
 pub data Mixture {
   volumes: List<Volume>,
   shares: List<F64>,  // each ingredient's expected share of the run's reads
@@ -63,29 +68,18 @@ pub spec fn follows_from_volumes(mixture: Mixture, ingredients: [Ingredient]) ->
 
 // The depth of a pool in which no tube is to give more than this part of what's in it.
 spec fn depth_on(part: F64, ingredients: [Ingredient], settings: Settings) -> F64 {
-  mix_at(scales_of(ingredients, settings).within(part), ingredients, settings).reads
+  at_scale(scales_of(ingredients, settings).within(part), ingredients, settings).reads
 }
 
-// Keeps half of every tube for another try if the pipette and the size of a run allow it. Samples
-// are grouped by this mixture, so it mustn't depend on the margin.
-pub fn mix(ingredients: [Ingredient], settings: Settings) -> Mixture {
-  proved require every each in ingredients { each.left >= settings.least_planned() }
-  claim result.volumes.size == ingredients.size and result.shares.size == ingredients.size
-  claim every at, volume in result.volumes { settings.min_volume <= volume <= ingredients[at].left }
-  claim every volume in result.volumes { volume.units % settings.volume_step.units == 0 }
-  claim follows_from_volumes(result, ingredients)
-
-  // Going past half of a tube never costs reads.
-  claim not (result.reads > depth_on(0.5, ingredients, settings))
-
-  scales = scales_of(ingredients, settings)
-  thrifty = mix_at(scales.within(0.5), ingredients, settings)
-  if thrifty.fits_in_run(settings) { return thrifty }
-
-  // A pool is fitted in one order and measured in another, so it can miss a run by a rounded read.
-  // Rounding to a step can then make the larger volumes need far more.
-  generous = mix_at(scales.within(1.0), ingredients, settings)
-  if generous.reads > thrifty.reads { thrifty } else { generous }
+// Every volume can be pipetted, the shares and the depth are those of the volumes, and going past
+// half of a tube hasn't cost reads.
+spec fn is_sound(mixture: Mixture, ingredients: [Ingredient], settings: Settings) -> Bool {
+  follows_from_volumes(mixture, ingredients)
+    and (every at, volume in mixture.volumes {
+      settings.min_volume <= volume <= ingredients[at].left
+    })
+    and (every volume in mixture.volumes { volume.units % settings.volume_step.units == 0 })
+    and not (mixture.reads > depth_on(0.5, ingredients, settings))
 }
 
 spec fn has_whole_margin(mixture: Mixture, settings: Settings) -> Bool {
@@ -93,31 +87,57 @@ spec fn has_whole_margin(mixture: Mixture, settings: Settings) -> Bool {
     and depth * (100 + settings.margin) <= 100 * settings.run_reads
 }
 
-const sparing_parts = [0.6, 0.7, 0.8, 0.9]
+// The mixture that decides which samples share a pool, so it mustn't depend on the margin.
+pub fn for_grouping(ingredients: [Ingredient], settings: Settings) -> Mixture {
+  proved require every each in ingredients { each.has_enough_left(settings) }
+  claim is_sound(result, ingredients, settings)
 
-// The volumes to pipette, once the samples are grouped. Where half of a tube is too little, this
-// looks for a part of it that will do, before it lets `mix` take the whole.
-pub fn mix_sparingly(ingredients: [Ingredient], settings: Settings) -> Mixture {
-  proved require every each in ingredients { each.left >= settings.least_planned() }
-  claim result.volumes.size == ingredients.size and result.shares.size == ingredients.size
-  claim every at, volume in result.volumes { settings.min_volume <= volume <= ingredients[at].left }
-  claim every volume in result.volumes { volume.units % settings.volume_step.units == 0 }
-  claim follows_from_volumes(result, ingredients)
-  claim not (result.reads > depth_on(0.5, ingredients, settings))
+  FirstTry(ingredients, settings).half_or_whole(ingredients, settings)
+}
+
+// The mixture to pipette, once the samples are grouped. It spares a part of a tube where it can.
+pub fn for_pipetting(ingredients: [Ingredient], settings: Settings) -> Mixture {
+  proved require every each in ingredients { each.has_enough_left(settings) }
+  claim is_sound(result, ingredients, settings)
 
   // Sparing a tube never costs any of the margin.
-  claim identical(result, mix(ingredients, settings)) or has_whole_margin(result, settings)
+  claim identical(result, for_grouping(ingredients, settings)) or has_whole_margin(result, settings)
 
+  first = FirstTry(ingredients, settings)
+  first.spared(ingredients, settings) else first.half_or_whole(ingredients, settings)
+}
+
+// A mixture that keeps half of every tube for another try, as far as the pipette allows, and the
+// scales for taking more.
+data FirstTry { on_half: Mixture, scales: Scales }
+
+fn FirstTry.new(ingredients: [Ingredient], settings: Settings) -> FirstTry {
   scales = scales_of(ingredients, settings)
-  thrifty = mix_at(scales.within(0.5), ingredients, settings)
-  if not thrifty.fits_in_run(settings) {
-    for part in sparing_parts {
-      spared = mix_at(scales.within(part), ingredients, settings)
-      if spared.fits_with_margin(settings) { return spared }
-    }
+  FirstTry { on_half: at_scale(scales.within(0.5), ingredients, settings), scales }
+}
+
+// Takes up to all of a tube if half of it doesn't fit in a run.
+fn FirstTry.half_or_whole(take self, ingredients: [Ingredient], settings: Settings) -> Mixture {
+  if @on_half.fits_in_run(settings) { return @on_half }
+
+  // A pool is fitted in one order and measured in another, so it can miss a run by a rounded read.
+  // Rounding to a step can then make the larger volumes need far more.
+  on_whole = at_scale(@scales.within(1.0), ingredients, settings)
+  if on_whole.reads > @on_half.reads { @on_half } else { on_whole }
+}
+
+const sparing_parts = [0.6, 0.7, 0.8, 0.9]
+
+// If half of a tube doesn't fit in a run, looks for the least part that fits with the whole margin.
+fn FirstTry.spared(self, ingredients: [Ingredient], settings: Settings) -> Mixture? {
+  if @on_half.fits_in_run(settings) { return none }
+
+  for part in sparing_parts {
+    on_part = at_scale(@scales.within(part), ingredients, settings)
+    if on_part.fits_with_margin(settings) { return on_part }
   }
 
-  mix(ingredients, settings)
+  none
 }
 
 fn Ingredient.ideal_volume(self) -> F64 { @reads / @reads_per_ul }
@@ -139,7 +159,7 @@ fn scales_of(ingredients: [Ingredient], settings: Settings) -> Scales {
 // The scale that's nearest to exact, of those that take at most this part of any tube.
 fn Scales.within(self, part: F64) -> F64 { min(@exact, part * @emptying) }
 
-fn mix_at(scale: F64, ingredients: [Ingredient], settings: Settings) -> Mixture {
+fn at_scale(scale: F64, ingredients: [Ingredient], settings: Settings) -> Mixture {
   claim follows_from_volumes(result, ingredients)
 
   least = settings.least_planned()

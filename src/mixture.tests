@@ -5,57 +5,60 @@ fn wants(reads: F64, reads_per_ul: F64, left: Volume = 20) -> Ingredient {
 }
 
 test "volumes follow need over yield, with the smallest at the pipette's minimum" {
-  mixture = mix([wants(1000.0, 500.0), wants(2000.0, 500.0), wants(1000.0, 100.0)], usual_settings)
+  mixture =
+    for_grouping([wants(1000.0, 500.0), wants(2000.0, 500.0), wants(1000.0, 100.0)], usual_settings)
   expect mixture.volumes == [1, 2, 5]
   expect mixture.reads == 4000.0 and is_near(mixture.shares[1], 0.5)
 }
 
 test "a sample that's all but finished doesn't drain the other tubes" {
-  mixture = mix([wants(1.0, 100.0), wants(2000.0, 100.0)], usual_settings)
+  mixture = for_grouping([wants(1.0, 100.0), wants(2000.0, 100.0)], usual_settings)
   expect mixture.volumes == [1, 10] and mixture.reads == 2200.0
 }
 
 test "a whole tube is used if the pool wouldn't fit in a run otherwise" {
-  mixture = mix([wants(1.0, 100.0), wants(9500.0, 100.0)], usual_settings)
+  mixture = for_grouping([wants(1.0, 100.0), wants(9500.0, 100.0)], usual_settings)
   expect mixture.volumes == [1, 20] and mixture.fits_in_run(usual_settings)
 }
 
 test "a strong library at the minimum can crowd out a weak one" {
-  expect not mix([wants(10.0, 1000.0), wants(5000.0, 10.0)], usual_settings)
+  expect not for_grouping([wants(10.0, 1000.0), wants(5000.0, 10.0)], usual_settings)
     .fits_in_run(usual_settings)
 }
 
 test "a tube that holds just the minimum gives all of it" {
-  expect mix([wants(500.0, 3.0, left: 1)], usual_settings).volumes == [1]
+  expect for_grouping([wants(500.0, 3.0, left: 1)], usual_settings).volumes == [1]
 }
 
 test "the ratios are kept when a whole tube is used" {
   ingredients = [wants(1.0, 100.0), wants(2000.0, 100.0), wants(7500.0, 100.0)]
-  expect mix(ingredients, usual_settings).volumes == [1, 5.33, 20]
+  expect for_grouping(ingredients, usual_settings).volumes == [1, 5.33, 20]
 }
 
 test "a volume is rounded to the nearest hundredth" {
-  expect mix([wants(3000.0, 500.0), wants(5000.0, 500.0)], usual_settings).volumes == [1, 1.67]
+  expect for_grouping([wants(3000.0, 500.0), wants(5000.0, 500.0)], usual_settings).volumes
+    == [1, 1.67]
 }
 
 fn in_steps_of(volume_step: VolumeStep) -> Settings { Settings { ..usual_settings, volume_step } }
 
 test "a volume is rounded to the nearest step, and only once" {
   (reads, hundredths) = each((1347.0, 130), (1351.0, 140), (1249.0, 120), (1250.0, 130))
-  mixture = mix([wants(1000.0, 1.0), wants(reads, 1.0)], in_steps_of(0.1))
+  mixture = for_grouping([wants(1000.0, 1.0), wants(reads, 1.0)], in_steps_of(0.1))
   expect mixture.volumes == [1, Microliters.units(hundredths)]
 }
 
 test "the shares and the depth go by the rounded volumes" {
-  mixture = mix([wants(1000.0, 1.0), wants(1200.0, 1.0)], in_steps_of(0.5))
+  mixture = for_grouping([wants(1000.0, 1.0), wants(1200.0, 1.0)], in_steps_of(0.5))
   expect mixture == Mixture { volumes: [1, 1], shares: [0.5, 0.5], reads: 2400.0 }
 }
 
 test "a volume whose nearest step is below the minimum gets the next, and the others follow" {
-  expect mix([wants(1000.0, 1.0), wants(3000.0, 1.0)], in_steps_of(0.3)).volumes == [1.2, 3.6]
+  expect for_grouping([wants(1000.0, 1.0), wants(3000.0, 1.0)], in_steps_of(0.3)).volumes
+    == [1.2, 3.6]
 }
 
 test "a volume whose nearest step is more than its tube holds gets the one before" {
   ingredients = [wants(1.0, 100.0), wants(9300.0, 100.0, left: 19.9)]
-  expect mix(ingredients, in_steps_of(0.5)).volumes == [1, 19.5]
+  expect for_grouping(ingredients, in_steps_of(0.5)).volumes == [1, 19.5]
 }

@@ -1,7 +1,7 @@
 // What to do next with every sample.
 import ./ledger { Ledger, awaits_counts, has_enough_reads }
 import ./mixture { Ingredient, follows_from_volumes }
-import ./pools { Member, times_in }
+import ./pools { Member, can_be_pooled, times_in }
 import ./settings { Settings }
 import ./tags { positions_apart }
 import ./triage { Fault, Forecast, has_fault, is_faultless, standing }
@@ -55,7 +55,7 @@ spec fn is_current(ledger: Ledger, member: Member) -> Bool {
   ledger.samples.get(member.sample) is some(sample)
     and member.tag == sample.library.tag
     and member.ingredient.left == sample.library.left
-    and member.ingredient.left >= ledger.settings.least_planned()
+    and member.ingredient.has_enough_left(ledger.settings)
 }
 
 pub fn make_plan(ledger: Ledger) -> Plan {
@@ -185,7 +185,7 @@ pub fn make_plan(ledger: Ledger) -> Plan {
 }
 
 fn measure_out(members: [Member], settings: Settings) -> Pool {
-  proved require every member in members { member.ingredient.left >= settings.least_planned() }
+  proved require can_be_pooled(members, settings)
   claim result.portions.size == members.size
   claim every name: Name { times_in_pool(result, name) == times_in(members, name) }
   claim every at, portion in result.portions {
@@ -195,7 +195,7 @@ fn measure_out(members: [Member], settings: Settings) -> Pool {
   }
 
   // The volumes, the shares and the depth all come from one mixture of these libraries.
-  claim any mixture.mix_sparingly returned mixed {
+  claim any mixture.for_pipetting returned mixed {
     follows_from_volumes(mixed, members.map(member => member.ingredient))
       and identical(result.reads, mixed.reads)
       and every at, portion in result.portions {
@@ -203,7 +203,7 @@ fn measure_out(members: [Member], settings: Settings) -> Pool {
       }
   }
 
-  mixed = mixture.mix_sparingly(members.map(member => member.ingredient), settings)
+  mixed = mixture.for_pipetting(members.map(member => member.ingredient), settings)
   portions = List.filled_by(members.size, at => Portion {
     sample: members[at].sample,
     volume: mixed.volumes[at],

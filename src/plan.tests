@@ -76,7 +76,7 @@ fn Pool.unspared(self, ledger: Ledger) -> Pool {
     }
   })
 
-  mixed = mixture.mix(ingredients, ledger.settings)
+  mixed = mixture.for_grouping(ingredients, ledger.settings)
   portions = List.filled_by(@portions.size, at => Portion {
     ..@portions[at],
     volume: mixed.volumes[at],

@@ -8,6 +8,10 @@ import ./units { Name }
 // `position` is the sample's place in the lab's list.
 pub data Member { sample: Name, position: Size, tag: Tag, ingredient: Ingredient }
 
+pub spec fn can_be_pooled(members: [Member], settings: Settings) -> Bool {
+  every member in members { member.ingredient.has_enough_left(settings) }
+}
+
 pub spec fn are_apart(pool: [Member], required: Int) -> Bool {
   every one in pool {
     every other in pool {
@@ -28,7 +32,7 @@ spec fn is_among(member: Member, members: [Member]) -> Bool {
 // the fewest pools, but not always. If that leaves a pool of several samples too full for its
 // margin, the samples are spread over the same number of pools, where that helps.
 pub fn group(members: [Member], settings: Settings) -> List<List<Member>> {
-  proved require every member in members { member.ingredient.left >= settings.least_planned() }
+  proved require can_be_pooled(members, settings)
   claim every pool in result { are_apart(pool, settings.min_distance) }
   claim every pool in result {
     every member in pool { is_among(member, members) }
@@ -61,14 +65,12 @@ fn by_need(members: [Member]) -> List<Member> { members.sorted_by(each => -each.
 
 // Returns the greatest depth among the pools of several samples, if there are any.
 fn deepest_shared(pools: [List<Member>], settings: Settings) -> Int? {
-  proved require every pool in pools {
-    every member in pool { member.ingredient.left >= settings.least_planned() }
-  }
+  proved require every pool in pools { can_be_pooled(pool, settings) }
 
   var depths = List<Int>()
   for pool in pools {
     if pool.size < 2 { continue }
-    depths.push(depth_of(mixture.mix(pool.map(each => each.ingredient), settings).reads))
+    depths.push(depth_of(mixture.for_grouping(pool.map(each => each.ingredient), settings).reads))
   }
 
   depths.max()
@@ -82,7 +84,7 @@ fn in_list_order(pool: List<Member>) -> List<Member> {
 }
 
 fn first_fit(members: [Member], settings: Settings) -> List<List<Member>> {
-  proved require every member in members { member.ingredient.left >= settings.least_planned() }
+  proved require can_be_pooled(members, settings)
   claim every pool in result { are_apart(pool, settings.min_distance) }
   claim every pool in result {
     every member in pool { is_among(member, members) }
@@ -113,7 +115,7 @@ fn first_fit(members: [Member], settings: Settings) -> List<List<Member>> {
 
 // Puts each member in the least needy pool that it can join. Returns none if one can join no pool.
 fn deal(members: [Member], pool_count: Size, settings: Settings) -> List<List<Member>>? {
-  proved require every member in members { member.ingredient.left >= settings.least_planned() }
+  proved require can_be_pooled(members, settings)
   claim if result is some(dealt) {
     dealt.size == pool_count
       and (every pool in dealt { are_apart(pool, settings.min_distance) })
@@ -142,11 +144,8 @@ fn deal(members: [Member], pool_count: Size, settings: Settings) -> List<List<Me
 
 // Ties go to the first pool, even if rounding has left the totals a hair apart.
 fn least_needy_to_join(pools: [List<Member>], newcomer: Member, settings: Settings) -> Size? {
-  proved require every pool in pools {
-    every member in pool { member.ingredient.left >= settings.least_planned() }
-  }
-
-  proved require newcomer.ingredient.left >= settings.least_planned()
+  proved require every pool in pools { can_be_pooled(pool, settings) }
+  proved require newcomer.ingredient.has_enough_left(settings)
   claim if result is some(at) { at < pools.size and can_join(pools[at], newcomer, settings) }
 
   var chosen: Size? = none, least = F64.infinity()
@@ -162,8 +161,8 @@ fn least_needy_to_join(pools: [List<Member>], newcomer: Member, settings: Settin
 }
 
 fn can_join(pool: [Member], newcomer: Member, settings: Settings) -> Bool {
-  proved require every member in pool { member.ingredient.left >= settings.least_planned() }
-  proved require newcomer.ingredient.left >= settings.least_planned()
+  proved require can_be_pooled(pool, settings)
+  proved require newcomer.ingredient.has_enough_left(settings)
   claim if result {
     every member in pool {
       positions_apart(member.tag, newcomer.tag) >= settings.min_distance
@@ -177,5 +176,5 @@ fn can_join(pool: [Member], newcomer: Member, settings: Settings) -> Bool {
 
   var ingredients = pool.map(each => each.ingredient)
   ingredients.push(newcomer.ingredient)
-  mixture.mix(ingredients, settings).fits_in_run(settings)
+  mixture.for_grouping(ingredients, settings).fits_in_run(settings)
 }
