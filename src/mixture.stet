@@ -8,8 +8,8 @@ import ./margins
 import ./settings { Settings }
 import ./units { Microliters, Volume, VolumeStep }
 
-// A library that has to give `reads` in this pool.
-pub data Ingredient { reads: F64, reads_per_ul: F64, left: Volume }
+// A library that has to give `need` reads in this pool.
+pub data Ingredient { need: F64, reads_per_ul: F64, left: Volume }
 
 // Only such a library can go into a mixture.
 pub spec fn Ingredient.has_enough_left(self, settings: Settings) -> Bool {
@@ -52,7 +52,7 @@ spec fn amounts_of(volumes: [Volume], ingredients: [Ingredient]) -> [F64] {
 spec fn greatest_depth(ingredients: [Ingredient], shares: [F64], count: Int) -> F64 {
   if count <= 0 or count > ingredients.size or count > shares.size { return 0.0 }
   last = count - 1
-  max(greatest_depth(ingredients, shares, last), ingredients[last].reads / shares[last])
+  max(greatest_depth(ingredients, shares, last), ingredients[last].need / shares[last])
 }
 
 // Each share is a library's part of what these volumes give, and the depth is the greatest that any
@@ -140,7 +140,7 @@ fn FirstTry.spared(self, ingredients: [Ingredient], settings: Settings) -> Mixtu
   none
 }
 
-fn Ingredient.ideal_volume(self) -> F64 { @reads / @reads_per_ul }
+fn Ingredient.ideal_volume(self) -> F64 { @need / @reads_per_ul }
 
 // The scale at which nothing has to be raised to the minimum, and the one that empties a tube.
 data Scales { exact: F64, emptying: F64 }
@@ -175,7 +175,7 @@ fn at_scale(scale: F64, ingredients: [Ingredient], settings: Settings) -> Mixtur
   for at, each in ingredients {
     invariant identical(reads, greatest_depth(ingredients, shares, at))
 
-    reads = max(reads, each.reads / shares[at])
+    reads = max(reads, each.need / shares[at])
   }
 
   Mixture { volumes, shares, reads: reads.round() }

@@ -1,7 +1,7 @@
 import ./fixtures { is_near, usual_settings }
 
-fn wants(reads: F64, reads_per_ul: F64, left: Volume = 20) -> Ingredient {
-  Ingredient { reads, reads_per_ul, left }
+fn wants(need: F64, reads_per_ul: F64, left: Volume = 20) -> Ingredient {
+  Ingredient { need, reads_per_ul, left }
 }
 
 test "volumes follow need over yield, with the smallest at the pipette's minimum" {
@@ -43,8 +43,8 @@ test "a volume is rounded to the nearest hundredth" {
 fn in_steps_of(volume_step: VolumeStep) -> Settings { Settings { ..usual_settings, volume_step } }
 
 test "a volume is rounded to the nearest step, and only once" {
-  (reads, hundredths) = each((1347.0, 130), (1351.0, 140), (1249.0, 120), (1250.0, 130))
-  mixture = for_grouping([wants(1000.0, 1.0), wants(reads, 1.0)], in_steps_of(0.1))
+  (need, hundredths) = each((1347.0, 130), (1351.0, 140), (1249.0, 120), (1250.0, 130))
+  mixture = for_grouping([wants(1000.0, 1.0), wants(need, 1.0)], in_steps_of(0.1))
   expect mixture.volumes == [1, Microliters.units(hundredths)]
 }
 

@@ -139,15 +139,15 @@ pub fn make_plan(ledger: Ledger) -> Plan {
       :finished | :close_enough => plan.finished.push(name)
       :waiting(_) => plan.waiting.push(name)
       :prepare_afresh(fault) => plan.afresh.push(Spent { sample: name, fault })
-      :top_up(need) => {
-        if mixture.exceeds_run(need.reads, ledger.settings) { plan.oversized.push(name) }
-        if need.duplicate_share > F64(ledger.settings.max_duplicates) / 100.0 {
-          plan.doubts.push(Doubt { sample: name, duplicate_share: need.duplicate_share })
+      :top_up(top_up) => {
+        if mixture.exceeds_run(top_up.need, ledger.settings) { plan.oversized.push(name) }
+        if top_up.duplicate_share > F64(ledger.settings.max_duplicates) / 100.0 {
+          plan.doubts.push(Doubt { sample: name, duplicate_share: top_up.duplicate_share })
         }
 
         ingredient = Ingredient {
-          reads: min(need.reads, whole_run),
-          reads_per_ul: need.reads_per_ul,
+          need: min(top_up.need, whole_run),
+          reads_per_ul: top_up.reads_per_ul,
           left: sample.library.left,
         }
 

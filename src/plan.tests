@@ -68,10 +68,10 @@ fn deepest_shared(pools: [Pool]) -> F64 {
 fn Pool.unspared(self, ledger: Ledger) -> Pool {
   forecast = Forecast(ledger)
   ingredients = @portions.map(portion => {
-    :top_up(need) = standing(ledger, forecast, portion.sample) else panic("it was pooled")
+    :top_up(top_up) = standing(ledger, forecast, portion.sample) else panic("it was pooled")
     Ingredient {
-      reads: min(need.reads, F64(ledger.settings.run_reads)),
-      reads_per_ul: need.reads_per_ul,
+      need: min(top_up.need, F64(ledger.settings.run_reads)),
+      reads_per_ul: top_up.reads_per_ul,
       left: ledger.samples[portion.sample].library.left,
     }
   })
@@ -182,7 +182,7 @@ fn expect_only_slips_come_back_short(slips: [Slip]) {
 
     slipped: Name = "{plate}/{slip.well}"
     [pool] = make_plan(ledger).pools else panic("expected one pool")
-    reads = margins.request_for(mixture.depth_of(pool.reads), ledger.settings).reads
+    reads = margins.request_for(mixture.depth_of(pool.reads), ledger.settings).to_order
     amounts = Map.of(
       pool.portions,
       each => (
@@ -443,7 +443,7 @@ test "a pool at the very edge of a run needs no more than its heading asks for, 
     run_reads = on_half / 100
     [pool] = plan_for(bench, run_reads).pools else continue
     settings = Settings { ..usual_settings, run_reads: PositiveReads(run_reads) }
-    asked = margins.request_for(mixture.depth_of(pool.reads), settings).reads
+    asked = margins.request_for(mixture.depth_of(pool.reads), settings).to_order
     expect bench.depth(pool.hundredths()) <= asked + 1
   }
 }

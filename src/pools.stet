@@ -61,7 +61,7 @@ pub fn group(members: [Member], settings: Settings) -> List<List<Member>> {
 }
 
 // Ties stay in list order.
-fn by_need(members: [Member]) -> List<Member> { members.sorted_by(each => -each.ingredient.reads) }
+fn by_need(members: [Member]) -> List<Member> { members.sorted_by(each => -each.ingredient.need) }
 
 // Returns the greatest depth among the pools of several samples, if there are any.
 fn deepest_shared(pools: [List<Member>], settings: Settings) -> Int? {
@@ -150,7 +150,7 @@ fn least_needy_to_join(pools: [List<Member>], newcomer: Member, settings: Settin
 
   var chosen: Size? = none, least = F64.infinity()
   for at, pool in pools {
-    needed = pool.sum(each => each.ingredient.reads)
+    needed = pool.sum(each => each.ingredient.need)
     if mixture.exceeds(least, needed) and can_join(pool, newcomer, settings) {
       chosen = at
       least = needed
@@ -170,7 +170,7 @@ fn can_join(pool: [Member], newcomer: Member, settings: Settings) -> Bool {
   }
 
   // No mixture can do with fewer reads than this, and it's much quicker to work out.
-  needed = pool.sum(each => each.ingredient.reads) + newcomer.ingredient.reads
+  needed = pool.sum(each => each.ingredient.need) + newcomer.ingredient.need
   if mixture.exceeds_run(needed, settings) { return false }
   if pool.any(each => each.tag.distance(newcomer.tag) < settings.min_distance) { return false }
 

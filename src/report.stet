@@ -138,7 +138,7 @@ spec fn shows_portion(row: [Text], ledger: Ledger, portion: Portion) -> Bool {
 }
 
 spec fn reads_to_order(ledger: Ledger, pool: Pool) -> Int {
-  margins.request_for(depth_of(pool.reads), ledger.settings).reads
+  margins.request_for(depth_of(pool.reads), ledger.settings).to_order
 }
 
 fn pool_table(ledger: Ledger, number: Int, pool: Pool) -> Text {
@@ -166,8 +166,8 @@ fn pool_table(ledger: Ledger, number: Int, pool: Pool) -> Text {
 
   volume = pool.portions.sum(portion => portion.volume)
   request = margins.request_for(depth_of(pool.reads), ledger.settings)
-  "Pool {number}: {volume} µl. Sequence at least {request.reads.with_commas()} reads "
-    + "({percent(F64(request.reads) / F64(ledger.settings.run_reads))} of a run).\n"
+  "Pool {number}: {volume} µl. Sequence at least {request.to_order.with_commas()} reads "
+    + "({percent(F64(request.to_order) / F64(ledger.settings.run_reads))} of a run).\n"
     + cut_notice(request.cut_to)
     + unicode.format_table(rows, [:left, :left, :right, :right, :right, :right])
 }

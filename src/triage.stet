@@ -12,9 +12,9 @@ pub type Fault =
   | exhausted(next_duplicate_share: F64)
   | too_weak
 
-// `reads` is how many a sample needs, including those that won't be usable, and `duplicate_share`
-// is how much of them is forecast to be duplicates.
-pub data Need { reads: F64, reads_per_ul: F64, duplicate_share: F64 = 0.0 }
+// `need` is how many reads a sample needs, including those that won't be usable, and
+// `duplicate_share` is how much of them is forecast to be duplicates.
+pub data TopUp { need: F64, reads_per_ul: F64, duplicate_share: F64 = 0.0 }
 
 // `close_enough` is finished too, but below the whole target.
 pub type Standing =
@@ -23,7 +23,7 @@ pub type Standing =
   | close_enough
   | waiting(run: Name)
   | prepare_afresh(Fault)
-  | top_up(Need)
+  | top_up(TopUp)
 
 // The yields that we've learned, and how a typical library does. Until something has been
 // sequenced, all libraries are taken to be alike and to lose no reads, and the unit doesn't matter.
@@ -147,8 +147,8 @@ pub fn standing(ledger: Ledger, forecast: Forecast, name: Name) -> Standing {
   if sample.library.left < settings.least_planned() { return :prepare_afresh(:no_step_fits) }
 
   shortfall = PositiveReads(sample.target - usable)
-  reads_per_ul = forecast.yields.get(name) else return :top_up(Need {
-    reads: F64(shortfall) / forecast.typical_usable_share,
+  reads_per_ul = forecast.yields.get(name) else return :top_up(TopUp {
+    need: F64(shortfall) / forecast.typical_usable_share,
     reads_per_ul: forecast.typical_yield,
   })
 
@@ -160,6 +160,6 @@ pub fn standing(ledger: Ledger, forecast: Forecast, name: Name) -> Standing {
 
   if forecast.is_too_weak(ledger, name, history) { return :prepare_afresh(:too_weak) }
 
-  reads = history.reads_needed(shortfall, settings.max_duplicates)
-  :top_up(Need { reads, reads_per_ul, duplicate_share: history.duplicate_share_of(reads) })
+  need = history.reads_needed(shortfall, settings.max_duplicates)
+  :top_up(TopUp { need, reads_per_ul, duplicate_share: history.duplicate_share_of(need) })
 }

@@ -9,7 +9,7 @@ test "a sample is finished at exactly its target, even if its tube is empty" {
   var ledger = four_samples()
   sequence(edit ledger, "run", [("a", 20, 1000), ("b", 19, 999), ("c", 19.01, 999)])
   expect standing_of(ledger, "a") is :finished
-  expect standing_of(ledger, "b") is :top_up(need) and need.reads == 1.0
+  expect standing_of(ledger, "b") is :top_up(top_up) and top_up.need == 1.0
   expect standing_of(ledger, "c") is :prepare_afresh(:tube_empty)
 }
 
@@ -33,7 +33,7 @@ test "a sample is close enough from exactly the share that's set, with no roundi
     ("d", 1, Reads(target)),
   ])
 
-  expect standing_of(ledger, "a") is :top_up(need) and need.reads == F64(target - least + 1)
+  expect standing_of(ledger, "a") is :top_up(top_up) and top_up.need == F64(target - least + 1)
   expect standing_of(ledger, "b") is :close_enough and standing_of(ledger, "c") is :close_enough
   expect standing_of(ledger, "d") is :finished
 }
@@ -50,7 +50,7 @@ test "a library that hasn't been sequenced is taken to be like the median one th
   var ledger = four_samples()
   sequence(edit ledger, "run", [("a", 1, 100), ("b", 1, 300), ("c", 1, 0)])
   expect standing_of(ledger, "c") is :prepare_afresh(:no_usable_reads)
-  expect standing_of(ledger, "d") is :top_up(need) and is_near(need.reads_per_ul, 200.0)
+  expect standing_of(ledger, "d") is :top_up(top_up) and is_near(top_up.reads_per_ul, 200.0)
 }
 
 test "a library is too weak if its whole tube can't keep up with a typical one's minimum" {
@@ -164,14 +164,14 @@ test "what a sample needs follows the limit on duplicates" {
   shallow = Counts { reads: 10_000, duplicates: 200, usable: 9800 }
   var ledger = beside_typical(shallow, shallow, target: 5_009_800)
   ledger.change_settings(Settings { ..usual_settings, max_duplicates: 75 })
-  expect standing_of(ledger, "b") is :top_up(need) and need.reads == 20_000_000.0
+  expect standing_of(ledger, "b") is :top_up(top_up) and top_up.need == 20_000_000.0
 }
 
 test "a fresh library only has to give the reads that are still missing" {
   var ledger = four_samples()
   sequence(edit ledger, "run", [("a", 1, 400)])
   ledger.prepare_afresh("a", 2, library("AAAA", 20))
-  expect standing_of(ledger, "a") is :top_up(need) and need.reads == 600.0
+  expect standing_of(ledger, "a") is :top_up(top_up) and top_up.need == 600.0
 }
 
 test "the typical usable share is that of the current libraries that have given usable reads" {
@@ -193,15 +193,15 @@ test "the typical usable share is that of the current libraries that have given 
   ]))
 
   // Over its two runs c has kept 50%, and d has kept 30%.
-  expect standing_of(ledger, "new") is :top_up(need) and is_near(need.reads, 3000.0)
-  expect standing_of(ledger, "a") is :top_up(rest) and is_near(rest.reads, 2475.0)
+  expect standing_of(ledger, "new") is :top_up(top_up) and is_near(top_up.need, 3000.0)
+  expect standing_of(ledger, "a") is :top_up(rest) and is_near(rest.need, 2475.0)
 }
 
 test "until a library has given usable reads, a fresh one is planned with no losses" {
   var ledger = four_samples()
   ledger.mix("run", Map.of_pairs([("a", 1)]))
   ledger.add_counts("run", Map.of_pairs([("a", counts_of(100, 0))]))
-  expect standing_of(ledger, "b") is :top_up(need) and need.reads == 1000.0
+  expect standing_of(ledger, "b") is :top_up(top_up) and top_up.need == 1000.0
 }
 
 test "duplicates are added up over a library's runs" {
