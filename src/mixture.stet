@@ -19,8 +19,12 @@ pub spec fn Ingredient.has_enough_left(self, settings: Settings) -> Bool {
 pub data Mixture {
   volumes: List<Volume>,
   shares: List<F64>,  // each ingredient's expected share of the run's reads
-  reads: F64,         // how deeply to sequence the pool for all of them to get what they need
+  depth: Int,         // how many reads the pool needs for all of them to get theirs
 }
+
+// A mixture that's only tried can need more reads than an Int holds. It's given this depth, which
+// is far beyond any run.
+const too_deep = Int.max_value()
 
 // The relative error that's put down to floating point. It's a tenth of a read in the largest run.
 const hair = 1e-13
@@ -33,15 +37,10 @@ pub fn exceeds_run(reads: F64, settings: Settings) -> Bool {
   exceeds(reads, F64(settings.run_reads))
 }
 
-pub fn Mixture.fits_in_run(self, settings: Settings) -> Bool { @reads <= F64(settings.run_reads) }
+pub fn Mixture.fits_in_run(self, settings: Settings) -> Bool { @depth <= settings.run_reads }
 
 fn Mixture.fits_with_margin(self, settings: Settings) -> Bool {
-  @fits_in_run(settings) and margins.request_for(depth_of(@reads), settings).cut_to is none
-}
-
-// A pool's reads were rounded as it was mixed, so nothing is lost here.
-pub fn depth_of(reads: F64) -> Int {
-  reads.to_int() else panic("a pool's depth is near a run at most")
+  @fits_in_run(settings) and margins.request_for(@depth, settings).cut_to is none
 }
 
 spec fn amounts_of(volumes: [Volume], ingredients: [Ingredient]) -> [F64] {
@@ -63,12 +62,13 @@ pub spec fn follows_from_volumes(mixture: Mixture, ingredients: [Ingredient]) ->
 
   amounts = amounts_of(mixture.volumes, ingredients)
   (every at, share in mixture.shares { identical(share, amounts[at] / amounts.sum()) })
-    and identical(mixture.reads, greatest_depth(ingredients, mixture.shares, count).round())
+    and mixture.depth
+      == (greatest_depth(ingredients, mixture.shares, count).round().to_int() else Int.max_value())
 }
 
 // The depth of a pool in which no tube is to give more than this part of what's in it.
-spec fn depth_on(part: F64, ingredients: [Ingredient], settings: Settings) -> F64 {
-  at_scale(scales_of(ingredients, settings).within(part), ingredients, settings).reads
+spec fn depth_on(part: F64, ingredients: [Ingredient], settings: Settings) -> Int {
+  at_scale(scales_of(ingredients, settings).within(part), ingredients, settings).depth
 }
 
 // Every volume can be pipetted, the shares and the depth are those of the volumes, and going past
@@ -79,12 +79,11 @@ spec fn is_sound(mixture: Mixture, ingredients: [Ingredient], settings: Settings
       settings.min_volume <= volume <= ingredients[at].left
     })
     and (every volume in mixture.volumes { volume.units % settings.volume_step.units == 0 })
-    and not (mixture.reads > depth_on(0.5, ingredients, settings))
+    and mixture.depth <= depth_on(0.5, ingredients, settings)
 }
 
 spec fn has_whole_margin(mixture: Mixture, settings: Settings) -> Bool {
-  mixture.reads.to_int() is some(depth)
-    and depth * (100 + settings.margin) <= 100 * settings.run_reads
+  mixture.depth * (100 + settings.margin) <= 100 * settings.run_reads
 }
 
 // The mixture that decides which samples share a pool, so it mustn't depend on the margin.
@@ -123,7 +122,7 @@ fn FirstTry.half_or_whole(take self, ingredients: [Ingredient], settings: Settin
   // A pool is fitted in one order and measured in another, so it can miss a run by a rounded read.
   // Rounding to a step can then make the larger volumes need far more.
   on_whole = at_scale(@scales.within(1.0), ingredients, settings)
-  if on_whole.reads > @on_half.reads { @on_half } else { on_whole }
+  if on_whole.depth > @on_half.depth { @on_half } else { on_whole }
 }
 
 const sparing_parts = [0.6, 0.7, 0.8, 0.9]
@@ -171,14 +170,14 @@ fn at_scale(scale: F64, ingredients: [Ingredient], settings: Settings) -> Mixtur
   total = amounts.sum()
   shares = amounts.map(amount => amount / total)
 
-  var reads = 0.0
+  var greatest = 0.0
   for at, each in ingredients {
-    invariant identical(reads, greatest_depth(ingredients, shares, at))
+    invariant identical(greatest, greatest_depth(ingredients, shares, at))
 
-    reads = max(reads, each.need / shares[at])
+    greatest = max(greatest, each.need / shares[at])
   }
 
-  Mixture { volumes, shares, reads: reads.round() }
+  Mixture { volumes, shares, depth: greatest.round().to_int() else too_deep }
 }
 
 // Returns the nearest whole number of steps that can be measured out of the tube.

@@ -8,12 +8,12 @@ test "volumes follow need over yield, with the smallest at the pipette's minimum
   mixture =
     for_grouping([wants(1000.0, 500.0), wants(2000.0, 500.0), wants(1000.0, 100.0)], usual_settings)
   expect mixture.volumes == [1, 2, 5]
-  expect mixture.reads == 4000.0 and is_near(mixture.shares[1], 0.5)
+  expect mixture.depth == 4000 and is_near(mixture.shares[1], 0.5)
 }
 
 test "a sample that's all but finished doesn't drain the other tubes" {
   mixture = for_grouping([wants(1.0, 100.0), wants(2000.0, 100.0)], usual_settings)
-  expect mixture.volumes == [1, 10] and mixture.reads == 2200.0
+  expect mixture.volumes == [1, 10] and mixture.depth == 2200
 }
 
 test "a whole tube is used if the pool wouldn't fit in a run otherwise" {
@@ -24,6 +24,12 @@ test "a whole tube is used if the pool wouldn't fit in a run otherwise" {
 test "a strong library at the minimum can crowd out a weak one" {
   expect not for_grouping([wants(10.0, 1000.0), wants(5000.0, 10.0)], usual_settings)
     .fits_in_run(usual_settings)
+}
+
+test "a mixture that needs more reads than an Int holds just doesn't fit in a run" {
+  ingredients = [wants(10.0, each(1e20, 1e200)), wants(5000.0, each(1.0, 1e-200))]
+  expect not for_grouping(ingredients, usual_settings).fits_in_run(usual_settings)
+  expect not for_pipetting(ingredients, usual_settings).fits_in_run(usual_settings)
 }
 
 test "a tube that holds just the minimum gives all of it" {
@@ -50,7 +56,7 @@ test "a volume is rounded to the nearest step, and only once" {
 
 test "the shares and the depth go by the rounded volumes" {
   mixture = for_grouping([wants(1000.0, 1.0), wants(1200.0, 1.0)], in_steps_of(0.5))
-  expect mixture == Mixture { volumes: [1, 1], shares: [0.5, 0.5], reads: 2400.0 }
+  expect mixture == Mixture { volumes: [1, 1], shares: [0.5, 0.5], depth: 2400 }
 }
 
 test "a volume whose nearest step is below the minimum gets the next, and the others follow" {

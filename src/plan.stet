@@ -9,8 +9,8 @@ import ./units { Name, Volume }
 
 pub data Portion { sample: Name, volume: Volume, share: F64 }
 
-// `reads` is the pool's depth, which leaves out the margin.
-pub data Pool { portions: List<Portion>, reads: F64 }
+// `depth` is the reads that the pool needs, without the margin.
+pub data Pool { portions: List<Portion>, depth: Int }
 
 pub data Spent { sample: Name, fault: Fault }
 
@@ -197,7 +197,7 @@ fn measure_out(members: [Member], settings: Settings) -> Pool {
   // The volumes, the shares and the depth all come from one mixture of these libraries.
   claim any mixture.for_pipetting returned mixed {
     follows_from_volumes(mixed, members.map(member => member.ingredient))
-      and identical(result.reads, mixed.reads)
+      and result.depth == mixed.depth
       and every at, portion in result.portions {
         portion.volume == mixed.volumes[at] and identical(portion.share, mixed.shares[at])
       }
@@ -210,7 +210,7 @@ fn measure_out(members: [Member], settings: Settings) -> Pool {
     share: mixed.shares[at],
   })
 
-  Pool { portions, reads: mixed.reads }
+  Pool { portions, depth: mixed.depth }
 }
 
 // Records that differ only in their margin have the same samples pooled.

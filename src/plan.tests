@@ -49,6 +49,16 @@ test "a sample that needs exactly one run isn't said to need more" {
   expect make_plan(four_samples(target: 10_000)).oversized.is_empty()
 }
 
+// The needs fit in a run, but beside 1 µl of strong, the others would need about 10^22 reads.
+test "a library that would make a pool too deep to count gets a pool of its own" {
+  most = 1_000_000_000_000
+  var ledger = four_samples(target: most / 10)
+  ledger.change_settings(Settings { ..usual_settings, run_reads: most, margin: each(0, 100) })
+  ledger.add_sample("strong", most, library("ACGT", 20))
+  sequence(edit ledger, "run", [("a", 1, 1), ("b", 1, 1), ("c", 1, 1), ("strong", 1, most - 1)])
+  expect recipes(ledger) == ["a 1.00, b 1.00, c 1.00, d 1.00", "strong 1.00"]
+}
+
 type Base = a | c | g | t
 type Strength = Int where 0 <= it <= 40
 type Hundredths = Int where 0 <= it <= 3000
@@ -60,8 +70,8 @@ fn Plan.pooled(self) -> List<Name> {
   @pools.flat_map(pool => pool.portions.map(portion => portion.sample)).sorted()
 }
 
-fn deepest_shared(pools: [Pool]) -> F64 {
-  pools.filter(pool => pool.portions.size > 1).max_by(pool => pool.reads)?.reads else 0.0
+fn deepest_shared(pools: [Pool]) -> Int {
+  pools.filter(pool => pool.portions.size > 1).map(pool => pool.depth).max() else 0
 }
 
 // Returns the pool as it was when the samples were grouped, on half of a tube or all of it.
@@ -83,7 +93,7 @@ fn Pool.unspared(self, ledger: Ledger) -> Pool {
     share: mixed.shares[at],
   })
 
-  Pool { portions, reads: mixed.reads }
+  Pool { portions, depth: mixed.depth }
 }
 
 // Compares the plan with the one that the same records give without a margin.
@@ -99,7 +109,7 @@ fn expect_margin_costs_nothing(ledger: Ledger, plan: Plan) {
   packed = plain.pools.map(pool => pool.unspared(without))
   expect grouped == packed or deepest_shared(grouped) < deepest_shared(packed)
   for at, pool in plan.pools {
-    expect pool == grouped[at] or pool.reads * F64(100 + ledger.settings.margin) <= 100.0 * 10_000.0
+    expect pool == grouped[at] or pool.depth * (100 + ledger.settings.margin) <= 100 * 10_000
   }
 }
 
@@ -129,7 +139,7 @@ test "following the plans ends with every sample finished or listed to prepare a
     }
 
     for pool in plan.pools {
-      expect pool.reads <= 10_000.0
+      expect pool.depth <= 10_000
       for at, portion in pool.portions {
         for other in pool.portions[..at] {
           (one, two) = (by_name[portion.sample].bases, by_name[other.sample].bases)
@@ -156,7 +166,7 @@ test "libraries that behave as they did are finished by one top-up" {
   sequence(edit ledger, "first", [("a", 1, 1000), ("b", 1, 2000), ("c", 1, 3000), ("d", 1, 4000)])
   plan = make_plan(ledger)
   [pool] = plan.pools else panic("expected one pool")
-  expect pool.reads == 3000.0
+  expect pool.depth == 3000
 
   amount = pool.portions.sum(each => each.volume.units * strengths[each.sample])
   rows = pool.volumes()
@@ -182,7 +192,7 @@ fn expect_only_slips_come_back_short(slips: [Slip]) {
 
     slipped: Name = "{plate}/{slip.well}"
     [pool] = make_plan(ledger).pools else panic("expected one pool")
-    reads = margins.request_for(mixture.depth_of(pool.reads), ledger.settings).to_order
+    reads = margins.request_for(pool.depth, ledger.settings).to_order
     amounts = Map.of(
       pool.portions,
       each => (
@@ -257,10 +267,10 @@ test "fresh libraries with a typical one's losses are finished by the reads that
       expect plan.oversized.has(portion.sample) == needs_more_runs
 
       needed = if needs_more_runs { 10_000.0 } else { F64(200 * target) / F64(per_200) }
-      least_margin = min(least_margin, pool.reads * portion.share - needed)
+      least_margin = min(least_margin, F64(pool.depth) * portion.share - needed)
     }
 
-    expect pool.reads <= 10_000.0 and least_margin.abs() <= 0.501
+    expect pool.depth <= 10_000 and least_margin.abs() <= 0.501
   }
 }
 
@@ -402,7 +412,7 @@ test "a pool takes the least part of its tubes that fits in a run and costs none
       spared = [6, 7, 8, 9].filter(part => bench.depth_on(part) * (100 + margin) <= 100 * run_reads)
       tenths = if bench.depth_on(5) <= run_reads { 5 } else { spared.min() else 10 }
       expect pools[0].hundredths() == bench.volumes_on(tenths)
-      expect pools[0].reads == F64(bench.depth_on(tenths))
+      expect pools[0].depth == bench.depth_on(tenths)
     }
   }
 }
@@ -443,7 +453,7 @@ test "a pool at the very edge of a run needs no more than its heading asks for, 
     run_reads = on_half / 100
     [pool] = plan_for(bench, run_reads).pools else continue
     settings = Settings { ..usual_settings, run_reads: PositiveReads(run_reads) }
-    asked = margins.request_for(mixture.depth_of(pool.reads), settings).to_order
+    asked = margins.request_for(pool.depth, settings).to_order
     expect bench.depth(pool.hundredths()) <= asked + 1
   }
 }

@@ -1,6 +1,6 @@
 // Groups samples into pools that each fit in one run and keep their tags apart.
 import ./margins
-import ./mixture { Ingredient, depth_of }
+import ./mixture { Ingredient }
 import ./settings { Settings }
 import ./tags { Tag, positions_apart }
 import ./units { Name }
@@ -70,7 +70,7 @@ fn deepest_shared(pools: [List<Member>], settings: Settings) -> Int? {
   var depths = List<Int>()
   for pool in pools {
     if pool.size < 2 { continue }
-    depths.push(depth_of(mixture.for_grouping(pool.map(each => each.ingredient), settings).reads))
+    depths.push(mixture.for_grouping(pool.map(each => each.ingredient), settings).depth)
   }
 
   depths.max()

@@ -3,7 +3,6 @@ import printf { replace_control_chars }
 import unicode
 import ./ledger { Ledger, Outcome }
 import ./margins
-import ./mixture { depth_of }
 import ./plan { Doubt, Plan, Pool, Portion, Spent }
 import ./repeats
 import ./settings { Settings, default_close_enough, default_margin, default_volume_step }
@@ -138,7 +137,7 @@ spec fn shows_portion(row: [Text], ledger: Ledger, portion: Portion) -> Bool {
 }
 
 spec fn reads_to_order(ledger: Ledger, pool: Pool) -> Int {
-  margins.request_for(depth_of(pool.reads), ledger.settings).to_order
+  margins.request_for(pool.depth, ledger.settings).to_order
 }
 
 fn pool_table(ledger: Ledger, number: Int, pool: Pool) -> Text {
@@ -165,7 +164,7 @@ fn pool_table(ledger: Ledger, number: Int, pool: Pool) -> Text {
   }
 
   volume = pool.portions.sum(portion => portion.volume)
-  request = margins.request_for(depth_of(pool.reads), ledger.settings)
+  request = margins.request_for(pool.depth, ledger.settings)
   "Pool {number}: {volume} µl. Sequence at least {request.to_order.with_commas()} reads "
     + "({percent(F64(request.to_order) / F64(ledger.settings.run_reads))} of a run).\n"
     + cut_notice(request.cut_to)

@@ -34,8 +34,8 @@ test "the reads that are planned finish a sample, unless the plan warns that the
     return
   }
 
-  found = found_by(F64(reads) + pool.reads)
-  duplicate_share = 1.0 - (found - F64(usable)) / pool.reads
+  found = found_by(F64(reads) + F64(pool.depth))
+  duplicate_share = 1.0 - (found - F64(usable)) / F64(pool.depth)
   if instructions(ledger, plan).contains("may run out of new reads") {
     expect duplicate_share > limit - 0.001
   } else {

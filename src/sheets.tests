@@ -42,7 +42,7 @@ test "volumes are given for every sample or for none" {
 
 test "a name that needs quoting survives the trip from a plan to a mix" {
   name: Name = each("a,b", `say "x"`, "a;b;c;d", "=1+1", "Zea mays × 2")
-  pool = Pool { portions: [Portion { sample: name, volume: 1.25, share: 1.0 }], reads: 9.0 }
+  pool = Pool { portions: [Portion { sample: name, volume: 1.25, share: 1.0 }], depth: 9 }
   expect read_volumes(write_pools(Plan { pools: [pool] }), none) == Map.of_pairs([(name, 1.25)])
 }
 
@@ -56,7 +56,7 @@ test "each pool reads back from the plan's CSV, whatever its names and volumes" 
   for (name, starts_pool, volume) in rows {
     if seen.has(name) { continue }
     seen.add(name)
-    if starts_pool or pools.is_empty() { pools.push(Pool { portions: [], reads: 9.0 }) }
+    if starts_pool or pools.is_empty() { pools.push(Pool { portions: [], depth: 9 }) }
     pools[pools.size - 1].portions.push(Portion { sample: name, volume, share: 1.0 })
   }
 
