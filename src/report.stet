@@ -46,7 +46,7 @@ fn sample_table(ledger: Ledger) -> Text {
       ledger.usable_reads(name).with_commas(),
       sample.target.with_commas(),
       "{sample.library.left}",
-      forecast.yields.get(name).map(whole_number) else "-",
+      forecast.yields.get(name).map(learned => whole_number(learned.reads_per_ul)) else "-",
       next_step(standing(ledger, forecast, name)),
     ])
   }

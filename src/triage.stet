@@ -2,7 +2,7 @@
 import ./ledger { Ledger, awaits_counts, has_enough_reads, total_usable }
 import ./repeats { History }
 import ./units { Name, PositiveReads }
-import ./yields { is_sequenced }
+import ./yields { Learned, is_sequenced }
 
 // Why a library can't finish its sample.
 pub type Fault =
@@ -28,7 +28,7 @@ pub type Standing =
 // The yields that we've learned, and how a typical library does. Until something has been
 // sequenced, all libraries are taken to be alike and to lose no reads, and the unit doesn't matter.
 pub type Forecast {
-  pub readonly yields: Map<Name, F64>,
+  pub readonly yields: Map<Name, Learned>,
   typical_yield: F64,
   typical_usable_yield: F64,
   typical_usable_share: F64,
@@ -41,13 +41,16 @@ pub fn Forecast.new(ledger: Ledger) -> Forecast {
   claim every name: Name { result.yields.has(name) == is_sequenced(ledger, name) }
 
   learned = yields.learn(ledger)
-  dates = yields.first_runs(ledger)
   var working = List<Working>()
-  for name, reads_per_ul in learned {
+  for name, library in learned {
     history = repeats.history(ledger, name)
     if history.usable == 0 { continue }
 
-    working.push(Working { date: dates[name], reads_per_ul, usable_share: history.usable_share() })
+    working.push(Working {
+      date: library.first_run,
+      reads_per_ul: library.reads_per_ul,
+      usable_share: history.usable_share(),
+    })
   }
 
   recent = newest(working)
@@ -106,7 +109,7 @@ pub spec fn is_faultless(ledger: Ledger, forecast: Forecast, name: Name) -> Bool
 fn Forecast.is_too_weak(self, ledger: Ledger, name: Name, history: History) -> Bool {
   sample = ledger.samples[name]
   shortfall = sample.target - ledger.usable_reads(name)
-  usable_yield = @yields[name] * history.usable_share()
+  usable_yield = @yields[name].reads_per_ul * history.usable_share()
   depth = F64(sample.target) / (F64(ledger.settings.min_volume) * @typical_usable_yield)
   F64(sample.library.left) * usable_yield * depth < F64(shortfall)
 }
@@ -147,7 +150,7 @@ pub fn standing(ledger: Ledger, forecast: Forecast, name: Name) -> Standing {
   if sample.library.left < settings.least_planned() { return :prepare_afresh(:no_step_fits) }
 
   shortfall = PositiveReads(sample.target - usable)
-  reads_per_ul = forecast.yields.get(name) else return :top_up(TopUp {
+  reads_per_ul = forecast.yields.get(name)?.reads_per_ul else return :top_up(TopUp {
     need: F64(shortfall) / forecast.typical_usable_share,
     reads_per_ul: forecast.typical_yield,
   })

@@ -272,10 +272,13 @@ test "a library is typical for yields unless 8 are newer, and for losses however
   shares = Map.of(names, name => (name, repeats.history(ledger, name).usable_share()))
   working = names.filter(name => shares[name] > 0.0)
   typical = working.filter(name => working.count(other => dates[other] > dates[name]) < 8)
-  expect is_near(forecast.typical_yield, middle_of(typical.map(name => forecast.yields[name])))
+  expect is_near(
+    forecast.typical_yield,
+    middle_of(typical.map(name => forecast.yields[name].reads_per_ul)),
+  )
   expect is_near(
     forecast.typical_usable_yield,
-    middle_of(typical.map(name => forecast.yields[name] * shares[name])),
+    middle_of(typical.map(name => forecast.yields[name].reads_per_ul * shares[name])),
   )
   expect is_near(forecast.typical_usable_share, middle_of(working.map(name => shares[name])))
 }

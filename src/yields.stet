@@ -47,31 +47,18 @@ pub spec fn is_sequenced(ledger: Ledger, name: Name) -> Bool {
 // Such a run says nothing about one library against another.
 fn read_nothing(counts: Map<Name, Counts>) -> Bool { counts.all((_, each) => each.reads == 0) }
 
-// Dates each sample's latest library by the first run that sequenced it. The runs are numbered in
-// the order in which their pools were recorded.
-pub fn first_runs(ledger: Ledger) -> Map<Name, Int> {
-  var dates = Map<Name, Int>(), run_count = 0
-  for _, run in ledger.runs {
-    :counted(counts) = run.outcome else continue
-    if read_nothing(counts) { continue }
+// `reads_per_ul` is for an average run. `first_run` is the number of the first that sequenced the
+// library, in the order in which their pools were recorded.
+pub data Learned { reads_per_ul: F64, first_run: Size }
 
-    for name, draw in run.draws {
-      is_latest = ledger.samples.get(name)?.preparation == draw.preparation
-      if is_latest and not dates.has(name) { dates[name] = run_count }
-    }
+// A library that the walk over the runs has come to.
+data Met { number: Size, first_run: Size }
 
-    run_count += 1
-  }
-
-  dates
-}
-
-// Returns the reads per microliter, in an average run, of each sample whose latest library has been
-// sequenced.
-pub fn learn(ledger: Ledger) -> Map<Name, F64> {
+// Returns what's known of each sample whose latest library has been sequenced.
+pub fn learn(ledger: Ledger) -> Map<Name, Learned> {
   claim every name: Name { result.has(name) == is_sequenced(ledger, name) }
 
-  var libraries = Map<(Name, Int), Size>(), observations = List<Observation>(), run_count = 0
+  var libraries = Map<(Name, Int), Met>(), observations = List<Observation>(), run_count = 0
   for _, run in ledger.runs {
     invariant every key: (Name, Int) {
       libraries.has(key) == any run_name, done in ledger.runs {
@@ -91,7 +78,8 @@ pub fn learn(ledger: Ledger) -> Map<Name, F64> {
             or (not _rest.has(key.0) and run.draws.get(key.0)?.preparation == key.1))
       }
 
-      library = libraries.get_or_insert((name, draw.preparation), libraries.size)
+      if_new = Met { number: libraries.size, first_run: run_count }
+      library = libraries.get_or_insert((name, draw.preparation), if_new).number
       observations.push(Observation {
         library,
         run: run_count,
@@ -105,16 +93,18 @@ pub fn learn(ledger: Ledger) -> Map<Name, F64> {
   }
 
   fitted = fit(without_accidents(observations, libraries.size), libraries.size, run_count)
-  var yields = Map<Name, F64>()
+  var learned = Map<Name, Learned>()
   for name, sample in ledger.samples {
     invariant every each: Name {
-      yields.has(each) == (not _rest.has(each) and is_sequenced(ledger, each))
+      learned.has(each) == (not _rest.has(each) and is_sequenced(ledger, each))
     }
 
-    if libraries.get((name, sample.preparation)) is some(library) { yields[name] = fitted[library] }
+    if libraries.get((name, sample.preparation)) is some(library) {
+      learned[name] = Learned { reads_per_ul: fitted[library.number], first_run: library.first_run }
+    }
   }
 
-  yields
+  learned
 }
 
 // Missed wells are put down to pipetting, and left out, unless they're most of a library's counts.

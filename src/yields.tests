@@ -1,10 +1,14 @@
 import ./fixtures { four_samples, is_near, library, sequence }
 import ./units { Microliters, PositiveVolume, Reads }
 
+fn yields_of(ledger: Ledger) -> Map<Name, F64> {
+  Map.of_pairs(learn(ledger).map((name, learned) => (name, learned.reads_per_ul)))
+}
+
 test "after one run, a yield is the reads over the volume" {
   var ledger = four_samples()
   sequence(edit ledger, "first", [("a", 2, 600), ("b", 4, 200), ("c", 1, 0)])
-  yields = learn(ledger)
+  yields = yields_of(ledger)
   expect is_near(yields["a"], 300.0) and is_near(yields["b"], 50.0) and yields["c"] == 0.0
   expect not yields.has("d")
 }
@@ -13,7 +17,7 @@ test "a weak library doesn't look stronger for having a run to itself" {
   var ledger = four_samples()
   sequence(edit ledger, "first", [("a", 1, 900), ("b", 1, 100)])
   sequence(edit ledger, "second", [("b", 1, 1000)])
-  yields = learn(ledger)
+  yields = yields_of(ledger)
   expect is_near(yields["a"] / yields["b"], 9.0)
 
   // The three microliters gave 2,000 reads between them.
@@ -25,7 +29,7 @@ test "a fresh library's yield owes nothing to the one that it replaced" {
   sequence(edit ledger, "first", [("a", 1, 900), ("b", 1, 100)])
   ledger.prepare_afresh("b", 2, library("CCCC", 20))
   sequence(edit ledger, "second", [("a", 1, 250), ("b", 1, 750)])
-  yields = learn(ledger)
+  yields = yields_of(ledger)
   expect is_near(yields["b"] / yields["a"], 3.0)
 }
 
@@ -44,7 +48,7 @@ test "deep runs don't drown out the shallow one that compared their libraries" {
   sequence(edit ledger, "trial", [("a", 1, 10_000), ("b", 1, 1000)])
   sequence(edit ledger, "first", [("a", 1, 80_000_000)])
   sequence(edit ledger, "second", [("b", 1, 80_000_000)])
-  yields = learn(ledger)
+  yields = yields_of(ledger)
   expect is_near(yields["a"] / yields["b"], 10.0)
 }
 
@@ -53,7 +57,7 @@ test "topping up one plate doesn't make it look stronger than another" {
   sequence(edit ledger, "plate 1", [("a", 1, 900), ("b", 1, 100)])
   sequence(edit ledger, "plate 2", [("c", 1, 900), ("d", 1, 100)])
   sequence(edit ledger, "top-up", [("b", 1, 1000)])
-  yields = learn(ledger)
+  yields = yields_of(ledger)
   expect is_near(yields["a"], yields["c"]) and is_near(yields["b"], yields["d"])
 }
 
@@ -61,7 +65,7 @@ test "a library that dropped out of one run doesn't make its next pool look weak
   var ledger = four_samples()
   sequence(edit ledger, "first", [("a", 1, 1000), ("b", 1, 0)])
   sequence(edit ledger, "second", [("b", 1, 1000), ("c", 1, 1000), ("d", 1, 1000)])
-  yields = learn(ledger)
+  yields = yields_of(ledger)
   expect is_near(yields["c"], yields["a"])
 }
 
@@ -74,7 +78,7 @@ test "a chain of impossible counts still gives yields that can be planned with" 
     sequence(edit ledger, "run {at}", [(older, 1, Reads(old_reads)), (newer, 1, Reads(new_reads))])
   }
 
-  expect learn(ledger).all((_, each) => 0.0 < each < F64.infinity())
+  expect yields_of(ledger).all((_, each) => 0.0 < each < F64.infinity())
 }
 
 // With two small counts in each run, the median is small too, and no well is taken to be missed.
@@ -92,20 +96,20 @@ test "a chain of impossible counts that are all believed still gives yields to p
     ])
   }
 
-  expect learn(ledger).all((_, each) => 0.0 < each < F64.infinity())
+  expect yields_of(ledger).all((_, each) => 0.0 < each < F64.infinity())
 }
 
 test "a missed well's reads count in the yield of a library that has only been missed" {
   var ledger = four_samples()
   sequence(edit ledger, "first", [("a", 1, 1000), ("b", 1, 1000), ("c", 1, 9)])
-  expect is_near(learn(ledger)["c"], 9.0)
+  expect is_near(yields_of(ledger)["c"], 9.0)
 }
 
 test "counts of 0 are part of a run's median" {
   var ledger = four_samples()
   sequence(edit ledger, "first", [("a", 1, 1000), ("b", 1, 2), ("c", 1, 0)])
   sequence(edit ledger, "second", [("b", 1, 500), ("d", 1, 500)])
-  yields = learn(ledger)
+  yields = yields_of(ledger)
   expect is_near(yields["d"] / yields["a"], 0.002)
 }
 
@@ -113,7 +117,7 @@ test "the largest counts and volumes can be compared with their median" {
   var ledger = four_samples(left: 1_000_000)
   most = 1_000_000_000_000
   sequence(edit ledger, "first", [("a", 1_000_000, most), ("b", 1_000_000, most)])
-  expect is_near(learn(ledger)["a"], 1_000_000.0)
+  expect is_near(yields_of(ledger)["a"], 1_000_000.0)
 }
 
 type Factor = Int where 1 <= it <= 9
@@ -131,7 +135,7 @@ test "the true ratios are found when runs only overlap in a chain" (
     ])
   }
 
-  yields = learn(ledger)
+  yields = yields_of(ledger)
   for at, name in names {
     expect is_near(yields[name] / yields["a"], F64(strengths[at]) / F64(strengths[0]))
   }
@@ -185,7 +189,7 @@ test "whichever libraries share runs, and however deep, each yield follows its l
   sound = read.filter(place => wells[place].sum(part => if part.drops_out() { -1 } else { 1 }) >= 0)
 
   // Groups are equally strong on average, so all yields are in one proportion to these.
-  yields = learn(ledger)
+  yields = yields_of(ledger)
   proportions = sound.map(place => {
     peers = read.filter(peer => groups[peer] == groups[place])
     average = F64(peers.sum(peer => strengths[peer])) / F64(peers.size)
@@ -238,7 +242,7 @@ test "a missed well lowers a library's yield only if most of its counts are miss
   read = attempts.filter(each => each.depth > 0)
   if read.is_empty() { return }
 
-  yields = learn(ledger)
+  yields = yields_of(ledger)
   expected = if read.count(each => each.luck is :good)
       >= read.count(each => each.luck is not :good) {
     F64(strength)
@@ -289,7 +293,7 @@ test "libraries compare the same whether a missed well gave a few reads or none"
     sequence(edit zeroed, "run {at}", rows)
   }
 
-  (yields, expected) = (learn(as_read), learn(zeroed))
+  (yields, expected) = (yields_of(as_read), yields_of(zeroed))
   others = expected.keys().filter(name => not missed.has(name) and expected[name] > 0.0)
   for name in others {
     expect is_near(yields[name] / yields[others[0]], expected[name] / expected[others[0]])
@@ -316,7 +320,7 @@ test "a count ties two runs from exactly 1% of the median, at any volumes" (
   sequence(edit ledger, "second", [("x", 1, 1000), ("d", 1, 1000)])
 
   // Untied, d is as strong as the average of a, b and c. Tied, it's as weak as x was beside them.
-  yields = learn(ledger)
+  yields = yields_of(ledger)
   expected = if is_short { (700.0 + 1300.0 + 900_000.0) / 3.0 } else { 10.0 }
   expect is_near(yields["d"] / yields["a"], expected / 700.0)
 }
