@@ -5,32 +5,10 @@
 // Instead we fit `reads = volume * the library's yield * the run's depth`. Libraries that were in
 // several runs tie those runs together. Groups of libraries that no run ties together are taken to
 // be alike on average.
-import ./ledger { Counts, Draw, Ledger, Run }
+import ./ledger { Counts, Ledger, Run }
 import ./levels { Level, Measurement }
+import ./missed_wells { Evidence, Well }
 import ./units { Name }
-
-// One library in one run. Both are numbered from 0.
-data Observation { library: Size, run: Size, volume: F64, reads: F64, was_missed: Bool }
-
-// Reads per volume, kept as a fraction since a float could put exactly 1% just under the line.
-data Rate { reads: i128, volume: i128 }
-
-fn rate_of(counts: Counts, draw: Draw) -> Rate {
-  Rate { reads: counts.reads, volume: draw.volume.units }
-}
-
-fn Rate.is_below(self, other: Rate) -> Bool { @reads * other.volume < other.reads * @volume }
-
-// A well was all but missed if it gave less than this, which is 1% of the median in its run.
-fn least_credible_rate(counts: Map<Name, Counts>, draws: Map<Name, Draw>) -> Rate {
-  var rates = draws.map((name, draw) => rate_of(counts[name], draw))
-  rates.sort_with((one, other) => one.is_below(other))
-  (low, high) = (rates[(rates.size - 1) / 2], rates[rates.size / 2])
-  Rate {
-    reads: low.reads * high.volume + high.reads * low.volume,
-    volume: 2 * 100 * low.volume * high.volume,
-  }
-}
 
 spec fn has_sequenced(run: Run, name: Name, preparation: Int) -> Bool {
   run.outcome is :counted(counts)
@@ -58,7 +36,7 @@ data Met { number: Size, first_run: Size }
 pub fn learn(ledger: Ledger) -> Map<Name, Learned> {
   claim every name: Name { result.has(name) == is_sequenced(ledger, name) }
 
-  var libraries = Map<(Name, Int), Met>(), observations = List<Observation>(), run_count = 0
+  var libraries = Map<(Name, Int), Met>(), runs = List<List<Well>>()
   for _, run in ledger.runs {
     invariant every key: (Name, Int) {
       libraries.has(key) == any run_name, done in ledger.runs {
@@ -69,7 +47,7 @@ pub fn learn(ledger: Ledger) -> Map<Name, Learned> {
     :counted(counts) = run.outcome else continue
     if read_nothing(counts) { continue }
 
-    least_rate = least_credible_rate(counts, run.draws)
+    var wells = List<Well>()
     spec earlier = libraries
     for name, draw in run.draws {
       invariant every key: (Name, Int) {
@@ -78,21 +56,15 @@ pub fn learn(ledger: Ledger) -> Map<Name, Learned> {
             or (not _rest.has(key.0) and run.draws.get(key.0)?.preparation == key.1))
       }
 
-      if_new = Met { number: libraries.size, first_run: run_count }
+      if_new = Met { number: libraries.size, first_run: runs.size }
       library = libraries.get_or_insert((name, draw.preparation), if_new).number
-      observations.push(Observation {
-        library,
-        run: run_count,
-        volume: F64(draw.volume),
-        reads: F64(counts[name].reads),
-        was_missed: counts[name].reads == 0 or rate_of(counts[name], draw).is_below(least_rate),
-      })
+      wells.push(Well { library, run: runs.size, volume: draw.volume, reads: counts[name].reads })
     }
 
-    run_count += 1
+    runs.push(wells)
   }
 
-  fitted = fit(without_accidents(observations, libraries.size), libraries.size, run_count)
+  fitted = fit(missed_wells.sift(runs, libraries.size), libraries.size, runs.size)
   var learned = Map<Name, Learned>()
   for name, sample in ledger.samples {
     invariant every each: Name {
@@ -107,45 +79,32 @@ pub fn learn(ledger: Ledger) -> Map<Name, Learned> {
   learned
 }
 
-// Missed wells are put down to pipetting, and left out, unless they're most of a library's counts.
-fn without_accidents(observations: [Observation], library_count: Size) -> List<Observation> {
-  var counts = List.filled(library_count, 0), missed = List.filled(library_count, 0)
-  for seen in observations {
-    counts[seen.library] += 1
-    if seen.was_missed { missed[seen.library] += 1 }
-  }
-
-  observations.filter(
-    seen => not seen.was_missed or 2 * missed[seen.library] > counts[seen.library]
-  )
-}
-
 // A library's yield is its reads over its volumes, each weighted by its run's depth.
-fn fit(observations: [Observation], library_count: Size, run_count: Size) -> List<F64> {
-  depths = fit_depths(observations, library_count, run_count)
+fn fit(evidence: Evidence, library_count: Size, run_count: Size) -> List<F64> {
+  depths = fit_depths(evidence.for_runs, library_count, run_count)
   var reads = List.filled(library_count, 0.0), volumes = List.filled(library_count, 0.0)
-  for seen in observations {
-    reads[seen.library] += seen.reads
-    volumes[seen.library] += seen.volume * depths[seen.run]
+  for well in evidence.for_yields {
+    reads[well.library] += F64(well.reads)
+    volumes[well.library] += F64(well.volume) * depths[well.run]
   }
 
   yields = List.filled_by(library_count, library => reads[library] / volumes[library])
 
   // The fit only fixes the ratios between yields, so scale them to add up to the reads that we saw.
-  explained = observations.sum(seen => seen.volume * yields[seen.library])
+  explained = evidence.for_yields.sum(well => F64(well.volume) * yields[well.library])
   total = reads.sum()
   yields.map(each => each * total / explained)
 }
 
 // Returns the reads that a microliter of an average library would have given in each run.
-fn fit_depths(observations: [Observation], library_count: Size, run_count: Size) -> List<F64> {
+fn fit_depths(wells: [Well], library_count: Size, run_count: Size) -> List<F64> {
   // On a log scale, reads per microliter are the gap between a library's level and a run's. Larger
-  // counts are more precise, and a missed well says nothing about its run's depth.
-  measurements = observations.filter(seen => not seen.was_missed).map(seen => Measurement {
-    point: run_count + seen.library,
-    earlier: seen.run,
-    gap: (seen.reads / seen.volume).ln(),
-    weight: seen.reads,
+  // counts are more precise.
+  measurements = wells.map(well => Measurement {
+    point: run_count + well.library,
+    earlier: well.run,
+    gap: (F64(well.reads) / F64(well.volume)).ln(),
+    weight: F64(well.reads),
   })
 
   fitted = levels.fit(run_count + library_count, measurements)
