@@ -1,10 +1,11 @@
 // What to do next with every sample.
+import ./forecast { Forecast }
 import ./ledger { Ledger, awaits_counts, has_enough_reads }
 import ./mixture { Ingredient, follows_from_volumes }
 import ./pools { Member, can_be_pooled, times_in }
 import ./settings { Settings }
 import ./tags { positions_apart }
-import ./triage { Fault, Forecast, has_fault, is_faultless, standing }
+import ./triage { Fault, has_fault, is_faultless, standing }
 import ./units { Name, Volume }
 
 pub data Portion { sample: Name, volume: Volume, share: F64 }

@@ -1,12 +1,13 @@
 // Words and tables for the person at the bench.
 import printf { replace_control_chars }
 import unicode
+import ./forecast { Forecast }
 import ./ledger { Ledger, Outcome }
 import ./margins
 import ./plan { Doubt, Plan, Pool, Portion, Spent }
 import ./repeats
 import ./settings { Settings, default_close_enough, default_margin, default_volume_step }
-import ./triage { Fault, Forecast, Standing, standing }
+import ./triage { Fault, Standing, standing }
 import ./units { Name }
 
 pub fn settings(chosen: Settings) -> Text {

@@ -1,8 +1,9 @@
 // Decides what each sample needs next.
+import ./forecast { Forecast }
 import ./ledger { Ledger, awaits_counts, has_enough_reads, total_usable }
 import ./repeats { History }
 import ./units { Name, PositiveReads }
-import ./yields { Learned, is_sequenced }
+import ./yields { is_sequenced }
 
 // Why a library can't finish its sample.
 pub type Fault =
@@ -25,60 +26,6 @@ pub type Standing =
   | prepare_afresh(Fault)
   | top_up(TopUp)
 
-// The yields that we've learned, and how a typical library does. Until something has been
-// sequenced, all libraries are taken to be alike and to lose no reads, and the unit doesn't matter.
-pub type Forecast {
-  pub readonly yields: Map<Name, Learned>,
-  typical_yield: F64,
-  typical_usable_yield: F64,
-  typical_usable_share: F64,
-}
-
-// A sequenced library that has given usable reads. `date` is higher for a newer one.
-data Working { date: Int, reads_per_ul: F64, usable_share: F64 }
-
-pub fn Forecast.new(ledger: Ledger) -> Forecast {
-  claim every name: Name { result.yields.has(name) == is_sequenced(ledger, name) }
-
-  learned = yields.learn(ledger)
-  var working = List<Working>()
-  for name, library in learned {
-    history = repeats.history(ledger, name)
-    if history.usable == 0 { continue }
-
-    working.push(Working {
-      date: library.first_run,
-      reads_per_ul: library.reads_per_ul,
-      usable_share: history.usable_share(),
-    })
-  }
-
-  recent = newest(working)
-  Forecast {
-    yields: learned,
-    typical_yield: median(recent.map(each => each.reads_per_ul)) else 1.0,
-    typical_usable_yield: median(recent.map(each => each.reads_per_ul * each.usable_share))
-      else 1.0,
-    typical_usable_share: median(working.map(each => each.usable_share)) else 1.0,
-  }
-}
-
-const newest_count = 8
-
-// Plates are only compared through their top-ups, whose pipetting errors add up from one plate to
-// the next. So a fresh library is taken to be like the newest ones, and any that tie with them.
-fn newest(libraries: [Working]) -> List<Working> {
-  dates = libraries.map(each => each.date).sorted()
-  earliest = dates.last_items(newest_count).first() else return []
-  libraries.filter(each => each.date >= earliest)
-}
-
-fn median(values: [F64]) -> F64? {
-  if values.is_empty() { return none }
-  sorted = values.sorted_by(value => value)
-  (sorted[(sorted.size - 1) / 2] + sorted[sorted.size / 2]) / 2.0
-}
-
 // The only grounds for giving up on a library. The last two rest on estimates.
 pub spec fn has_fault(ledger: Ledger, forecast: Forecast, name: Name, fault: Fault) -> Bool {
   sample = ledger.samples.get(name) else return false
@@ -94,7 +41,7 @@ pub spec fn has_fault(ledger: Ledger, forecast: Forecast, name: Name, fault: Fau
       is_sequenced(ledger, name) and history.is_exhausted(ledger.settings.max_duplicates)
     :too_weak => is_sequenced(ledger, name)
       and history.usable > 0
-      and forecast.is_too_weak(ledger, name, history)
+      and is_too_weak(ledger, forecast, name, history)
   }
 }
 
@@ -106,11 +53,11 @@ pub spec fn is_faultless(ledger: Ledger, forecast: Forecast, name: Name) -> Bool
 // If the whole tube falls short even there, it could only be finished by wasting a run on it.
 // Both libraries are judged by their usable reads so far. Counting the duplicates to come against
 // just this one would make it look weaker than its equals.
-fn Forecast.is_too_weak(self, ledger: Ledger, name: Name, history: History) -> Bool {
+fn is_too_weak(ledger: Ledger, forecast: Forecast, name: Name, history: History) -> Bool {
   sample = ledger.samples[name]
   shortfall = sample.target - ledger.usable_reads(name)
-  usable_yield = @yields[name].reads_per_ul * history.usable_share()
-  depth = F64(sample.target) / (F64(ledger.settings.min_volume) * @typical_usable_yield)
+  usable_yield = forecast.yields[name].reads_per_ul * history.usable_share()
+  depth = F64(sample.target) / (F64(ledger.settings.min_volume) * forecast.typical_usable_yield)
   F64(sample.library.left) * usable_yield * depth < F64(shortfall)
 }
 
@@ -161,7 +108,7 @@ pub fn standing(ledger: Ledger, forecast: Forecast, name: Name) -> Standing {
     return :prepare_afresh(:exhausted(history.next_duplicate_share()))
   }
 
-  if forecast.is_too_weak(ledger, name, history) { return :prepare_afresh(:too_weak) }
+  if is_too_weak(ledger, forecast, name, history) { return :prepare_afresh(:too_weak) }
 
   need = history.reads_needed(shortfall, settings.max_duplicates)
   :top_up(TopUp { need, reads_per_ul, duplicate_share: history.duplicate_share_of(need) })
