@@ -71,14 +71,18 @@ spec fn depth_on(part: F64, ingredients: [Ingredient], settings: Settings) -> In
   at_scale(scales_of(ingredients, settings).within(part), ingredients, settings).depth
 }
 
-// Every volume can be pipetted, the shares and the depth are those of the volumes, and going past
-// half of a tube hasn't cost reads.
-spec fn is_sound(mixture: Mixture, ingredients: [Ingredient], settings: Settings) -> Bool {
+// Every volume can be pipetted, and the shares and the depth are those of the volumes.
+spec fn is_well_measured(mixture: Mixture, ingredients: [Ingredient], settings: Settings) -> Bool {
   follows_from_volumes(mixture, ingredients)
     and (every at, volume in mixture.volumes {
       settings.min_volume <= volume <= ingredients[at].left
     })
     and (every volume in mixture.volumes { volume.units % settings.volume_step.units == 0 })
+}
+
+// The mixture is well measured, and going past half of a tube hasn't cost reads.
+spec fn is_sound(mixture: Mixture, ingredients: [Ingredient], settings: Settings) -> Bool {
+  is_well_measured(mixture, ingredients, settings)
     and mixture.depth <= depth_on(0.5, ingredients, settings)
 }
 
@@ -129,6 +133,12 @@ const sparing_parts = [0.6, 0.7, 0.8, 0.9]
 
 // If half of a tube doesn't fit in a run, looks for the least part that fits with the whole margin.
 fn FirstTry.spared(self, ingredients: [Ingredient], settings: Settings) -> Mixture? {
+  claim if result is some(spared) {
+    is_well_measured(spared, ingredients, settings)
+      and has_whole_margin(spared, settings)
+      and spared.depth < @on_half.depth
+  }
+
   if @on_half.fits_in_run(settings) { return none }
 
   for part in sparing_parts {
@@ -159,7 +169,7 @@ fn scales_of(ingredients: [Ingredient], settings: Settings) -> Scales {
 fn Scales.within(self, part: F64) -> F64 { min(@exact, part * @emptying) }
 
 fn at_scale(scale: F64, ingredients: [Ingredient], settings: Settings) -> Mixture {
-  claim follows_from_volumes(result, ingredients)
+  claim is_well_measured(result, ingredients, settings)
 
   least = settings.least_planned()
   volumes = ingredients.map(
@@ -183,6 +193,9 @@ fn at_scale(scale: F64, ingredients: [Ingredient], settings: Settings) -> Mixtur
 // Returns the nearest whole number of steps that can be measured out of the tube.
 fn pipettable(microliters: F64, step: VolumeStep, least: Microliters, left: Volume) -> Volume {
   require least <= left
+  claim if least.units % step.units == 0 {
+    least <= result <= left and result.units % step.units == 0
+  }
 
   // Exactly halfway goes up, but can come out a hair under, as 1.15 * 100 does.
   steps = microliters * (100.0 * (1.0 + hair) / F64(step.units))
