@@ -1,4 +1,4 @@
-// Builds ledgers for the other modules' tests.
+// Builds ledgers and sheets for the other modules' tests.
 import ./ledger { Counts, Ledger, Library }
 import ./settings { Settings }
 import ./tags { Tag }
@@ -10,6 +10,14 @@ pub const usual_settings = Settings {
   min_volume: 1,
   max_duplicates: 50,
 }
+
+pub const samples_header = "sample,tag,volume_ul,target_reads\n"
+pub const libraries_header = "sample,preparation,tag,volume_ul\n"
+pub const volumes_header = "sample,volume_ul\n"
+pub const counts_header = "sample,reads,duplicates,usable_reads\n"
+
+// For counts that have their pool's volumes beside them.
+pub const run_header = "sample,volume_ul,reads,duplicates,usable_reads\n"
 
 pub fn library(tag: Str, left: Volume) -> Library {
   Library { tag: Tag.read(tag) else panic("not a tag: {tag}"), left }

@@ -2,13 +2,14 @@
 import server/scenarios {
   CommandResult, check_all_or_nothing, check_concurrent, read_file, run_command, write_file,
 }
-import ./fixtures { numbered_tag }
+import ./fixtures {
+  counts_header, libraries_header, numbered_tag, run_header, samples_header, volumes_header,
+}
 import ./notebook { Notebook, Tally, Tube, microliters }
 import ./settings { CloseEnough, Margin }
 import ./units { Microliters }
 
-const samples_sheet = """
-  sample,tag,volume_ul,target_reads
+const four_trees = """
   oak,AAAAAA,20,1000000
   ash,CCCCCC,20,1000000
   elm,GGGGGG,20,1000000
@@ -16,32 +17,53 @@ const samples_sheet = """
   """
 
 const first_run = """
-  sample,volume_ul,reads,duplicates,usable_reads
   oak,2,400000,8000,380000
   ash,2,800000,16000,760000
   elm,2,1900000,40000,1800000
   yew,2,900000,500000,390000
   """
 
-const counts_header = "sample,reads,duplicates,usable_reads\n"
+// `settings` are the options for `init`, and the rest are the rows of sheets. The samples are in
+// samples.csv. The runs are in 1.csv, 2.csv and so on, and are added as run1, run2 and so on.
+data Project {
+  settings: Text = "--run-reads 4000000",
+  samples: Text = four_trees,
+  runs: List<Text> = [],
+}
 
-const files: [(Str, [u8])] = [
-  ("samples.csv", samples_sheet),
-  ("more.csv", "sample,tag,volume_ul,target_reads\nfir,AAAAAC,20,1000000\n"),
-  ("pool.csv", "sample,volume_ul\noak,12\nash,1.5\n"),
-  ("fresh.csv", "sample,preparation,tag,volume_ul\nyew,2,ACACAC,15\n"),
-  ("run1.csv", first_run),
-  (
-    "counts.csv",
-    "sample,reads,duplicates,usable_reads\noak,800000,50000,700000\nash,200000,9000,180000\n",
-  ),
-]
+const usual_project = Project {}
+
+fn with_empty_folder(scene: fn()) { scenarios.run(main, autostart: false, scene: scene) }
+
+// Runs the scene in this project, beside some sheets for the four trees.
+fn with_project(project: Project, scene: fn()) {
+  with_empty_folder(() => {
+    write_file("more.csv", samples_header + "fir,AAAAAC,20,1000000\n")
+    write_file("pool.csv", volumes_header + "oak,12\nash,1.5\n")
+    write_file("fresh.csv", libraries_header + "yew,2,ACACAC,15\n")
+    write_file("run1.csv", run_header + first_run)
+    write_file("counts.csv", counts_header + "oak,800000,50000,700000\nash,200000,9000,180000\n")
+
+    write_file("samples.csv", samples_header + project.samples)
+    run_all(["init {project.settings}", "samples samples.csv"])
+    for at, rows in project.runs {
+      write_file("{at + 1}.csv", run_header + rows)
+      _ = output_of("add run{at + 1} {at + 1}.csv")
+    }
+
+    scene()
+  })
+}
 
 // Runs a command that has to succeed, and returns what it printed.
 fn output_of(arguments: Str) -> Text {
   outcome = run_command(arguments)
   expect (outcome.exit_code, outcome.stderr) == (0, "")
   outcome.stdout
+}
+
+fn run_all(commands: [Text]) {
+  for command in commands { _ = output_of(command) }
 }
 
 // Runs a command that has to be refused and to change nothing, and returns the reason.
@@ -60,38 +82,29 @@ fn status_of(name: Str) -> Text {
   line.words().list().join(" ")
 }
 
-// Runs the scene in a project that has four samples and no runs.
-fn with_project(scene: fn()) {
-  scenarios.run(main, autostart: false, files: files, () => {
-    _ = output_of("init --run-reads 4000000")
-    _ = output_of("samples samples.csv")
-    scene()
-  })
-}
-
 test "samples are saved, and a second init can't erase them" with scenarios {
-  with_project(() => {
+  with_project(usual_project, () => {
     expect refusal_of("init --run-reads 5") == "topup.json already exists"
     expect status_of("oak") == "oak AAAAAA 0 1,000,000 20.00 - sequence"
   })
 }
 
 test "a sheet with one known sample adds none" with scenarios {
-  with_project(() => {
-    write_file("s.csv", "sample,tag,volume_ul,target_reads\nfir,ACGT,5,9\noak,ACGT,5,9\n")
+  with_project(usual_project, () => {
+    write_file("s.csv", samples_header + "fir,ACGT,5,9\noak,ACGT,5,9\n")
     expect refusal_of("samples s.csv") == "there is already a sample called oak"
   })
 }
 
 test "a bad sheet is refused with its name and line" with scenarios {
-  with_project(() => {
-    write_file("s.csv", "sample,tag,volume_ul,target_reads\nfir,ACGT,5,9\nfir,ACGT,5,9\n")
+  with_project(usual_project, () => {
+    write_file("s.csv", samples_header + "fir,ACGT,5,9\nfir,ACGT,5,9\n")
     expect refusal_of("samples s.csv") == "s.csv: line 3: fir is listed twice"
   })
 }
 
 test "--state chooses the project" with scenarios {
-  with_project(() => {
+  with_project(usual_project, () => {
     expect run_command("--state b.json status") == CommandResult {
       exit_code: 2,
       stderr: "topup: b.json doesn't exist. Start a project with `topup init`\n",
@@ -103,7 +116,7 @@ test "--state chooses the project" with scenarios {
 }
 
 test "every command keeps to the project that --state names" with scenarios {
-  with_project(() => {
+  with_project(usual_project, () => {
     before = read_file("topup.json")
     expect run_command("--state b.json samples more.csv") == CommandResult {
       exit_code: 2,
@@ -121,7 +134,7 @@ test "every command keeps to the project that --state names" with scenarios {
 }
 
 test "damaged records are reported and never overwritten" with scenarios {
-  with_project(() => {
+  with_project(usual_project, () => {
     write_file("topup.json", `{"settings":`)
     outcome = run_command(each("status", "samples more.csv"))
     expect outcome.exit_code == 2 and outcome.stderr.starts_with("topup: topup.json is damaged: ")
@@ -130,7 +143,7 @@ test "damaged records are reported and never overwritten" with scenarios {
 }
 
 test "mixing takes the liquid once, and no more than there is" with scenarios {
-  with_project(() => {
+  with_project(usual_project, () => {
     expect output_of("mix run1 pool.csv") == "Recorded the pool for run1, with 2 samples.\n"
     expect refusal_of("mix run1 pool.csv") == "there is already a run called run1"
     expect refusal_of("mix run2 pool.csv")
@@ -147,16 +160,16 @@ test "a pool that breaks a rule is refused, whether mix or add is to record it" 
     ("oak,2\nash,2\nfir,2", "the tags of oak and fir differ in 1 position, and a pool needs 3"),
   )
 
-  with_project(() => {
+  with_project(usual_project, () => {
     _ = output_of("samples more.csv")
     with_counts = rows.lines().map(row => "{row},9,0,9\n").join("")
-    write_file("p.csv", "sample,volume_ul,reads,duplicates,usable_reads\n{with_counts}")
+    write_file("p.csv", run_header + with_counts)
     expect refusal_of("{command} run1 p.csv") == reason
   })
 }
 
 test "reads add up across runs, whether or not the pool was recorded first" with scenarios {
-  with_project(() => {
+  with_project(usual_project, () => {
     expect output_of("add run1 run1.csv").starts_with("Added 3,330,000 usable reads from run1.\n")
     _ = output_of("mix run2 pool.csv")
     expect status_of("run2") == "run2 2 13.50 waiting for counts"
@@ -168,7 +181,7 @@ test "reads add up across runs, whether or not the pool was recorded first" with
 }
 
 test "volumes beside the counts of a recorded pool aren't taken again" with scenarios {
-  with_project(() => {
+  with_project(usual_project, () => {
     _ = output_of("mix run1 run1.csv")
     _ = output_of("add run1 run1.csv")
     expect status_of("oak") == "oak AAAAAA 380,000 1,000,000 18.00 200,000 sequence"
@@ -179,7 +192,7 @@ test "a run can't be recorded again with other capitals or stray spaces" with sc
   retyped = each("Run1", "run1 ", " RUN1 ")
   (command, file) = each(("add", "run1.csv"), ("add", "counts.csv"), ("mix", "pool.csv"))
   steps = each("mix run1 run1.csv", "add run1 run1.csv", "add run1 run1.csv;withdraw run1")
-  with_project(() => {
+  with_project(usual_project, () => {
     for step in steps.split(';') { _ = output_of(step) }
     expect refusal_of("{command} '{retyped}' {file}")
       == "there is already a run called \"run1\", "
@@ -189,21 +202,19 @@ test "a run can't be recorded again with other capitals or stray spaces" with sc
 
 test "runs whose names differ in any other way are different" with scenarios {
   (first, second) = each(("run1", "run 1"), ("run 1", "run  1"), ("é", "É"), ("a", "a\u{a0}"))
-  with_project(() => {
+  with_project(usual_project, () => {
     _ = output_of("add '{first}' run1.csv")
     _ = output_of("add '{second}' run1.csv")
   })
 }
 
 test "older records that hold two such names still work by each exact name" with scenarios {
-  with_project(() => {
-    for step in ["add run1 run1.csv", "mix other run1.csv"] { _ = output_of(step) }
+  with_project(usual_project, () => {
+    run_all(["add run1 run1.csv", "mix other run1.csv"])
     saved = read_file("topup.json") else panic("it was saved")
     write_file("topup.json", saved.replace(`"other"`, `"Run1"`))
     expect refusal_of("mix Run1 pool.csv") == "there is already a run called Run1"
-    for step in ["add Run1 run1.csv", "withdraw run1", "add run1 run1.csv", "withdraw Run1"] {
-      _ = output_of(step)
-    }
+    run_all(["add Run1 run1.csv", "withdraw run1", "add run1 run1.csv", "withdraw Run1"])
 
     expect status_of("oak").starts_with("oak AAAAAA 380,000 1,000,000 16.00")
     expect refusal_of("withdraw RUN1") == "no pool has been recorded for RUN1"
@@ -211,14 +222,14 @@ test "older records that hold two such names still work by each exact name" with
 }
 
 test "samples whose names differ only in capitals are different plants" with scenarios {
-  with_project(() => {
-    write_file("s.csv", "sample,tag,volume_ul,target_reads\nPHYB,ACACAC,20,9\nphyB,CACACA,20,9")
+  with_project(usual_project, () => {
+    write_file("s.csv", samples_header + "PHYB,ACACAC,20,9\nphyB,CACACA,20,9")
     expect output_of("samples s.csv") == "Added 2 samples.\n"
   })
 }
 
 test "counts have to match their pool" with scenarios {
-  with_project(() => {
+  with_project(usual_project, () => {
     expect refusal_of("add run1 counts.csv") == "no pool has been recorded for run1"
     _ = output_of("mix run1 pool.csv")
     expect refusal_of("add run1 run1.csv") == "the pool for run1 was recorded with 12.00 µl of oak"
@@ -226,16 +237,14 @@ test "counts have to match their pool" with scenarios {
     expect refusal_of("add run1 c.csv") == "ash was in the pool for run1, but has no counts"
     write_file("c.csv", counts_header + "oak,9,0,9\nash,9,0,9\nelm,9,0,9")
     expect refusal_of("add run1 c.csv") == "elm wasn't in the pool for run1"
-    write_file("c.csv", "sample,volume_ul,reads,duplicates,usable_reads\nelm,2,9,0,9")
+    write_file("c.csv", run_header + "elm,2,9,0,9")
     expect refusal_of("add run1 c.csv") == "elm wasn't in the pool for run1"
   })
 }
 
 test "withdrawing takes back a run's reads and not its liquid" with scenarios {
-  with_project(() => {
-    for step in ["add run1 run1.csv", "mix run2 pool.csv", "add run2 counts.csv", "withdraw run1"] {
-      _ = output_of(step)
-    }
+  with_project(usual_project, () => {
+    run_all(["add run1 run1.csv", "mix run2 pool.csv", "add run2 counts.csv", "withdraw run1"])
 
     expect status_of("oak").starts_with("oak AAAAAA 700,000 1,000,000 6.00")
     expect status_of("elm").starts_with("elm GGGGGG 0 1,000,000 18.00")
@@ -245,23 +254,15 @@ test "withdrawing takes back a run's reads and not its liquid" with scenarios {
   })
 }
 
-// Runs the scene after two runs of oak, the second of which repeated reads from the first.
-fn with_oak_run_twice(scene: fn()) {
-  scenarios.run(main, autostart: false, () => {
-    header = "sample,volume_ul,reads,duplicates,usable_reads\n"
-    write_file("s.csv", "sample,tag,volume_ul,target_reads\noak,AAAAAA,20,3000000")
-    write_file("1.csv", header + "oak,2,2000000,360000,1600000")
-    write_file("2.csv", header + "oak,2,500000,180000,300000")
-    for step in ["init --run-reads 10000000", "samples s.csv", "add run1 1.csv", "add run2 2.csv"] {
-      _ = output_of(step)
-    }
-
-    scene()
-  })
+// The second run repeated reads from the first.
+const oak_run_twice = Project {
+  settings: "--run-reads 10000000",
+  samples: "oak,AAAAAA,20,3000000",
+  runs: ["oak,2,2000000,360000,1600000", "oak,2,500000,180000,300000"],
 }
 
 test "withdrawing names the later runs that may count its reads as duplicates" with scenarios {
-  with_oak_run_twice(() => {
+  with_project(oak_run_twice, () => {
     expect output_of("withdraw run1") == """
       Withdrew run1. Its reads no longer count, and its liquid stays used.
       These runs may count repeats of its reads as duplicates: run2. Recount them, withdraw them and add them again.
@@ -276,14 +277,14 @@ test "withdrawing names the later runs that may count its reads as duplicates" w
 }
 
 test "the runs to recount are listed safely, in the order of their pools" with scenarios {
-  with_oak_run_twice(() => {
-    for step in ["add a\u{202e} 2.csv", "withdraw run2", "add run2 2.csv"] { _ = output_of(step) }
+  with_project(oak_run_twice, () => {
+    run_all(["add a\u{202e} 2.csv", "withdraw run2", "add run2 2.csv"])
     expect output_of("withdraw run1").contains(" as duplicates: run2, a\u{fffd}. Recount ")
   })
 }
 
 test "withdrawing the last run names no others" with scenarios {
-  with_oak_run_twice(() => {
+  with_project(oak_run_twice, () => {
     expect output_of("withdraw run2") == """
       Withdrew run2. Its reads no longer count, and its liquid stays used.
       0 finished, 1 to sequence, 0 waiting for counts, 0 to prepare afresh.
@@ -297,8 +298,8 @@ test "withdrawing the last run names no others" with scenarios {
 }
 
 test "a withdrawn pool can be sequenced again without more liquid" with scenarios {
-  with_project(() => {
-    for step in ["mix run1 run1.csv", "withdraw run1", "add run1 run1.csv"] { _ = output_of(step) }
+  with_project(usual_project, () => {
+    run_all(["mix run1 run1.csv", "withdraw run1", "add run1 run1.csv"])
     expect status_of("oak").starts_with("oak AAAAAA 380,000 1,000,000 18.00")
   })
 }
@@ -319,7 +320,7 @@ test "adding a run prints the next pool and what to prepare afresh" with scenari
 
     """
 
-  with_project(() => {
+  with_project(usual_project, () => {
     expect output_of("add run1 run1.csv") == "Added 3,330,000 usable reads from run1.\n" + plan
     before = read_file("topup.json")
     expect output_of("plan") == plan
@@ -328,12 +329,11 @@ test "adding a run prints the next pool and what to prepare afresh" with scenari
 }
 
 test "the plan says why each library is given up on, and which need several runs" with scenarios {
-  with_project(() => {
-    write_file("s.csv", "sample,tag,volume_ul,target_reads\nfir,ACACAC,20,9000000")
+  with_project(usual_project, () => {
+    write_file("s.csv", samples_header + "fir,ACACAC,20,9000000")
     write_file(
       "c.csv",
-      """
-        sample,volume_ul,reads,duplicates,usable_reads
+      run_header + """
         oak,19.5,900000,0,900000
         ash,1,5000,0,0
         elm,1,1000,0,1000
@@ -357,79 +357,74 @@ test "the plan says why each library is given up on, and which need several runs
   })
 }
 
+// Returns the rows for a run that took the same volume of each sample, and lost none of its reads.
+fn usable_rows(volume: Int, counts: [(Text, Int)]) -> Text {
+  counts.map(((name, reads)) => "{name},{volume},{reads},0,{reads}\n").join("")
+}
+
 // Sample x is all that ties two plates. Every other count is a million reads from 2 µl.
-fn expect_plan_for_two_plates(first_reads_of_x: Int, plan: Str) {
-  scenarios.run(main, autostart: false, () => {
-    _ = output_of("init --run-reads 20000000")
-    write_file(
-      "s.csv",
-      """
-        sample,tag,volume_ul,target_reads
-        a1,AAAAAA,20,2000000
-        a2,CCCCCC,20,2000000
-        a3,GGGGGG,20,2000000
-        a4,TGTGTG,20,2000000
-        x,TTTTTT,20,2000000
-        b1,ACACAC,20,2000000
-        b2,CACACA,20,2000000
-        """,
-    )
-    _ = output_of("samples s.csv")
-    for (run, names) in [("run1", "a1 a2 a3 a4 x"), ("run2", "x b1 b2")] {
-      rows = names.words().map(name => {
-        reads = if run == "run1" and name == "x" { first_reads_of_x } else { 1_000_000 }
-        "{name},2,{reads},0,{reads}\n"
-      })
+fn two_plates(first_reads_of_x: Int) -> Project {
+  Project {
+    settings: "--run-reads 20000000",
+    samples: """
+      a1,AAAAAA,20,2000000
+      a2,CCCCCC,20,2000000
+      a3,GGGGGG,20,2000000
+      a4,TGTGTG,20,2000000
+      x,TTTTTT,20,2000000
+      b1,ACACAC,20,2000000
+      b2,CACACA,20,2000000
+      """,
+    runs: [
+      usable_rows(2, a_million_each("a1 a2 a3 a4") + [("x", first_reads_of_x)]),
+      usable_rows(2, a_million_each("x b1 b2")),
+    ],
+  }
+}
 
-      write_file("c.csv", "sample,volume_ul,reads,duplicates,usable_reads\n" + rows.join(""))
-      _ = output_of("add {run} c.csv")
-    }
-
-    expect output_of("plan") == plan
-  })
+fn a_million_each(names: Str) -> List<(Text, Int)> {
+  names.words().map(name => ("{name}", 1_000_000))
 }
 
 test "a well that was all but missed doesn't condemn the next plate" with scenarios {
-  expect_plan_for_two_plates(20, """
-    0 finished, 7 to sequence, 0 waiting for counts, 0 to prepare afresh.
+  with_project(two_plates(first_reads_of_x: 20), () => {
+    expect output_of("plan") == """
+      0 finished, 7 to sequence, 0 waiting for counts, 0 to prepare afresh.
 
-    Pool 1: 7.00 µl. Sequence at least 7,000,000 reads (35.0% of a run).
-    sample  tag     pipette µl  leaves µl   short by  share
-    a1      AAAAAA        1.00      17.00  1,000,000  14.3%
-    a2      CCCCCC        1.00      17.00  1,000,000  14.3%
-    a3      GGGGGG        1.00      17.00  1,000,000  14.3%
-    a4      TGTGTG        1.00      17.00  1,000,000  14.3%
-    x       TTTTTT        1.00      15.00    999,980  14.3%
-    b1      ACACAC        1.00      17.00  1,000,000  14.3%
-    b2      CACACA        1.00      17.00  1,000,000  14.3%
+      Pool 1: 7.00 µl. Sequence at least 7,000,000 reads (35.0% of a run).
+      sample  tag     pipette µl  leaves µl   short by  share
+      a1      AAAAAA        1.00      17.00  1,000,000  14.3%
+      a2      CCCCCC        1.00      17.00  1,000,000  14.3%
+      a3      GGGGGG        1.00      17.00  1,000,000  14.3%
+      a4      TGTGTG        1.00      17.00  1,000,000  14.3%
+      x       TTTTTT        1.00      15.00    999,980  14.3%
+      b1      ACACAC        1.00      17.00  1,000,000  14.3%
+      b2      CACACA        1.00      17.00  1,000,000  14.3%
 
-    """)
+      """
+  })
 }
 
 test "a count of exactly 1% of the median still compares two plates" with scenarios {
-  expect_plan_for_two_plates(10_000, """
-    0 finished, 4 to sequence, 0 waiting for counts, 3 to prepare afresh.
+  with_project(two_plates(first_reads_of_x: 10_000), () => {
+    expect output_of("plan") == """
+      0 finished, 4 to sequence, 0 waiting for counts, 3 to prepare afresh.
 
-    Pool 1: 4.00 µl. Sequence at least 4,000,000 reads (20.0% of a run).
-    sample  tag     pipette µl  leaves µl   short by  share
-    a1      AAAAAA        1.00      17.00  1,000,000  25.0%
-    a2      CCCCCC        1.00      17.00  1,000,000  25.0%
-    a3      GGGGGG        1.00      17.00  1,000,000  25.0%
-    a4      TGTGTG        1.00      17.00  1,000,000  25.0%
+      Pool 1: 4.00 µl. Sequence at least 4,000,000 reads (20.0% of a run).
+      sample  tag     pipette µl  leaves µl   short by  share
+      a1      AAAAAA        1.00      17.00  1,000,000  25.0%
+      a2      CCCCCC        1.00      17.00  1,000,000  25.0%
+      a3      GGGGGG        1.00      17.00  1,000,000  25.0%
+      a4      TGTGTG        1.00      17.00  1,000,000  25.0%
 
-    Prepare afresh:
-    sample   short by  why
-    x         990,000  what's left in the tube is too little for its yield
-    b1      1,000,000  what's left in the tube is too little for its yield
-    b2      1,000,000  what's left in the tube is too little for its yield
+      Prepare afresh:
+      sample   short by  why
+      x         990,000  what's left in the tube is too little for its yield
+      b1      1,000,000  what's left in the tube is too little for its yield
+      b2      1,000,000  what's left in the tube is too little for its yield
 
-    """)
-}
-
-// Returns a sheet for a run of 1 µl of each sample, all of whose reads are usable.
-fn run_sheet(counts: [(Text, Int)]) -> Text {
-  "sample,volume_ul,reads,duplicates,usable_reads\n"
-    + counts.map(((name, reads)) => "{name},1,{reads},0,{reads}\n").join("")
+      """
+  })
 }
 
 // The newest are r1 and r2, and then all of the q's, which tie. p1 dates from the first run.
@@ -440,13 +435,17 @@ test "a fresh library is planned like the newest ones, however many came before"
     List.filled_by(8, at => ("q{at + 1}", if at == 0 { 600_000 } else { 1_040_000 + 40_000 * at }))
   names = (first + second).map(count => count.0) + ["r1", "r2", "fresh"]
   rows = List.filled_by(names.size, at => "{names[at]},{numbered_tag(at)},20,1000000\n")
-  scenarios.run(main, autostart: false, () => {
-    write_file("s.csv", "sample,tag,volume_ul,target_reads\n" + rows.join(""))
-    write_file("1.csv", run_sheet(first))
-    write_file("2.csv", run_sheet(second + [("p1", 1_200_000)]))
-    write_file("3.csv", run_sheet([("q1", 300_000), ("r1", 1_000_000), ("r2", 1_100_000)]))
-    for step in ["init --run-reads 60000000", "samples s.csv"] { _ = output_of(step) }
-    for run in 1..=3 { _ = output_of("add run{run} {run}.csv") }
+  project = Project {
+    settings: "--run-reads 60000000",
+    samples: rows.join(""),
+    runs: [
+      usable_rows(1, first),
+      usable_rows(1, second + [("p1", 1_200_000)]),
+      usable_rows(1, [("q1", 300_000), ("r1", 1_000_000), ("r2", 1_100_000)]),
+    ],
+  }
+
+  with_project(project, () => {
     expect output_of("plan") == """
       23 finished, 2 to sequence, 0 waiting for counts, 0 to prepare afresh.
 
@@ -460,23 +459,14 @@ test "a fresh library is planned like the newest ones, however many came before"
 }
 
 test "one missed well doesn't condemn a good library, but two out of three do" with scenarios {
-  scenarios.run(main, autostart: false, () => {
-    write_file(
-      "s.csv",
-      """
-        sample,tag,volume_ul,target_reads
-        a,AAAAAA,20,2000000
-        b,CCCCCC,20,2000000
-        c,GGGGGG,20,2000000
-        """,
-    )
-    write_file("1.csv", run_sheet([("a", 100_000), ("b", 100_000), ("c", 100_000)]))
-    write_file("2.csv", run_sheet([("a", 0), ("b", 4_000_000)]))
-    write_file("3.csv", run_sheet([("a", 0), ("c", 3_800_000)]))
-    for step in ["init --run-reads 4000000", "samples s.csv", "add run1 1.csv"] {
-      _ = output_of(step)
-    }
+  project = Project {
+    samples: "a,AAAAAA,20,2000000\nb,CCCCCC,20,2000000\nc,GGGGGG,20,2000000",
+    runs: [usable_rows(1, [("a", 100_000), ("b", 100_000), ("c", 100_000)])],
+  }
 
+  with_project(project, () => {
+    write_file("2.csv", run_header + usable_rows(1, [("a", 0), ("b", 4_000_000)]))
+    write_file("3.csv", run_header + usable_rows(1, [("a", 0), ("c", 3_800_000)]))
     expect output_of("add run2 2.csv") == """
       Added 4,000,000 usable reads from run2.
       1 finished, 2 to sequence, 0 waiting for counts, 0 to prepare afresh.
@@ -504,12 +494,9 @@ test "one missed well doesn't condemn a good library, but two out of three do" w
 
 // A million reads with 25% duplicates come from about 1.65 million molecules.
 test "the plan says so if the reads that a sample needs would mostly be repeats" with scenarios {
-  with_project(() => {
-    write_file("s.csv", "sample,tag,volume_ul,target_reads\nfir,ACACAC,20,2500000")
-    write_file(
-      "c.csv",
-      "sample,volume_ul,reads,duplicates,usable_reads\nfir,1,1000000,250000,750000",
-    )
+  with_project(usual_project, () => {
+    write_file("s.csv", samples_header + "fir,ACACAC,20,2500000")
+    write_file("c.csv", run_header + "fir,1,1000000,250000,750000")
     _ = output_of("samples s.csv")
     expect output_of("add run1 c.csv").ends_with("""
 
@@ -524,9 +511,9 @@ test "the plan says so if the reads that a sample needs would mostly be repeats"
 // U+009B starts an escape sequence, and U+202E turns the rest of its line around.
 test "a name can't send control characters to the terminal" with scenarios {
   name = each("x\u{9b}2J", "x\u{202e}y")
-  with_project(() => {
-    write_file("s.csv", "sample,tag,volume_ul,target_reads\n{name},ACACAC,20,9000000")
-    write_file("c.csv", "sample,volume_ul,reads,duplicates,usable_reads\n{name},1,9,0,9")
+  with_project(usual_project, () => {
+    write_file("s.csv", samples_header + "{name},ACACAC,20,9000000")
+    write_file("c.csv", run_header + "{name},1,9,0,9")
     for step in [
       "samples s.csv",
       "plan",
@@ -543,7 +530,7 @@ test "a name can't send control characters to the terminal" with scenarios {
 }
 
 test "samples that are out being sequenced aren't pooled again" with scenarios {
-  with_project(() => {
+  with_project(usual_project, () => {
     _ = output_of("mix run1 run1.csv")
     expect output_of("plan")
       == "0 finished, 0 to sequence, 4 waiting for counts, 0 to prepare afresh.\n"
@@ -552,7 +539,7 @@ test "samples that are out being sequenced aren't pooled again" with scenarios {
 }
 
 test "a plan's pools can be recorded one at a time from its CSV" with scenarios {
-  with_project(() => {
+  with_project(usual_project, () => {
     _ = output_of("samples more.csv")
     sheet = output_of("plan --csv")
     expect sheet
@@ -567,7 +554,7 @@ test "a plan's pools can be recorded one at a time from its CSV" with scenarios 
 }
 
 test "a row with no pool isn't left out of a sheet that has pools" with scenarios {
-  with_project(() => {
+  with_project(usual_project, () => {
     write_file("p.csv", "pool,sample,volume_ul\n1,oak,2\n,ash,2\n2,elm,2\n")
     expect refusal_of("mix run1 p.csv --pool 1")
       == "p.csv: ash has no pool, though other samples do"
@@ -575,7 +562,7 @@ test "a row with no pool isn't left out of a sheet that has pools" with scenario
 }
 
 test "a fresh library keeps its sample's reads, and starts with a clean record" with scenarios {
-  with_project(() => {
+  with_project(usual_project, () => {
     _ = output_of("add run1 run1.csv")
     expect status_of("yew") == "yew TTTTTT 390,000 1,000,000 18.00 450,000 prepare afresh"
     expect output_of("reprep fresh.csv") == "Recorded 1 fresh library.\n"
@@ -586,21 +573,18 @@ test "a fresh library keeps its sample's reads, and starts with a clean record" 
 }
 
 test "a fresh library is planned with a typical library's losses" with scenarios {
-  with_project(() => {
+  with_project(usual_project, () => {
     write_file(
       "c.csv",
-      """
-        sample,volume_ul,reads,duplicates,usable_reads
+      run_header + """
         oak,2,1000000,0,400000
         ash,2,1000000,0,500000
         elm,4,2000000,0,1800000
         yew,2,0,0,0
         """,
     )
-    write_file("f.csv", "sample,preparation,tag,volume_ul\nyew,2,TTTTTT,20")
-    for step in ["set --run-reads 10000000", "add run1 c.csv", "reprep f.csv"] {
-      _ = output_of(step)
-    }
+    write_file("f.csv", libraries_header + "yew,2,TTTTTT,20")
+    run_all(["set --run-reads 10000000", "add run1 c.csv", "reprep f.csv"])
 
     expect output_of("plan") == """
       1 finished, 3 to sequence, 0 waiting for counts, 0 to prepare afresh.
@@ -616,26 +600,24 @@ test "a fresh library is planned with a typical library's losses" with scenarios
 }
 
 test "counts that arrive after a fresh library belong to the old one" with scenarios {
-  with_project(() => {
-    for step in ["mix run1 run1.csv", "reprep fresh.csv", "add run1 run1.csv"] {
-      _ = output_of(step)
-    }
+  with_project(usual_project, () => {
+    run_all(["mix run1 run1.csv", "reprep fresh.csv", "add run1 run1.csv"])
 
     expect status_of("yew") == "yew ACACAC 390,000 1,000,000 15.00 - sequence"
   })
 }
 
 test "a fresh library is recorded once, and only for a known sample" with scenarios {
-  with_project(() => {
+  with_project(usual_project, () => {
     _ = output_of("reprep fresh.csv")
     expect refusal_of("reprep fresh.csv") == "the next preparation of yew is number 3"
-    write_file("f.csv", "sample,preparation,tag,volume_ul\noak,2,ACGT,9\nfir,2,ACGT,9")
+    write_file("f.csv", libraries_header + "oak,2,ACGT,9\nfir,2,ACGT,9")
     expect refusal_of("reprep f.csv") == "there is no sample called fir"
   })
 }
 
 test "set changes only the settings that it names, and the plan follows" with scenarios {
-  with_project(() => {
+  with_project(usual_project, () => {
     _ = output_of("samples more.csv")
     _ = output_of("set --run-reads 5000000 --max-duplicates 80")
     expect output_of("set --min-distance 1 --min-volume 2.5") == """
@@ -674,7 +656,7 @@ test "init saves the settings given, and set keeps each one that it doesn't name
 
     """
 
-  scenarios.run(main, autostart: false, () => {
+  with_empty_folder(() => {
     expect output_of(
       "init --run-reads 700 --min-distance 5 --min-volume 2.5 --max-duplicates 80 "
         + "--margin 20 --close-enough 95 --volume-step 0.1"
@@ -687,7 +669,7 @@ test "init saves the settings given, and set keeps each one that it doesn't name
 
 test "a setting that's out of range is a usage error" with scenarios {
   option = each("--run-reads 0", "--min-distance 0", "--min-volume 0", "--max-duplicates 100")
-  with_project(() => { expect run_command("set {option}").exit_code == 2 })
+  with_project(usual_project, () => { expect run_command("set {option}").exit_code == 2 })
 }
 
 test "a percentage has to be a whole number in its range" with scenarios {
@@ -700,7 +682,7 @@ test "a percentage has to be a whole number in its range" with scenarios {
     "--close-enough 101",
     "--close-enough 95.5",
   )
-  with_project(() => {
+  with_project(usual_project, () => {
     before = read_file("topup.json")
     expect run_command("{command} {option}").exit_code == 2
     expect read_file("topup.json") == before and read_file("b.json") is none
@@ -710,7 +692,7 @@ test "a percentage has to be a whole number in its range" with scenarios {
 test "a step has to be from 0.01 to 1, with at most two decimal places" with scenarios {
   command = each("set", "--state b.json init --run-reads 9")
   step = each("0", "-0.1", "0.005", "0.015", "1.01", "tenth")
-  with_project(() => {
+  with_project(usual_project, () => {
     before = read_file("topup.json")
     outcome = run_command("{command} --volume-step {step}")
     expect (outcome.exit_code, outcome.stdout) == (2, "") and outcome.stderr.contains("volume-step")
@@ -720,7 +702,7 @@ test "a step has to be from 0.01 to 1, with at most two decimal places" with sce
 
 test "a sample that's close enough is finished, until its reads or the setting change"
     with scenarios {
-  with_project(() => {
+  with_project(usual_project, () => {
     _ = output_of("set --close-enough 76")
     expect output_of("add run1 run1.csv").contains("\n2 finished, 1 to sequence, 0 waiting")
     expect status_of("ash") == "ash CCCCCC 760,000 1,000,000 18.00 400,000 close enough"
@@ -731,20 +713,17 @@ test "a sample that's close enough is finished, until its reads or the setting c
 }
 
 test "a pool's heading has the margin, and says so if a run cuts it" with scenarios {
-  scenarios.run(main, autostart: false, () => {
-    write_file(
-      "s.csv",
-      """
-        sample,tag,volume_ul,target_reads
-        oak,AAAAAA,20,5000000
-        ash,AAACCC,20,4000000
-        elm,AAAACC,20,3000001
-        """,
-    )
-    for step in ["init --run-reads 10000000", "samples s.csv", "set --margin 30"] {
-      _ = output_of(step)
-    }
+  project = Project {
+    settings: "--run-reads 10000000",
+    samples: """
+      oak,AAAAAA,20,5000000
+      ash,AAACCC,20,4000000
+      elm,AAAACC,20,3000001
+      """,
+  }
 
+  with_project(project, () => {
+    _ = output_of("set --margin 30")
     expect output_of("plan") == """
       0 finished, 3 to sequence, 0 waiting for counts, 0 to prepare afresh.
 
@@ -763,7 +742,7 @@ test "a pool's heading has the margin, and says so if a run cuts it" with scenar
 }
 
 test "a plan goes by the pipette's step, and a pool of my own needn't" with scenarios {
-  with_project(() => {
+  with_project(usual_project, () => {
     _ = output_of("set --volume-step 0.5 --margin 30")
     expect output_of("add run1 run1.csv") == """
       Added 3,330,000 usable reads from run1.
@@ -779,28 +758,25 @@ test "a plan goes by the pipette's step, and a pool of my own needn't" with scen
       yew      610,000  85.3% of its next reads would be duplicates
 
       """
-    write_file("p.csv", "sample,volume_ul\noak,5.31\nash,1.07\n")
+    write_file("p.csv", volumes_header + "oak,5.31\nash,1.07\n")
     expect output_of("mix run2 p.csv") == "Recorded the pool for run2, with 2 samples.\n"
     expect status_of("run2") == "run2 2 6.38 waiting for counts"
   })
 }
 
 test "a sample has room in a pool only if the rounded volumes fit in a run" with scenarios {
-  scenarios.run(main, autostart: false, () => {
-    write_file(
-      "s.csv",
-      """
-        sample,tag,volume_ul,target_reads
-        oak,AAAAAA,20,1000000
-        ash,CCCCCC,20,1250000
-        elm,GGGGGG,20,1347000
-        yew,TTTTTT,20,1600000
-        """,
-    )
-    for step in ["init --run-reads 6000000", "samples s.csv", "set --volume-step 0.1"] {
-      _ = output_of(step)
-    }
+  project = Project {
+    settings: "--run-reads 6000000",
+    samples: """
+      oak,AAAAAA,20,1000000
+      ash,CCCCCC,20,1250000
+      elm,GGGGGG,20,1347000
+      yew,TTTTTT,20,1600000
+      """,
+  }
 
+  with_project(project, () => {
+    _ = output_of("set --volume-step 0.1")
     expect output_of("plan") == """
       0 finished, 4 to sequence, 0 waiting for counts, 0 to prepare afresh.
 
@@ -818,23 +794,22 @@ test "a sample has room in a pool only if the rounded volumes fit in a run" with
   })
 }
 
-// Returns the pools that are planned for fresh samples a, b and so on, from each one's target and
-// the microliters in its tube.
-fn fresh_pools(settings: Str, samples: [(Int, Microliters)]) -> Text {
-  known = [("a", "AAAAAA"), ("b", "CCCCCC"), ("c", "GGGGGG")]
-  var sheet = "sample,tag,volume_ul,target_reads\n"
-  for at, (target, left) in samples { sheet.add("{known[at].0},{known[at].1},{left},{target}\n") }
-  write_file("s.csv", sheet)
-  for step in ["init {settings}", "samples s.csv"] { _ = output_of(step) }
-
-  summary = "0 finished, {samples.size} to sequence, 0 waiting for counts, 0 to prepare afresh.\n\n"
-  output_of("plan").trim_prefix(summary)
+// Returns a project of fresh samples a, b and so on, from each one's target and the microliters in
+// its tube.
+fn fresh_samples(settings: Str, samples: [(Int, Microliters)]) -> Project {
+  known = ["a,AAAAAA", "b,CCCCCC", "c,GGGGGG"]
+  var rows = ""
+  for at, (target, left) in samples { rows.add("{known[at]},{left},{target}\n") }
+  Project { settings, samples: rows }
 }
 
 test "a minimum that's between two steps doesn't cost a run" with scenarios {
-  scenarios.run(main, autostart: false, () => {
-    samples: List<(Int, Microliters)> = [(1_000_000, 20), (3_000_000, 20)]
-    expect fresh_pools("--run-reads 4000000 --volume-step 0.3", samples) == """
+  project =
+    fresh_samples("--run-reads 4000000 --volume-step 0.3", [(1_000_000, 20), (3_000_000, 20)])
+  with_project(project, () => {
+    expect output_of("plan") == """
+      0 finished, 2 to sequence, 0 waiting for counts, 0 to prepare afresh.
+
       Pool 1: 4.80 µl. Sequence at least 4,000,000 reads (100.0% of a run).
       sample  tag     pipette µl  leaves µl   short by  share
       a       AAAAAA        1.20      18.80  1,000,000  25.0%
@@ -845,8 +820,11 @@ test "a minimum that's between two steps doesn't cost a run" with scenarios {
 }
 
 test "exactly halfway goes up at the default step too" with scenarios {
-  scenarios.run(main, autostart: false, () => {
-    expect fresh_pools("--run-reads 5000000", [(1_000_000, 20), (1_025_000, 20)]) == """
+  project = fresh_samples("--run-reads 5000000", [(1_000_000, 20), (1_025_000, 20)])
+  with_project(project, () => {
+    expect output_of("plan") == """
+      0 finished, 2 to sequence, 0 waiting for counts, 0 to prepare afresh.
+
       Pool 1: 2.03 µl. Sequence at least 2,030,000 reads (40.6% of a run).
       sample  tag     pipette µl  leaves µl   short by  share
       a       AAAAAA        1.00      19.00  1,000,000  49.3%
@@ -858,16 +836,22 @@ test "exactly halfway goes up at the default step too" with scenarios {
 
 // These volumes need 4,000,000.5 reads. With 3.92 µl of b they'd need 4,010,133.
 test "a pool that just fills a run isn't given volumes that need more" with scenarios {
-  scenarios.run(main, autostart: false, () => {
-    expect fresh_pools("--run-reads 4000000", [(660_000, 40), (2_587_065, 7.8), (749_000, 40)])
-      .starts_with("Pool 1: 6.03 µl. Sequence at least 4,000,000 reads (100.0% of a run).\nsample ")
+  project = fresh_samples("--run-reads 4000000", [(660_000, 40), (2_587_065, 7.8), (749_000, 40)])
+  with_project(project, () => {
+    expect output_of("plan").starts_with(
+      "0 finished, 3 to sequence, 0 waiting for counts, 0 to prepare afresh.\n\n"
+        + "Pool 1: 6.03 µl. Sequence at least 4,000,000 reads (100.0% of a run).\nsample "
+    )
     expect output_of("plan --csv") == "pool,sample,volume_ul\n1,a,1.00\n1,b,3.90\n1,c,1.13\n"
   })
 }
 
 test "a tube isn't emptied where a little over half of it fits in a run" with scenarios {
-  scenarios.run(main, autostart: false, () => {
-    expect fresh_pools("--run-reads 4000000", [(10_000, 20), (3_650_000, 20)]) == """
+  project = fresh_samples("--run-reads 4000000", [(10_000, 20), (3_650_000, 20)])
+  with_project(project, () => {
+    expect output_of("plan") == """
+      0 finished, 2 to sequence, 0 waiting for counts, 0 to prepare afresh.
+
       Pool 1: 13.00 µl. Sequence at least 3,954,167 reads (98.9% of a run).
       sample  tag     pipette µl  leaves µl   short by  share
       a       AAAAAA        1.00      19.00     10,000   7.7%
@@ -890,17 +874,16 @@ test "a tube isn't emptied where a little over half of it fits in a run" with sc
 }
 
 test "a tube is given up on if no step fits between the minimum and what's left" with scenarios {
-  scenarios.run(main, autostart: false, () => {
-    write_file(
-      "s.csv",
-      """
-        sample,tag,volume_ul,target_reads
-        oak,AAAAAA,1.20,500
-        ash,CCCCCC,1.19,500
-        elm,GGGGGG,0.99,500
-        """,
-    )
-    for step in ["init --run-reads 1000 --volume-step 0.3", "samples s.csv"] { _ = output_of(step) }
+  project = Project {
+    settings: "--run-reads 1000 --volume-step 0.3",
+    samples: """
+      oak,AAAAAA,1.20,500
+      ash,CCCCCC,1.19,500
+      elm,GGGGGG,0.99,500
+      """,
+  }
+
+  with_project(project, () => {
     expect output_of("plan") == """
       0 finished, 1 to sequence, 0 waiting for counts, 2 to prepare afresh.
 
@@ -916,51 +899,37 @@ test "a tube is given up on if no step fits between the minimum and what's left"
       """
 
     // A finer pipette can still take the minimum from it.
-    write_file("p.csv", "sample,volume_ul\nash,1\n")
+    write_file("p.csv", volumes_header + "ash,1\n")
     _ = output_of("mix run1 p.csv")
   })
 }
 
-// Runs the scene on a plate whose fir is at 95% of its target, and whose box is one read below
-// that.
-fn with_dragging_plate(scene: fn()) {
-  scenarios.run(main, autostart: false, () => {
-    header = "sample,volume_ul,reads,duplicates,usable_reads\n"
-    write_file(
-      "s.csv",
-      """
-        sample,tag,volume_ul,target_reads
-        oak,AAAAAA,20,6000000
-        ash,CCCCCC,20,5000000
-        elm,GGGGGG,20,3000000
-        fir,TTTTTT,20,4000000
-        box,ACACAC,20,10000000
-        yew,CACACA,20,1000000
-        """,
-    )
-    write_file(
-      "1.csv",
-      header + """
-        oak,2,1000000,0,1000000
-        ash,2,1000000,0,1000000
-        elm,2,1000000,0,1000000
-        fir,2,1900000,0,1900000
-        box,2,9499999,0,9499999
-        yew,2,0,0,0
-        """,
-    )
-    write_file("2.csv", header + "fir,2,1900000,0,1900000")
-    for step in ["init --run-reads 10000000", "samples s.csv", "add run1 1.csv", "add run2 2.csv"] {
-      _ = output_of(step)
-    }
-
-    _ = output_of("set --margin 30 --close-enough 95")
-    scene()
-  })
+// Fir is at 95% of its target, and box is one read below that.
+const dragging_plate = Project {
+  settings: "--run-reads 10000000 --margin 30 --close-enough 95",
+  samples: """
+    oak,AAAAAA,20,6000000
+    ash,CCCCCC,20,5000000
+    elm,GGGGGG,20,3000000
+    fir,TTTTTT,20,4000000
+    box,ACACAC,20,10000000
+    yew,CACACA,20,1000000
+    """,
+  runs: [
+    """
+      oak,2,1000000,0,1000000
+      ash,2,1000000,0,1000000
+      elm,2,1000000,0,1000000
+      fir,2,1900000,0,1900000
+      box,2,9499999,0,9499999
+      yew,2,0,0,0
+      """,
+    "fir,2,1900000,0,1900000",
+  ],
 }
 
 test "pools are evened out to make room for the margin, in the CSV too" with scenarios {
-  with_dragging_plate(() => {
+  with_project(dragging_plate, () => {
     expect output_of("plan") == """
       1 finished, 4 to sequence, 0 waiting for counts, 1 to prepare afresh.
 
@@ -985,7 +954,7 @@ test "pools are evened out to make room for the margin, in the CSV too" with sce
 }
 
 test "shelved samples are only shelved, and are named last in list order" with scenarios {
-  with_dragging_plate(() => {
+  with_project(dragging_plate, () => {
     expect output_of("shelve yew box") == "Shelved 2 samples.\n"
     expect refusal_of("unshelve box oak") == "oak isn't shelved"
     expect output_of("status") == """
@@ -1040,14 +1009,14 @@ test "one wrong name shelves or unshelves nothing" with scenarios {
     ("unshelve yew yew", "yew is named twice"),
   )
 
-  with_project(() => {
+  with_project(usual_project, () => {
     _ = output_of("shelve yew")
     expect refusal_of(command) == reason
   })
 }
 
 test "shelving no samples is a usage error" with scenarios {
-  with_project(() => {
+  with_project(usual_project, () => {
     expect run_command(each("shelve", "unshelve")).exit_code == 2
   })
 }
@@ -1064,7 +1033,7 @@ test "whatever is recorded meanwhile, unshelving leaves all as if nothing had be
 
   names = each("oak", "yew", "elm ash")
   (from, to) = each((0, 1), (0, 2), (1, 3), (2, 4), (0, 5))
-  with_project(() => {
+  with_project(usual_project, () => {
     write_file("never.json", read_file("topup.json") else panic("it was saved"))
     for at, step in steps[..to] {
       if at == from { _ = output_of("shelve {names}") }
@@ -1078,8 +1047,8 @@ test "whatever is recorded meanwhile, unshelving leaves all as if nothing had be
 }
 
 test "a pool needs a shelved sample's counts, which count as any others do" with scenarios {
-  with_project(() => {
-    for step in ["shelve ash", "mix run1 pool.csv"] { _ = output_of(step) }
+  with_project(usual_project, () => {
+    run_all(["shelve ash", "mix run1 pool.csv"])
     write_file("c.csv", counts_header + "oak,9,0,9")
     expect refusal_of("add run1 c.csv") == "ash was in the pool for run1, but has no counts"
 
@@ -1091,7 +1060,7 @@ test "a pool needs a shelved sample's counts, which count as any others do" with
 }
 
 test "records from before margins, shelving and steps open with the defaults" with scenarios {
-  with_project(() => {
+  with_project(usual_project, () => {
     write_file(
       "topup.json",
       `{"settings": {"run_reads": 900, "min_distance": 3, "min_volume": 1.00, "max_duplicates": 50},`
@@ -1107,9 +1076,9 @@ test "records from before margins, shelving and steps open with the defaults" wi
 
 test "a margin doesn't make a sample need more than one run" with scenarios {
   (target, warning) = each((4_000_000, ""), (4_000_001, "Will need more than one run: fir\n"))
-  with_project(() => {
-    write_file("s.csv", "sample,tag,volume_ul,target_reads\nfir,ACACAC,20,{target}")
-    for step in ["samples s.csv", "mix run1 run1.csv", "set --margin 30"] { _ = output_of(step) }
+  with_project(usual_project, () => {
+    write_file("s.csv", samples_header + "fir,ACACAC,20,{target}")
+    run_all(["samples s.csv", "mix run1 run1.csv", "set --margin 30"])
     sections = output_of("plan").split_text("\n\n").list()
     expect sections[1].lines()[..2] == [
       "Pool 1: 1.00 µl. Sequence at least 4,000,000 reads (100.0% of a run).",
@@ -1121,7 +1090,7 @@ test "a margin doesn't make a sample need more than one run" with scenarios {
 }
 
 test "records whose counts don't match their pool are reported as damaged" with scenarios {
-  with_project(() => {
+  with_project(usual_project, () => {
     _ = output_of("add run1 run1.csv")
     (before, after) = (read_file("topup.json") else panic("it was saved")).cut_text(`"counted": {`)
     stray = `"counted": {"fir": {"reads": 1, "duplicates": 0, "usable": 1},`
@@ -1142,14 +1111,14 @@ table Step | arguments: Str {
 }
 
 test "two commands at once act as if one ran after the other" with scenarios {
-  with_project(() => {
+  with_project(usual_project, () => {
     _ = output_of("add run0 run1.csv")
     check_concurrent(each(Step.all).arguments, each(Step.all).arguments)
   })
 }
 
 test "whatever fails, the records are the old ones or the new ones" with scenarios {
-  with_project(() => {
+  with_project(usual_project, () => {
     _ = output_of("add run0 run1.csv")
     check_all_or_nothing(each(Step.all).arguments)
   })
@@ -1223,7 +1192,7 @@ type Action =
 
 // Runs a command on a file of these rows, and expects it to be accepted or else to change nothing.
 fn expect_verdict(is_accepted: Bool, command: Str, header: Str, rows: [Text]) {
-  write_file("in.csv", "{header}\n{rows.join("\n")}")
+  write_file("in.csv", header + rows.join("\n"))
   _ = if is_accepted { output_of(command) } else { refusal_of(command) }
 }
 
@@ -1259,12 +1228,7 @@ fn add_run(
     book.count(run, tallies)
   }
 
-  expect_verdict(
-    is_accepted,
-    "add '{run}' in.csv",
-    "sample,volume_ul,reads,duplicates,usable_reads",
-    rows,
-  )
+  expect_verdict(is_accepted, "add '{run}' in.csv", run_header, rows)
 }
 
 // Checks all that `withdraw` printed after its first line.
@@ -1279,19 +1243,16 @@ fn carry_out(edit book: Notebook, action: Action) {
   match action {
     :list(plant, stock) => {
       tube = stock.tube(plant)
-      expect_verdict(
-        book.list(plant.name, tube),
-        "samples in.csv",
-        "sample,tag,volume_ul,target_reads",
-        ["{plant},{tube.tag},{microliters(tube.left)},{tube.target}"],
-      )
+      expect_verdict(book.list(plant.name, tube), "samples in.csv", samples_header, [
+        "{plant},{tube.tag},{microliters(tube.left)},{tube.target}",
+      ])
     }
     :reprep(plant, preparation, stock) => {
       tube = stock.tube(plant)
       expect_verdict(
         book.reprep(plant.name, preparation, tube.tag, tube.left),
         "reprep in.csv",
-        "sample,preparation,tag,volume_ul",
+        libraries_header,
         ["{plant},{preparation},{tube.tag},{microliters(tube.left)}"],
       )
     }
@@ -1315,12 +1276,7 @@ fn carry_out(edit book: Notebook, action: Action) {
     :mix(run, doses) => {
       volumes = volumes_of(doses)
       rows = volumes.map((name, volume) => "{name},{microliters(volume)}")
-      expect_verdict(
-        book.mix(run.typed, volumes),
-        "mix '{run.typed}' in.csv",
-        "sample,volume_ul",
-        rows,
-      )
+      expect_verdict(book.mix(run.typed, volumes), "mix '{run.typed}' in.csv", volumes_header, rows)
     }
     :count(run, readings, repeats_volumes) => if book.runs.get(run.typed) is some(page) {
       add_run(edit book, run.typed, page.volumes, readings, repeats_volumes)
@@ -1439,7 +1395,7 @@ test "whatever the lab does, the printouts agree with its notebook and keep the 
   stocks: [Stock; 4],
   actions: [Action; 30],
 ) with scenarios {
-  scenarios.run(main, autostart: false, () => {
+  with_empty_folder(() => {
     var book = Notebook {}
     _ = output_of("init --run-reads 5000")
     for at, stock in stocks { carry_out(edit book, :list(Plant.all[at], stock)) }
@@ -1462,7 +1418,7 @@ test "whichever runs share libraries, withdrawing names just those to recount" (
 ) with scenarios {
   runs: List<RunName> = [:third, :second, :first]
   stock = Stock { tag: :own, fill: :full, target: 30 }
-  scenarios.run(main, autostart: false, () => {
+  with_empty_folder(() => {
     var book = Notebook {}
     _ = output_of("init --run-reads 5000")
     for plant in Plant.all[..2] { carry_out(edit book, :list(plant, stock)) }

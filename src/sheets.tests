@@ -1,6 +1,5 @@
+import ./fixtures { run_header, samples_header }
 import ./plan { Pool, Portion }
-
-const header = "sample,tag,volume_ul,target_reads\n"
 
 test "a spreadsheet's export is read despite its case, spaces, extra columns and blank rows" {
   text =
@@ -21,23 +20,21 @@ test "a cell that's out of range is refused with its column" {
     ("oak,ACGT,5,99999999999999999999", "target_reads"),
   )
 
-  expect read_samples(header + row) fails csv.RecordError { column, line: 2, .. }
+  expect read_samples(samples_header + row) fails csv.RecordError { column, line: 2, .. }
 }
 
 test "a sheet with no rows is refused" {
-  expect read_samples(each("", header)) fails Problem.no_rows
+  expect read_samples(each("", samples_header)) fails Problem.no_rows
 }
 
-const counts_header = "sample,volume_ul,reads,duplicates,usable_reads\n"
-
 test "a sample can't have more duplicates and usable reads than reads" {
-  expect read_counts(counts_header + "oak,2,10,4,6").counts["oak"].usable == 6
-  expect read_counts(counts_header + "oak,2,10,5,6") fails csv.RecordError { line: 2, .. }
+  expect read_counts(run_header + "oak,2,10,4,6").counts["oak"].usable == 6
+  expect read_counts(run_header + "oak,2,10,5,6") fails csv.RecordError { line: 2, .. }
 }
 
 test "volumes are given for every sample or for none" {
-  expect read_counts(counts_header + "oak,,9,0,9\nash,,9,0,9").volumes.is_empty()
-  expect read_counts(counts_header + "oak,,9,0,9\nash,2,9,0,9") fails Problem.volume_missing("oak")
+  expect read_counts(run_header + "oak,,9,0,9\nash,,9,0,9").volumes.is_empty()
+  expect read_counts(run_header + "oak,,9,0,9\nash,2,9,0,9") fails Problem.volume_missing("oak")
 }
 
 test "a name that needs quoting survives the trip from a plan to a mix" {
