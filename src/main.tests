@@ -1,7 +1,5 @@
 // These tests run the real main on a simulated machine.
-import server/scenarios {
-  CommandResult, check_all_or_nothing, check_concurrent, read_file, run_command, write_file,
-}
+import server/scenarios { read_file, run_command, write_file }
 import ./fixtures {
   counts_header, libraries_header, numbered_tag, run_header, samples_header, volumes_header,
 }
@@ -23,18 +21,18 @@ const first_run = """
 
 // `settings` are the options for `init`, and the rest are the rows of sheets. The samples are in
 // samples.csv. The runs are in 1.csv, 2.csv and so on, and are added as run1, run2 and so on.
-data Project {
+pub data Project {
   settings: Text = "--run-reads 4000000",
   samples: Text = four_trees,
   runs: List<Text> = [],
 }
 
-const usual_project = Project {}
+pub const usual_project = Project {}
 
 pub fn with_empty_folder(scene: fn()) { scenarios.run(main, autostart: false, scene: scene) }
 
 // Runs the scene in this project, beside some sheets for the four trees.
-fn with_project(project: Project, scene: fn()) {
+pub fn with_project(project: Project, scene: fn()) {
   with_empty_folder(() => {
     write_file("more.csv", samples_header + "fir,AAAAAC,20,1000000\n")
     write_file("pool.csv", volumes_header + "oak,12\nash,1.5\n")
@@ -60,7 +58,7 @@ pub fn output_of(arguments: Str) -> Text {
   outcome.stdout
 }
 
-fn run_all(commands: [Text]) {
+pub fn run_all(commands: [Text]) {
   for command in commands { _ = output_of(command) }
 }
 
@@ -74,70 +72,10 @@ pub fn refusal_of(arguments: Str) -> Text {
 }
 
 // Returns the line of `status` for a sample or a run, with one space between its columns.
-fn status_of(name: Str) -> Text {
+pub fn status_of(name: Str) -> Text {
   status = output_of("status")
   line = status.lines().first_where(each => each.starts_with("{name} ")) else panic("no {name}")
   line.words().list().join(" ")
-}
-
-test "samples are saved, and a second init can't erase them" with scenarios {
-  with_project(usual_project, () => {
-    expect refusal_of("init --run-reads 5") == "topup.json already exists"
-    expect status_of("oak") == "oak AAAAAA 0 1,000,000 20.00 - sequence"
-  })
-}
-
-test "a sheet with one known sample adds none" with scenarios {
-  with_project(usual_project, () => {
-    write_file("s.csv", samples_header + "fir,ACGT,5,9\noak,ACGT,5,9\n")
-    expect refusal_of("samples s.csv") == "there is already a sample called oak"
-  })
-}
-
-test "a bad sheet is refused with its name and line" with scenarios {
-  with_project(usual_project, () => {
-    write_file("s.csv", samples_header + "fir,ACGT,5,9\nfir,ACGT,5,9\n")
-    expect refusal_of("samples s.csv") == "s.csv: line 3: fir is listed twice"
-  })
-}
-
-test "--state chooses the project" with scenarios {
-  with_project(usual_project, () => {
-    expect run_command("--state b.json status") == CommandResult {
-      exit_code: 2,
-      stderr: "topup: b.json doesn't exist. Start a project with `topup init`\n",
-    }
-
-    expect output_of("--state b.json init --run-reads 9 --min-volume 0.5").contains("is 0.50 µl")
-    expect not output_of("--state b.json status").contains("oak")
-  })
-}
-
-test "every command keeps to the project that --state names" with scenarios {
-  with_project(usual_project, () => {
-    before = read_file("topup.json")
-    expect run_command("--state b.json samples more.csv") == CommandResult {
-      exit_code: 2,
-      stderr: "topup: b.json doesn't exist. Start a project with `topup init`\n",
-    }
-
-    _ = output_of("--state b.json init --run-reads 4000000")
-    expect output_of("--state b.json plan") == "No samples yet.\n"
-    expect output_of("--state b.json plan --csv") == "pool,sample,volume_ul\n"
-    _ = output_of("--state b.json samples samples.csv")
-    _ = output_of("--state b.json add run0 run1.csv")
-    _ = output_of("--state b.json {each(Step.all).arguments}")
-    expect read_file("topup.json") == before
-  })
-}
-
-test "damaged records are reported and never overwritten" with scenarios {
-  with_project(usual_project, () => {
-    write_file("topup.json", `{"settings":`)
-    outcome = run_command(each("status", "samples more.csv"))
-    expect outcome.exit_code == 2 and outcome.stderr.starts_with("topup: topup.json is damaged: ")
-    expect read_file("topup.json") == `{"settings":`
-  })
 }
 
 test "mixing takes the liquid once, and no more than there is" with scenarios {
@@ -216,13 +154,6 @@ test "older records that hold two such names still work by each exact name" with
 
     expect status_of("oak").starts_with("oak AAAAAA 380,000 1,000,000 16.00")
     expect refusal_of("withdraw RUN1") == "no pool has been recorded for RUN1"
-  })
-}
-
-test "samples whose names differ only in capitals are different plants" with scenarios {
-  with_project(usual_project, () => {
-    write_file("s.csv", samples_header + "PHYB,ACACAC,20,9\nphyB,CACACA,20,9")
-    expect output_of("samples s.csv") == "Added 2 samples.\n"
   })
 }
 
@@ -506,27 +437,6 @@ test "the plan says so if the reads that a sample needs would mostly be repeats"
   })
 }
 
-// U+009B starts an escape sequence, and U+202E turns the rest of its line around.
-test "a name can't send control characters to the terminal" with scenarios {
-  name = each("x\u{9b}2J", "x\u{202e}y")
-  with_project(usual_project, () => {
-    write_file("s.csv", samples_header + "{name},ACACAC,20,9000000")
-    write_file("c.csv", run_header + "{name},1,9,0,9")
-    for step in [
-      "samples s.csv",
-      "plan",
-      "mix {name} c.csv",
-      "status",
-      "add {name} c.csv",
-      "withdraw {name}",
-      "shelve {name}",
-      "plan",
-    ] {
-      expect output_of(step).chars.all(each => each == '\n' or not each.is_unsafe_to_print())
-    }
-  })
-}
-
 test "samples that are out being sequenced aren't pooled again" with scenarios {
   with_project(usual_project, () => {
     _ = output_of("mix run1 run1.csv")
@@ -559,17 +469,6 @@ test "a row with no pool isn't left out of a sheet that has pools" with scenario
   })
 }
 
-test "a fresh library keeps its sample's reads, and starts with a clean record" with scenarios {
-  with_project(usual_project, () => {
-    _ = output_of("add run1 run1.csv")
-    expect status_of("yew") == "yew TTTTTT 390,000 1,000,000 18.00 450,000 prepare afresh"
-    expect output_of("reprep fresh.csv") == "Recorded 1 fresh library.\n"
-    expect status_of("yew") == "yew ACACAC 390,000 1,000,000 15.00 - sequence"
-    _ = output_of("withdraw run1")
-    expect status_of("yew") == "yew ACACAC 0 1,000,000 15.00 - sequence"
-  })
-}
-
 test "a fresh library is planned with a typical library's losses" with scenarios {
   with_project(usual_project, () => {
     write_file(
@@ -594,107 +493,6 @@ test "a fresh library is planned with a typical library's losses" with scenarios
       yew     TTTTTT        2.00      18.00  1,000,000  44.4%
 
       """
-  })
-}
-
-test "counts that arrive after a fresh library belong to the old one" with scenarios {
-  with_project(usual_project, () => {
-    run_all(["mix run1 run1.csv", "reprep fresh.csv", "add run1 run1.csv"])
-
-    expect status_of("yew") == "yew ACACAC 390,000 1,000,000 15.00 - sequence"
-  })
-}
-
-test "a fresh library is recorded once, and only for a known sample" with scenarios {
-  with_project(usual_project, () => {
-    _ = output_of("reprep fresh.csv")
-    expect refusal_of("reprep fresh.csv") == "the next preparation of yew is number 3"
-    write_file("f.csv", libraries_header + "oak,2,ACGT,9\nfir,2,ACGT,9")
-    expect refusal_of("reprep f.csv") == "there is no sample called fir"
-  })
-}
-
-test "set changes only the settings that it names, and the plan follows" with scenarios {
-  with_project(usual_project, () => {
-    _ = output_of("samples more.csv")
-    _ = output_of("set --run-reads 5000000 --max-duplicates 80")
-    expect output_of("set --min-distance 1 --min-volume 2.5") == """
-      A run gives 5,000,000 reads.
-      Tags in a pool differ in at least 1 position.
-      The pipette's minimum is 2.50 µl.
-      A library is exhausted once over 80% of its next reads would be duplicates.
-
-      """
-    expect output_of("plan --csv").ends_with("1,yew,2.50\n1,fir,2.50\n")
-  })
-}
-
-test "init saves the settings given, and set keeps each one that it doesn't name" with scenarios {
-  (option, was, now) = each(
-    ("--run-reads 900", "700 reads", "900 reads"),
-    ("--min-distance 4", "5 positions", "4 positions"),
-    ("--min-volume 0.5", "2.50 µl", "0.50 µl"),
-    ("--max-duplicates 30", "80%", "30%"),
-    ("--margin 100", "margin of 20%", "margin of 100%"),
-    ("--margin 0", "Pools get a margin of 20%.\n", ""),
-    ("--close-enough 50", "95%", "50%"),
-    ("--close-enough 100", "A sample is finished at 95% of its target.\n", ""),
-    ("--volume-step 1", "0.10 µl", "1.00 µl"),
-    ("--volume-step 0.01", "The pipette is set in steps of 0.10 µl.\n", ""),
-  )
-
-  chosen = """
-    A run gives 700 reads.
-    Tags in a pool differ in at least 5 positions.
-    The pipette's minimum is 2.50 µl.
-    A library is exhausted once over 80% of its next reads would be duplicates.
-    Pools get a margin of 20%.
-    A sample is finished at 95% of its target.
-    The pipette is set in steps of 0.10 µl.
-
-    """
-
-  with_empty_folder(() => {
-    expect output_of(
-      "init --run-reads 700 --min-distance 5 --min-volume 2.5 --max-duplicates 80 "
-        + "--margin 20 --close-enough 95 --volume-step 0.1"
-    ) == chosen
-    expect output_of("status").starts_with(chosen)
-    expect output_of("set {option}") == chosen.replace(was, now)
-    expect output_of("status").starts_with(chosen.replace(was, now))
-  })
-}
-
-test "a setting that's out of range is a usage error" with scenarios {
-  option = each("--run-reads 0", "--min-distance 0", "--min-volume 0", "--max-duplicates 100")
-  with_project(usual_project, () => { expect run_command("set {option}").exit_code == 2 })
-}
-
-test "a percentage has to be a whole number in its range" with scenarios {
-  command = each("set", "--state b.json init --run-reads 9")
-  option = each(
-    "--margin -1",
-    "--margin 101",
-    "--margin 2.5",
-    "--close-enough 49",
-    "--close-enough 101",
-    "--close-enough 95.5",
-  )
-  with_project(usual_project, () => {
-    before = read_file("topup.json")
-    expect run_command("{command} {option}").exit_code == 2
-    expect read_file("topup.json") == before and read_file("b.json") is none
-  })
-}
-
-test "a step has to be from 0.01 to 1, with at most two decimal places" with scenarios {
-  command = each("set", "--state b.json init --run-reads 9")
-  step = each("0", "-0.1", "0.005", "0.015", "1.01", "tenth")
-  with_project(usual_project, () => {
-    before = read_file("topup.json")
-    outcome = run_command("{command} --volume-step {step}")
-    expect (outcome.exit_code, outcome.stdout) == (2, "") and outcome.stderr.contains("volume-step")
-    expect read_file("topup.json") == before and read_file("b.json") is none
   })
 }
 
@@ -1057,21 +855,6 @@ test "a pool needs a shelved sample's counts, which count as any others do" with
   })
 }
 
-test "records from before margins, shelving and steps open with the defaults" with scenarios {
-  with_project(usual_project, () => {
-    write_file(
-      "topup.json",
-      `{"settings": {"run_reads": 900, "min_distance": 3, "min_volume": 1.00, "max_duplicates": 50},`
-        + `"samples": {"oak": {"target": 900, "library": {"tag": "AAAAAA", "left": 18.00},`
-        + `"preparation": 1}}, "runs": {}}`,
-    )
-    expect output_of("status").contains("would be duplicates.\n\nsample ")
-    expect output_of("plan").contains(
-      "afresh.\n\nPool 1: 1.00 µl. Sequence at least 900 reads (100.0% of a run).\nsample "
-    )
-  })
-}
-
 test "a margin doesn't make a sample need more than one run" with scenarios {
   (target, warning) = each((4_000_000, ""), (4_000_001, "Will need more than one run: fir\n"))
   with_project(usual_project, () => {
@@ -1084,40 +867,5 @@ test "a margin doesn't make a sample need more than one run" with scenarios {
     ]
 
     expect sections[2..].join("") == warning
-  })
-}
-
-test "records whose counts don't match their pool are reported as damaged" with scenarios {
-  with_project(usual_project, () => {
-    _ = output_of("add run1 run1.csv")
-    (before, after) = (read_file("topup.json") else panic("it was saved")).cut_text(`"counted": {`)
-    stray = `"counted": {"fir": {"reads": 1, "duplicates": 0, "usable": 1},`
-    write_file("topup.json", before + stray + (after else panic("run1 was counted")))
-    expect run_command("plan").stderr.starts_with("topup: topup.json is damaged: ")
-  })
-}
-
-table Step | arguments: Str {
-  samples  | "samples more.csv"
-  mix      | "mix run2 pool.csv"
-  add      | "add run1 run1.csv"
-  withdraw | "withdraw run0"
-  reprep   | "reprep fresh.csv"
-  shelve   | "shelve oak yew"
-  set      | "set --min-volume 2"
-  status   | "status"
-}
-
-test "two commands at once act as if one ran after the other" with scenarios {
-  with_project(usual_project, () => {
-    _ = output_of("add run0 run1.csv")
-    check_concurrent(each(Step.all).arguments, each(Step.all).arguments)
-  })
-}
-
-test "whatever fails, the records are the old ones or the new ones" with scenarios {
-  with_project(usual_project, () => {
-    _ = output_of("add run0 run1.csv")
-    check_all_or_nothing(each(Step.all).arguments)
   })
 }
