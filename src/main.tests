@@ -78,161 +78,6 @@ pub fn status_of(name: Str) -> Text {
   line.words().list().join(" ")
 }
 
-test "mixing takes the liquid once, and no more than there is" with scenarios {
-  with_project(usual_project, () => {
-    expect output_of("mix run1 pool.csv") == "Recorded the pool for run1, with 2 samples.\n"
-    expect refusal_of("mix run1 pool.csv") == "there is already a run called run1"
-    expect refusal_of("mix run2 pool.csv")
-      == "12.00 µl of oak is more than the 8.00 µl left in its tube"
-  })
-}
-
-test "a pool that breaks a rule is refused, whether mix or add is to record it" with scenarios {
-  command = each("mix", "add")
-  (rows, reason) = each(
-    ("oak,2\nbay,2", "there is no sample called bay"),
-    ("oak,2\nash,0.99", "0.99 µl of ash is below the pipette's minimum of 1.00 µl"),
-    ("oak,2\nash,20.01", "20.01 µl of ash is more than the 20.00 µl left in its tube"),
-    ("oak,2\nash,2\nfir,2", "the tags of oak and fir differ in 1 position, and a pool needs 3"),
-  )
-
-  with_project(usual_project, () => {
-    _ = output_of("samples more.csv")
-    with_counts = rows.lines().map(row => "{row},9,0,9\n").join("")
-    write_file("p.csv", run_header + with_counts)
-    expect refusal_of("{command} run1 p.csv") == reason
-  })
-}
-
-test "reads add up across runs, whether or not the pool was recorded first" with scenarios {
-  with_project(usual_project, () => {
-    expect output_of("add run1 run1.csv").starts_with("Added 3,330,000 usable reads from run1.\n")
-    _ = output_of("mix run2 pool.csv")
-    expect status_of("run2") == "run2 2 13.50 waiting for counts"
-    _ = output_of("add run2 counts.csv")
-    expect status_of("oak").starts_with("oak AAAAAA 1,080,000 1,000,000 6.00")
-    expect status_of("run2") == "run2 2 13.50 880,000 usable reads"
-    expect refusal_of("add run1 run1.csv") == "the reads of run1 have already been added"
-  })
-}
-
-test "volumes beside the counts of a recorded pool aren't taken again" with scenarios {
-  with_project(usual_project, () => {
-    _ = output_of("mix run1 run1.csv")
-    _ = output_of("add run1 run1.csv")
-    expect status_of("oak") == "oak AAAAAA 380,000 1,000,000 18.00 200,000 sequence"
-  })
-}
-
-test "a run can't be recorded again with other capitals or stray spaces" with scenarios {
-  retyped = each("Run1", "run1 ", " RUN1 ")
-  (command, file) = each(("add", "run1.csv"), ("add", "counts.csv"), ("mix", "pool.csv"))
-  steps = each("mix run1 run1.csv", "add run1 run1.csv", "add run1 run1.csv;withdraw run1")
-  with_project(usual_project, () => {
-    for step in steps.split(';') { _ = output_of(step) }
-    expect refusal_of("{command} '{retyped}' {file}")
-      == "there is already a run called \"run1\", "
-        + "and \"{retyped}\" differs only in capitals or spaces"
-  })
-}
-
-test "runs whose names differ in any other way are different" with scenarios {
-  (first, second) = each(("run1", "run 1"), ("run 1", "run  1"), ("é", "É"), ("a", "a\u{a0}"))
-  with_project(usual_project, () => {
-    _ = output_of("add '{first}' run1.csv")
-    _ = output_of("add '{second}' run1.csv")
-  })
-}
-
-test "older records that hold two such names still work by each exact name" with scenarios {
-  with_project(usual_project, () => {
-    run_all(["add run1 run1.csv", "mix other run1.csv"])
-    saved = read_file("topup.json") else panic("it was saved")
-    write_file("topup.json", saved.replace(`"other"`, `"Run1"`))
-    expect refusal_of("mix Run1 pool.csv") == "there is already a run called Run1"
-    run_all(["add Run1 run1.csv", "withdraw run1", "add run1 run1.csv", "withdraw Run1"])
-
-    expect status_of("oak").starts_with("oak AAAAAA 380,000 1,000,000 16.00")
-    expect refusal_of("withdraw RUN1") == "no pool has been recorded for RUN1"
-  })
-}
-
-test "counts have to match their pool" with scenarios {
-  with_project(usual_project, () => {
-    expect refusal_of("add run1 counts.csv") == "no pool has been recorded for run1"
-    _ = output_of("mix run1 pool.csv")
-    expect refusal_of("add run1 run1.csv") == "the pool for run1 was recorded with 12.00 µl of oak"
-    write_file("c.csv", counts_header + "oak,9,0,9")
-    expect refusal_of("add run1 c.csv") == "ash was in the pool for run1, but has no counts"
-    write_file("c.csv", counts_header + "oak,9,0,9\nash,9,0,9\nelm,9,0,9")
-    expect refusal_of("add run1 c.csv") == "elm wasn't in the pool for run1"
-    write_file("c.csv", run_header + "elm,2,9,0,9")
-    expect refusal_of("add run1 c.csv") == "elm wasn't in the pool for run1"
-  })
-}
-
-test "withdrawing takes back a run's reads and not its liquid" with scenarios {
-  with_project(usual_project, () => {
-    run_all(["add run1 run1.csv", "mix run2 pool.csv", "add run2 counts.csv", "withdraw run1"])
-
-    expect status_of("oak").starts_with("oak AAAAAA 700,000 1,000,000 6.00")
-    expect status_of("elm").starts_with("elm GGGGGG 0 1,000,000 18.00")
-    expect status_of("run1") == "run1 4 8.00 withdrawn"
-    expect refusal_of("withdraw run1") == "run1 has already been withdrawn"
-    expect refusal_of("withdraw run3") == "no pool has been recorded for run3"
-  })
-}
-
-// The second run repeated reads from the first.
-const oak_run_twice = Project {
-  settings: "--run-reads 10000000",
-  samples: "oak,AAAAAA,20,3000000",
-  runs: ["oak,2,2000000,360000,1600000", "oak,2,500000,180000,300000"],
-}
-
-test "withdrawing names the later runs that may count its reads as duplicates" with scenarios {
-  with_project(oak_run_twice, () => {
-    expect output_of("withdraw run1") == """
-      Withdrew run1. Its reads no longer count, and its liquid stays used.
-      These runs may count repeats of its reads as duplicates: run2. Recount them, withdraw them and add them again.
-      0 finished, 0 to sequence, 0 waiting for counts, 1 to prepare afresh.
-
-      Prepare afresh:
-      sample   short by  why
-      oak     2,700,000  62.1% of its next reads would be duplicates
-
-      """
-  })
-}
-
-test "the runs to recount are listed safely, in the order of their pools" with scenarios {
-  with_project(oak_run_twice, () => {
-    run_all(["add a\u{202e} 2.csv", "withdraw run2", "add run2 2.csv"])
-    expect output_of("withdraw run1").contains(" as duplicates: run2, a\u{fffd}. Recount ")
-  })
-}
-
-test "withdrawing the last run names no others" with scenarios {
-  with_project(oak_run_twice, () => {
-    expect output_of("withdraw run2") == """
-      Withdrew run2. Its reads no longer count, and its liquid stays used.
-      0 finished, 1 to sequence, 0 waiting for counts, 0 to prepare afresh.
-
-      Pool 1: 1.00 µl. Sequence at least 2,863,054 reads (28.6% of a run).
-      sample  tag     pipette µl  leaves µl   short by   share
-      oak     AAAAAA        1.00      15.00  1,400,000  100.0%
-
-      """
-  })
-}
-
-test "a withdrawn pool can be sequenced again without more liquid" with scenarios {
-  with_project(usual_project, () => {
-    run_all(["mix run1 run1.csv", "withdraw run1", "add run1 run1.csv"])
-    expect status_of("oak").starts_with("oak AAAAAA 380,000 1,000,000 18.00")
-  })
-}
-
 // By Lander-Waterman, oak needs 689,589 more reads and ash 259,522. Oak has half of ash's yield.
 test "adding a run prints the next pool and what to prepare afresh" with scenarios {
   plan = """
@@ -443,29 +288,6 @@ test "samples that are out being sequenced aren't pooled again" with scenarios {
     expect output_of("plan")
       == "0 finished, 0 to sequence, 4 waiting for counts, 0 to prepare afresh.\n"
     expect output_of("withdraw run1").contains("0 finished, 4 to sequence, 0 waiting")
-  })
-}
-
-test "a plan's pools can be recorded one at a time from its CSV" with scenarios {
-  with_project(usual_project, () => {
-    _ = output_of("samples more.csv")
-    sheet = output_of("plan --csv")
-    expect sheet
-      == "pool,sample,volume_ul\n1,oak,1.00\n1,ash,1.00\n1,elm,1.00\n1,yew,1.00\n2,fir,1.00\n"
-    write_file("p.csv", sheet)
-    expect refusal_of("mix run1 p.csv") == "p.csv: it has several pools, so choose one with --pool"
-    expect refusal_of("mix run1 p.csv --pool 3") == "p.csv: it has no pool 3"
-    expect output_of("mix run1 p.csv --pool 1") == "Recorded the pool for run1, with 4 samples.\n"
-    expect output_of("mix run2 p.csv --pool 2") == "Recorded the pool for run2, with 1 sample.\n"
-    expect status_of("fir") == "fir AAAAAC 0 1,000,000 19.00 - wait for run2"
-  })
-}
-
-test "a row with no pool isn't left out of a sheet that has pools" with scenarios {
-  with_project(usual_project, () => {
-    write_file("p.csv", "pool,sample,volume_ul\n1,oak,2\n,ash,2\n2,elm,2\n")
-    expect refusal_of("mix run1 p.csv --pool 1")
-      == "p.csv: ash has no pool, though other samples do"
   })
 }
 
@@ -701,7 +523,7 @@ test "a tube is given up on if no step fits between the minimum and what's left"
 }
 
 // Fir is at 95% of its target, and box is one read below that.
-const dragging_plate = Project {
+pub const dragging_plate = Project {
   settings: "--run-reads 10000000 --margin 30 --close-enough 95",
   samples: """
     oak,AAAAAA,20,6000000
@@ -746,112 +568,6 @@ test "pools are evened out to make room for the margin, in the CSV too" with sce
       """
     expect output_of("plan --csv")
       == "pool,sample,volume_ul\n1,oak,18.00\n1,box,1.00\n2,ash,2.00\n2,elm,1.00\n"
-  })
-}
-
-test "shelved samples are only shelved, and are named last in list order" with scenarios {
-  with_project(dragging_plate, () => {
-    expect output_of("shelve yew box") == "Shelved 2 samples.\n"
-    expect refusal_of("unshelve box oak") == "oak isn't shelved"
-    expect output_of("status") == """
-      A run gives 10,000,000 reads.
-      Tags in a pool differ in at least 3 positions.
-      The pipette's minimum is 1.00 µl.
-      A library is exhausted once over 50% of its next reads would be duplicates.
-      Pools get a margin of 30%.
-      A sample is finished at 95% of its target.
-
-      sample  tag        usable      target  left µl   reads/µl  next
-      oak     AAAAAA  1,000,000   6,000,000    18.00    500,000  sequence
-      ash     CCCCCC  1,000,000   5,000,000    18.00    500,000  sequence
-      elm     GGGGGG  1,000,000   3,000,000    18.00    500,000  sequence
-      fir     TTTTTT  3,800,000   4,000,000    16.00    950,000  close enough
-      box     ACACAC  9,499,999  10,000,000    18.00  4,750,000  shelved
-      yew     CACACA          0   1,000,000    18.00          0  shelved
-
-      run   samples  used µl  outcome
-      run1        6    12.00  14,399,999 usable reads
-      run2        1     2.00  1,900,000 usable reads
-
-      """
-    expect output_of("withdraw run2") == """
-      Withdrew run2. Its reads no longer count, and its liquid stays used.
-      0 finished, 4 to sequence, 0 waiting for counts, 0 to prepare afresh, 2 shelved.
-
-      Pool 1: 3.50 µl. Sequence at least 9,100,000 reads (91.0% of a run).
-      sample  tag     pipette µl  leaves µl   short by  share
-      oak     AAAAAA        2.50      15.50  5,000,000  71.4%
-      elm     GGGGGG        1.00      17.00  2,000,000  28.6%
-
-      Pool 2: 4.62 µl. Sequence at least 7,931,369 reads (79.3% of a run).
-      sample  tag     pipette µl  leaves µl   short by  share
-      ash     CCCCCC        3.62      14.38  4,000,000  65.6%
-      fir     TTTTTT        1.00      15.00  2,100,000  34.4%
-
-      Shelved: box, yew
-
-      """
-    expect output_of("unshelve box") == "Unshelved 1 sample.\n"
-  })
-}
-
-test "one wrong name shelves or unshelves nothing" with scenarios {
-  (command, reason) = each(
-    ("shelve oak bay", "there is no sample called bay"),
-    ("shelve oak Ash", "there is no sample called Ash"),
-    ("shelve oak ash oak", "oak is named twice"),
-    ("shelve oak yew", "yew is already shelved"),
-    ("unshelve yew bay", "there is no sample called bay"),
-    ("unshelve yew yew", "yew is named twice"),
-  )
-
-  with_project(usual_project, () => {
-    _ = output_of("shelve yew")
-    expect refusal_of(command) == reason
-  })
-}
-
-test "shelving no samples is a usage error" with scenarios {
-  with_project(usual_project, () => {
-    expect run_command(each("shelve", "unshelve")).exit_code == 2
-  })
-}
-
-test "whatever is recorded meanwhile, unshelving leaves all as if nothing had been shelved"
-    with scenarios {
-  steps = [
-    "add run1 run1.csv",
-    "mix run2 pool.csv",
-    "reprep fresh.csv",
-    "add run2 counts.csv",
-    "withdraw run1",
-  ]
-
-  names = each("oak", "yew", "elm ash")
-  (from, to) = each((0, 1), (0, 2), (1, 3), (2, 4), (0, 5))
-  with_project(usual_project, () => {
-    write_file("never.json", read_file("topup.json") else panic("it was saved"))
-    for at, step in steps[..to] {
-      if at == from { _ = output_of("shelve {names}") }
-      _ = output_of(step)
-      _ = output_of("--state never.json {step}")
-    }
-
-    _ = output_of("unshelve {names}")
-    expect read_file("topup.json") == read_file("never.json")
-  })
-}
-
-test "a pool needs a shelved sample's counts, which count as any others do" with scenarios {
-  with_project(usual_project, () => {
-    run_all(["shelve ash", "mix run1 pool.csv"])
-    write_file("c.csv", counts_header + "oak,9,0,9")
-    expect refusal_of("add run1 c.csv") == "ash was in the pool for run1, but has no counts"
-
-    // Only ash has usable reads, so the others are planned with its losses of a half.
-    write_file("c.csv", counts_header + "oak,9,0,0\nash,3000,0,1500")
-    expect output_of("add run1 c.csv").contains(" Sequence at least 4,000,000 reads ")
-    expect status_of("ash") == "ash CCCCCC 1,500 1,000,000 18.50 2,000 shelved"
   })
 }
 
