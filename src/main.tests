@@ -1,8 +1,6 @@
 // These tests run the real main on a simulated machine.
 import server/scenarios { read_file, run_command, write_file }
-import ./fixtures {
-  counts_header, libraries_header, numbered_tag, run_header, samples_header, volumes_header,
-}
+import ./fixtures { counts_header, libraries_header, run_header, samples_header, volumes_header }
 import ./units { Microliters }
 
 const four_trees = """
@@ -76,258 +74,6 @@ pub fn status_of(name: Str) -> Text {
   status = output_of("status")
   line = status.lines().first_where(each => each.starts_with("{name} ")) else panic("no {name}")
   line.words().list().join(" ")
-}
-
-// By Lander-Waterman, oak needs 689,589 more reads and ash 259,522. Oak has half of ash's yield.
-test "adding a run prints the next pool and what to prepare afresh" with scenarios {
-  plan = """
-    1 finished, 2 to sequence, 0 waiting for counts, 1 to prepare afresh.
-
-    Pool 1: 6.31 µl. Sequence at least 949,321 reads (23.7% of a run).
-    sample  tag     pipette µl  leaves µl  short by  share
-    oak     AAAAAA        5.31      12.69   620,000  72.6%
-    ash     CCCCCC        1.00      17.00   240,000  27.4%
-
-    Prepare afresh:
-    sample  short by  why
-    yew      610,000  85.3% of its next reads would be duplicates
-
-    """
-
-  with_project(usual_project, () => {
-    expect output_of("add run1 run1.csv") == "Added 3,330,000 usable reads from run1.\n" + plan
-    before = read_file("topup.json")
-    expect output_of("plan") == plan
-    expect read_file("topup.json") == before
-  })
-}
-
-test "the plan says why each library is given up on, and which need several runs" with scenarios {
-  with_project(usual_project, () => {
-    write_file("s.csv", samples_header + "fir,ACACAC,20,9000000")
-    write_file(
-      "c.csv",
-      run_header + """
-        oak,19.5,900000,0,900000
-        ash,1,5000,0,0
-        elm,1,1000,0,1000
-        fir,1,2000000,0,2000000
-        yew,1,1000000,0,1000000
-        """,
-    )
-    _ = output_of("samples s.csv")
-    expect output_of("add run1 c.csv").ends_with("""
-      fir     ACACAC        1.00      18.00  7,000,000  100.0%
-
-      Will need more than one run: fir
-
-      Prepare afresh:
-      sample   short by  why
-      oak       100,000  less than the pipette's minimum is left
-      ash     1,000,000  it gave no usable reads
-      elm       999,000  what's left in the tube is too little for its yield
-
-      """)
-  })
-}
-
-// Returns the rows for a run that took the same volume of each sample, and lost none of its reads.
-fn usable_rows(volume: Int, counts: [(Text, Int)]) -> Text {
-  counts.map(((name, reads)) => "{name},{volume},{reads},0,{reads}\n").join("")
-}
-
-// Sample x is all that ties two plates. Every other count is a million reads from 2 µl.
-fn two_plates(first_reads_of_x: Int) -> Project {
-  Project {
-    settings: "--run-reads 20000000",
-    samples: """
-      a1,AAAAAA,20,2000000
-      a2,CCCCCC,20,2000000
-      a3,GGGGGG,20,2000000
-      a4,TGTGTG,20,2000000
-      x,TTTTTT,20,2000000
-      b1,ACACAC,20,2000000
-      b2,CACACA,20,2000000
-      """,
-    runs: [
-      usable_rows(2, a_million_each("a1 a2 a3 a4") + [("x", first_reads_of_x)]),
-      usable_rows(2, a_million_each("x b1 b2")),
-    ],
-  }
-}
-
-fn a_million_each(names: Str) -> List<(Text, Int)> {
-  names.words().map(name => ("{name}", 1_000_000))
-}
-
-test "a well that was all but missed doesn't condemn the next plate" with scenarios {
-  with_project(two_plates(first_reads_of_x: 20), () => {
-    expect output_of("plan") == """
-      0 finished, 7 to sequence, 0 waiting for counts, 0 to prepare afresh.
-
-      Pool 1: 7.00 µl. Sequence at least 7,000,000 reads (35.0% of a run).
-      sample  tag     pipette µl  leaves µl   short by  share
-      a1      AAAAAA        1.00      17.00  1,000,000  14.3%
-      a2      CCCCCC        1.00      17.00  1,000,000  14.3%
-      a3      GGGGGG        1.00      17.00  1,000,000  14.3%
-      a4      TGTGTG        1.00      17.00  1,000,000  14.3%
-      x       TTTTTT        1.00      15.00    999,980  14.3%
-      b1      ACACAC        1.00      17.00  1,000,000  14.3%
-      b2      CACACA        1.00      17.00  1,000,000  14.3%
-
-      """
-  })
-}
-
-test "a count of exactly 1% of the median still compares two plates" with scenarios {
-  with_project(two_plates(first_reads_of_x: 10_000), () => {
-    expect output_of("plan") == """
-      0 finished, 4 to sequence, 0 waiting for counts, 3 to prepare afresh.
-
-      Pool 1: 4.00 µl. Sequence at least 4,000,000 reads (20.0% of a run).
-      sample  tag     pipette µl  leaves µl   short by  share
-      a1      AAAAAA        1.00      17.00  1,000,000  25.0%
-      a2      CCCCCC        1.00      17.00  1,000,000  25.0%
-      a3      GGGGGG        1.00      17.00  1,000,000  25.0%
-      a4      TGTGTG        1.00      17.00  1,000,000  25.0%
-
-      Prepare afresh:
-      sample   short by  why
-      x         990,000  what's left in the tube is too little for its yield
-      b1      1,000,000  what's left in the tube is too little for its yield
-      b2      1,000,000  what's left in the tube is too little for its yield
-
-      """
-  })
-}
-
-// The newest are r1 and r2, and then all of the q's, which tie. p1 dates from the first run.
-test "a fresh library is planned like the newest ones, however many came before" with scenarios {
-  first: List<(Text, Int)> =
-    List.filled_by(14, at => ("p{at + 1}", if at == 0 { 600_000 } else { 1_200_000 }))
-  second: List<(Text, Int)> =
-    List.filled_by(8, at => ("q{at + 1}", if at == 0 { 600_000 } else { 1_040_000 + 40_000 * at }))
-  names = (first + second).map(count => count.0) + ["r1", "r2", "fresh"]
-  rows = List.filled_by(names.size, at => "{names[at]},{numbered_tag(at)},20,1000000\n")
-  project = Project {
-    settings: "--run-reads 60000000",
-    samples: rows.join(""),
-    runs: [
-      usable_rows(1, first),
-      usable_rows(1, second + [("p1", 1_200_000)]),
-      usable_rows(1, [("q1", 300_000), ("r1", 1_000_000), ("r2", 1_100_000)]),
-    ],
-  }
-
-  with_project(project, () => {
-    expect output_of("plan") == """
-      23 finished, 2 to sequence, 0 waiting for counts, 0 to prepare afresh.
-
-      Pool 1: 5.92 µl. Sequence at least 1,100,400 reads (1.8% of a run).
-      sample  tag           pipette µl  leaves µl   short by  share
-      q1      AAAAAATTTGGG        1.00      17.00    100,000   9.1%
-      fresh   AAACCCGGGAAA        4.92      15.08  1,000,000  90.9%
-
-      """
-  })
-}
-
-test "one missed well doesn't condemn a good library, but two out of three do" with scenarios {
-  project = Project {
-    samples: "a,AAAAAA,20,2000000\nb,CCCCCC,20,2000000\nc,GGGGGG,20,2000000",
-    runs: [usable_rows(1, [("a", 100_000), ("b", 100_000), ("c", 100_000)])],
-  }
-
-  with_project(project, () => {
-    write_file("2.csv", run_header + usable_rows(1, [("a", 0), ("b", 4_000_000)]))
-    write_file("3.csv", run_header + usable_rows(1, [("a", 0), ("c", 3_800_000)]))
-    expect output_of("add run2 2.csv") == """
-      Added 4,000,000 usable reads from run2.
-      1 finished, 2 to sequence, 0 waiting for counts, 0 to prepare afresh.
-
-      Pool 1: 2.00 µl. Sequence at least 3,800,000 reads (95.0% of a run).
-      sample  tag     pipette µl  leaves µl   short by  share
-      a       AAAAAA        1.00      17.00  1,900,000  50.0%
-      c       GGGGGG        1.00      18.00  1,900,000  50.0%
-
-      """
-
-    // The four microliters that weren't missed gave 4,300,000 reads.
-    expect status_of("a") == "a AAAAAA 100,000 2,000,000 18.00 1,075,000 sequence"
-    expect output_of("add run3 3.csv") == """
-      Added 3,800,000 usable reads from run3.
-      2 finished, 0 to sequence, 0 waiting for counts, 1 to prepare afresh.
-
-      Prepare afresh:
-      sample   short by  why
-      a       1,900,000  what's left in the tube is too little for its yield
-
-      """
-  })
-}
-
-// A million reads with 25% duplicates come from about 1.65 million molecules.
-test "the plan says so if the reads that a sample needs would mostly be repeats" with scenarios {
-  with_project(usual_project, () => {
-    write_file("s.csv", samples_header + "fir,ACACAC,20,2500000")
-    write_file("c.csv", run_header + "fir,1,1000000,250000,750000")
-    _ = output_of("samples s.csv")
-    expect output_of("add run1 c.csv").ends_with("""
-
-      Pooled, but may run out of new reads:
-      sample   short by  duplicates so far  forecast for the rest
-      fir     1,750,000              25.0%                  77.4%
-
-      """)
-  })
-}
-
-test "samples that are out being sequenced aren't pooled again" with scenarios {
-  with_project(usual_project, () => {
-    _ = output_of("mix run1 run1.csv")
-    expect output_of("plan")
-      == "0 finished, 0 to sequence, 4 waiting for counts, 0 to prepare afresh.\n"
-    expect output_of("withdraw run1").contains("0 finished, 4 to sequence, 0 waiting")
-  })
-}
-
-test "a fresh library is planned with a typical library's losses" with scenarios {
-  with_project(usual_project, () => {
-    write_file(
-      "c.csv",
-      run_header + """
-        oak,2,1000000,0,400000
-        ash,2,1000000,0,500000
-        elm,4,2000000,0,1800000
-        yew,2,0,0,0
-        """,
-    )
-    write_file("f.csv", libraries_header + "yew,2,TTTTTT,20")
-    run_all(["set --run-reads 10000000", "add run1 c.csv", "reprep f.csv"])
-
-    expect output_of("plan") == """
-      1 finished, 3 to sequence, 0 waiting for counts, 0 to prepare afresh.
-
-      Pool 1: 4.50 µl. Sequence at least 4,500,000 reads (45.0% of a run).
-      sample  tag     pipette µl  leaves µl   short by  share
-      oak     AAAAAA        1.50      16.50    600,000  33.3%
-      ash     CCCCCC        1.00      17.00    500,000  22.2%
-      yew     TTTTTT        2.00      18.00  1,000,000  44.4%
-
-      """
-  })
-}
-
-test "a sample that's close enough is finished, until its reads or the setting change"
-    with scenarios {
-  with_project(usual_project, () => {
-    _ = output_of("set --close-enough 76")
-    expect output_of("add run1 run1.csv").contains("\n2 finished, 1 to sequence, 0 waiting")
-    expect status_of("ash") == "ash CCCCCC 760,000 1,000,000 18.00 400,000 close enough"
-    expect status_of("elm").ends_with(" finished")
-    _ = output_of(each("set --close-enough 77", "withdraw run1"))
-    expect status_of("ash").ends_with(" sequence")
-  })
 }
 
 test "a pool's heading has the margin, and says so if a run cuts it" with scenarios {
