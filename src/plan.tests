@@ -1,9 +1,10 @@
-import ./dials { Bench, Order }
 import ./fixtures { four_samples, library, numbered_tag, sequence, usual_settings }
+import ./grouping_model { Base, Plate, model_grouping }
 import ./ledger { Counts }
 import ./margins
 import ./settings { Margin, Percent }
 import ./units { Microliters, PositiveReads, PositiveVolume, Reads, VolumeStep }
+import ./volumes_model { Bench, Order }
 
 fn Pool.volumes(self) -> Map<Name, PositiveVolume> {
   Map.of(@portions, portion => (portion.sample, PositiveVolume(portion.volume)))
@@ -59,7 +60,6 @@ test "a library that would make a pool too deep to count gets a pool of its own"
   expect recipes(ledger) == ["a 1.00, b 1.00, c 1.00, d 1.00", "strong 1.00"]
 }
 
-type Base = a | c | g | t
 type Strength = Int where 0 <= it <= 40
 type Hundredths = Int where 0 <= it <= 3000
 type Target = Int where 1 <= it <= 12_000
@@ -510,66 +510,6 @@ test "equal totals tie, whatever the losses that the needs allow for" {
   kept = Percent(each(1..100))
   samples = unlike([5, 3, 2, 1].map(parts => parts * (19 * kept).ceil_div(2)))
   expect grouping(finished_with_losses([kept]), 100, samples) == ["1 4", "2 3"]
-}
-
-// The rest of this file is a plain model of the grouping, for fresh samples. The needs are chosen
-// so that every volume is exact, which makes a pool's depth the same as its total need.
-
-table Appetite | target: Int {
-  crumb        | 500
-  small        | 1000
-  medium       | 2000
-  large        | 4000
-  larger       | 5000
-  most         | 8000
-  whole_run    | 10_000
-  over_a_run   | 25_000
-}
-
-data Fresh { bases: [Base; 6], appetite: Appetite }
-type Plate = List<Fresh> where it.size <= 12
-
-fn Fresh.need(self) -> Int { min(@appetite.target, 10_000) }
-
-fn total_need(plate: Plate, pool: [Int]) -> Int { pool.sum(at => plate[at].need()) }
-
-fn fits(plate: Plate, pool: [Int], newcomer: Int) -> Bool {
-  total_need(plate, pool) + plate[newcomer].need() <= 10_000
-    and pool.all(
-      other => [0, 1, 2, 3, 4, 5].count(at => plate[other].bases[at] != plate[newcomer].bases[at])
-        >= 3
-    )
-}
-
-fn shared_depths(plate: Plate, pools: [List<Int>]) -> List<Int> {
-  pools.filter(pool => pool.size > 1).map(pool => total_need(plate, pool))
-}
-
-// Returns each pool's places in the list.
-fn model_grouping(plate: Plate, margin: Int) -> List<List<Int>> {
-  order = List.filled_by(plate.size, at => Int(at)).sorted_by(at => (-plate[at].need(), at))
-  var first = List<List<Int>>()
-  for sample in order {
-    if not first.any(pool => fits(plate, pool, sample)) { first.push([]) }
-    first[first.find_where(pool => fits(plate, pool, sample)) else panic("one has room")].push(
-      sample
-    )
-  }
-
-  if shared_depths(plate, first).all(depth => depth * (100 + margin) <= 100 * 10_000) {
-    return first
-  }
-
-  var second = List.filled(first.size, List<Int>())
-  for sample in order {
-    open = List.filled_by(second.size, at => Int(at)).filter(at => fits(plate, second[at], sample))
-    (_, chosen) =
-      open.map(at => (total_need(plate, second[at]), at)).sorted().first() else return first
-    second[chosen].push(sample)
-  }
-
-  deepest = shared_depths(plate, first).max() else panic("a shared pool was cut")
-  if shared_depths(plate, second).all(depth => depth < deepest) { second } else { first }
 }
 
 test "fresh samples are grouped as a plain model groups them" (plate: Plate, margin: Margin) {
