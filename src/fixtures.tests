@@ -29,14 +29,28 @@ pub fn numbered_tag(number: Int) -> Text {
   [64, 16, 4, 1].map(place => bases[number / place % 4]).join("")
 }
 
-// Returns a ledger whose samples a, b, c and d can all share a pool.
-pub fn four_samples(target: PositiveReads = 1000, left: Volume = 20) -> Ledger {
-  var ledger = Ledger.new(usual_settings)
-  for (name, tag) in [("a", "AAAA"), ("b", "CCCC"), ("c", "GGGG"), ("d", "TTTT")] {
-    ledger.add_sample(name, target, library(tag, left))
-  }
+// Adds a sample that can share a pool with all the others that were listed this way.
+pub fn list_sample(edit ledger: Ledger, name: Name, target: PositiveReads, left: Volume = 20) {
+  ledger.add_sample(name, target, library(numbered_tag(ledger.samples.size), left))
+}
 
+pub const letters: List<Name> = ["a", "b", "c", "d", "e", "f"]
+
+// Returns a ledger whose samples a, b and so on can all share a pool. Their tags begin with AAAA.
+pub fn lettered_samples(count: Size, target: PositiveReads = 1000, left: Volume = 20) -> Ledger {
+  var ledger = Ledger.new(usual_settings)
+  for name in letters[..count] { list_sample(edit ledger, name, target, left) }
   ledger
+}
+
+pub fn four_samples(target: PositiveReads = 1000, left: Volume = 20) -> Ledger {
+  lettered_samples(4, target, left)
+}
+
+// Gives a sample a fresh library of 20 µl, with the tag that it had.
+pub fn renew(edit ledger: Ledger, name: Name) {
+  was = ledger.samples[name]
+  ledger.prepare_afresh(name, was.preparation + 1, Library { ..was.library, left: 20 })
 }
 
 // Records a run from each sample's volume and reads, all of which are usable.

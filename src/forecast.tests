@@ -1,4 +1,4 @@
-import ./fixtures { is_near, library, numbered_tag, usual_settings }
+import ./fixtures { is_near, list_sample, renew, usual_settings }
 import ./ledger { Counts }
 
 type Place = Int where 0 <= it <= 19
@@ -23,13 +23,12 @@ test "a library is typical for yields unless 8 are newer, and for losses however
 ) {
   names: List<Name> = List.filled_by(20, at => "s{at}")
   var ledger = Ledger(usual_settings)
-  for at, name in names { ledger.add_sample(name, 1000, library(numbered_tag(at), 20)) }
+  for name in names { list_sample(edit ledger, name, 1000) }
 
   var dates = Map<Name, Int>(), late = Map<Name, Map<Name, Counts>>()
   for date, batch in batches {
     afresh = names[batch.afresh]
-    next = ledger.samples[afresh].preparation + 1
-    ledger.prepare_afresh(afresh, next, library(numbered_tag(batch.afresh), 20))
+    renew(edit ledger, afresh)
     _ = dates.swap_remove(afresh)
 
     // The wells are moved along by the date, so that most runs have some new libraries.

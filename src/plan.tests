@@ -1,4 +1,7 @@
-import ./fixtures { four_samples, library, numbered_tag, sequence, usual_settings }
+import ./fixtures {
+  four_samples, lettered_samples, letters, library, list_sample, numbered_tag, sequence,
+  usual_settings,
+}
 import ./grouping_model { Base, Plate, model_grouping }
 import ./ledger { Counts }
 import ./margins
@@ -41,7 +44,7 @@ test "a top-up goes by shortfall and yield, in the order of the lab's list" {
 
 test "a sample that needs more than a run gets a whole one" {
   var ledger = four_samples()
-  ledger.add_sample("big", 25_000, library("ACGT", 20))
+  list_sample(edit ledger, "big", 25_000)
   expect recipes(ledger) == ["big 1.00", "a 1.00, b 1.00, c 1.00, d 1.00"]
   expect make_plan(ledger).oversized == ["big"]
 }
@@ -55,16 +58,18 @@ test "a library that would make a pool too deep to count gets a pool of its own"
   most = 1_000_000_000_000
   var ledger = four_samples(target: most / 10)
   ledger.change_settings(Settings { ..usual_settings, run_reads: most, margin: each(0, 100) })
-  ledger.add_sample("strong", most, library("ACGT", 20))
+  list_sample(edit ledger, "strong", most)
   sequence(edit ledger, "run", [("a", 1, 1), ("b", 1, 1), ("c", 1, 1), ("strong", 1, most - 1)])
   expect recipes(ledger) == ["a 1.00, b 1.00, c 1.00, d 1.00", "strong 1.00"]
 }
 
 type Strength = Int where 0 <= it <= 40
-type Hundredths = Int where 0 <= it <= 3000
+type TubeHundredths = Int where 0 <= it <= 3000
 type Target = Int where 1 <= it <= 12_000
-data Tube { bases: [Base; 4], strength: Strength, volume: Hundredths, target: Target }
+data Tube { bases: [Base; 4], strength: Strength, volume: TubeHundredths, target: Target }
 type Tubes = List<Tube> where it.size <= 24
+
+fn spelled(bases: [Base]) -> Text { bases.map(base => base.name).join("") }
 
 fn Plan.pooled(self) -> List<Name> {
   @pools.flat_map(pool => pool.portions.map(portion => portion.sample)).sorted()
@@ -125,8 +130,11 @@ test "following the plans ends with every sample finished or listed to prepare a
   var ledger = Ledger(Settings { ..usual_settings, margin, volume_step })
   var by_name = Map<Name, Tube>()
   for at, tube in tubes {
-    letters = tube.bases.map(base => base.name).join("")
-    ledger.add_sample("s{at}", tube.target, library(letters, Microliters.units(tube.volume)))
+    ledger.add_sample(
+      "s{at}",
+      tube.target,
+      library(spelled(tube.bases), Microliters.units(tube.volume)),
+    )
     by_name["s{at}"] = tube
   }
 
@@ -186,9 +194,7 @@ data Slip { plate_size: PlateSize, well: Well, delivered: Delivered }
 fn expect_only_slips_come_back_short(slips: [Slip]) {
   var ledger = Ledger(Settings { ..usual_settings, run_reads: 20_000_000, margin: 10 })
   for plate, slip in slips {
-    for well in 0..slip.plate_size {
-      ledger.add_sample("{plate}/{well}", 1_000_000, library(numbered_tag(ledger.samples.size), 20))
-    }
+    for well in 0..slip.plate_size { list_sample(edit ledger, "{plate}/{well}", 1_000_000) }
 
     slipped: Name = "{plate}/{slip.well}"
     [pool] = make_plan(ledger).pools else panic("expected one pool")
@@ -221,22 +227,17 @@ test "however the earlier plates were pipetted, only a well that got too little 
 
 // Returns a project whose samples are finished, and kept these percentages of their reads.
 fn finished_with_losses(kept: [Percent]) -> Ledger {
-  names: List<Name> = ["a", "b", "c", "d"]
   counts = Map.of_pairs(
     List.filled_by(
       kept.size,
       at => (
-        names[at],
+        letters[at],
         Counts { reads: 1000 * (at + 1), duplicates: 0, usable: 10 * (at + 1) * kept[at] },
       ),
     )
   )
 
-  var ledger = Ledger(usual_settings)
-  for at, tag in ["AAAA", "CCCC", "GGGG", "TTTT"][..kept.size] {
-    ledger.add_sample(names[at], 1, library(tag, 20))
-  }
-
+  var ledger = lettered_samples(kept.size, target: 1)
   ledger.mix("run", Map.of(counts.keys(), name => (name, 1)))
   ledger.add_counts("run", counts)
   ledger
@@ -249,9 +250,7 @@ test "fresh libraries with a typical one's losses are finished by the reads that
   targets: [Target; 3],
 ) {
   var ledger = finished_with_losses(kept)
-  for at, tag in ["AAAA", "CCCC", "GGGG"] {
-    ledger.add_sample("fresh {at}", targets[at], library(tag, 20))
-  }
+  for at, target in targets { list_sample(edit ledger, "fresh {at}", target) }
 
   sorted = kept.sorted()
   half = kept.size / 2
@@ -280,8 +279,8 @@ test "fresh libraries whose needs fill a run exactly fit in it, whatever the los
   extra = each(0, 1)
   var ledger = finished_with_losses([kept])
   ledger.change_settings(Settings { ..usual_settings, run_reads: 1_000_000 * count })
-  for at, tag in ["AAAA", "CCCC", "GGGG"][..count] {
-    ledger.add_sample("fresh {at}", 10_000 * kept + extra, library(tag, 20))
+  for at in 0..count {
+    list_sample(edit ledger, "fresh {at}", 10_000 * kept + extra)
   }
 
   plan = make_plan(ledger)
@@ -324,8 +323,11 @@ test "fresh samples are pooled as if the minimum were the next step up" (
 ) {
   var ledger = Ledger(usual_settings)
   for at, tube in tubes {
-    letters = tube.bases.map(base => base.name).join("")
-    ledger.add_sample("s{at}", tube.target, library(letters, Microliters.units(tube.volume)))
+    ledger.add_sample(
+      "s{at}",
+      tube.target,
+      library(spelled(tube.bases), Microliters.units(tube.volume)),
+    )
   }
 
   var plans = List<Plan>()
@@ -383,7 +385,7 @@ type SmallMargin = Int where 0 <= it <= 10
 // multiples of 4,096, so that no depth is halfway between two reads, where either would do.
 test "a pool takes the least part of its tubes that fits in a run and costs none of the margin" (
   needs: Appetites,
-  lefts: [Hundredths; 3],
+  lefts: [TubeHundredths; 3],
   coarse: VolumeStep,
   margin: SmallMargin,
   slack: Slack,
@@ -513,7 +515,7 @@ test "equal totals tie, whatever the losses that the needs allow for" {
 }
 
 test "fresh samples are grouped as a plain model groups them" (plate: Plate, margin: Margin) {
-  samples = plate.map(each => (each.bases.map(base => base.name).join(""), each.appetite.target))
+  samples = plate.map(each => (spelled(each.bases), each.appetite.target))
   expect grouping(Ledger(usual_settings), margin, samples)
     == model_grouping(plate, margin).map(pool => pool.sorted().map(at => "{at + 1}").join(" "))
 }

@@ -1,4 +1,4 @@
-import ./fixtures { four_samples, is_near, library, sequence, usual_settings }
+import ./fixtures { four_samples, is_near, letters, list_sample, renew, sequence, usual_settings }
 import ./ledger { Counts }
 import ./settings { CloseEnough, Settings }
 import ./units { Microliters, Reads }
@@ -122,7 +122,7 @@ test "weakness goes by the whole target, whatever is close enough" {
 test "libraries that performed alike aren't too weak beside each other" {
   alike = Counts { reads: 10_000, duplicates: 200, usable: 9800 }
   var ledger = four_samples(target: 5_000_000, left: 2.5)
-  names: List<Name> = ["a", "b", "c", "d"]
+  names = letters[..4]
   ledger.mix("run", Map.of(names, name => (name, 1)))
   ledger.add_counts("run", Map.of(names, name => (name, alike)))
   expect standing_of(ledger, "b") is :top_up(_)
@@ -148,7 +148,7 @@ test "a library that did as well as most isn't too weak while it can be pipetted
   spare: Spare,
   target: Thousands,
 ) {
-  names: List<Name> = ["a", "b", "c", "d"]
+  names = letters[..4]
   counts = Map.of_pairs(List.filled_by(4, at => (names[at], trials[at].counts())))
   var ledger = four_samples(100_000 * target, left: Microliters.units(200 + spare))
   ledger.mix("run", Map.of(names, name => (name, 1)))
@@ -170,14 +170,14 @@ test "what a sample needs follows the limit on duplicates" {
 test "a fresh library only has to give the reads that are still missing" {
   var ledger = four_samples()
   sequence(edit ledger, "run", [("a", 1, 400)])
-  ledger.prepare_afresh("a", 2, library("AAAA", 20))
+  renew(edit ledger, "a")
   expect standing_of(ledger, "a") is :top_up(top_up) and top_up.need == 600.0
 }
 
 test "the typical usable share is that of the current libraries that have given usable reads" {
   var ledger = four_samples()
-  ledger.add_sample("new", 1200, library("ACGT", 20))
-  names: List<Name> = ["a", "b", "c", "d"]
+  list_sample(edit ledger, "new", 1200)
+  names = letters[..4]
   ledger.mix("first", Map.of(names, name => (name, 1)))
   ledger.add_counts("first", Map.of_pairs([
     ("a", counts_of(100, 10)),
@@ -186,7 +186,7 @@ test "the typical usable share is that of the current libraries that have given 
     ("d", counts_of(100, 30)),
   ]))
 
-  ledger.prepare_afresh("a", 2, library("AAAA", 20))
+  renew(edit ledger, "a")
   ledger.mix("second", Map.of_pairs([("c", 1)]))
   ledger.add_counts("second", Map.of_pairs([
     ("c", Counts { reads: 300, duplicates: 50, usable: 100 }),

@@ -1,4 +1,4 @@
-import ./fixtures { four_samples, is_near, library, sequence }
+import ./fixtures { four_samples, is_near, lettered_samples, letters, list_sample, renew, sequence }
 import ./units { Microliters, PositiveVolume, Reads }
 
 fn yields_of(ledger: Ledger) -> Map<Name, F64> {
@@ -27,7 +27,7 @@ test "a weak library doesn't look stronger for having a run to itself" {
 test "a fresh library's yield owes nothing to the one that it replaced" {
   var ledger = four_samples()
   sequence(edit ledger, "first", [("a", 1, 900), ("b", 1, 100)])
-  ledger.prepare_afresh("b", 2, library("CCCC", 20))
+  renew(edit ledger, "b")
   sequence(edit ledger, "second", [("a", 1, 250), ("b", 1, 750)])
   yields = yields_of(ledger)
   expect is_near(yields["b"] / yields["a"], 3.0)
@@ -69,31 +69,26 @@ test "a library that dropped out of one run doesn't make its next pool look weak
   expect is_near(yields["c"], yields["a"])
 }
 
+// With a second small count in each run, the median is small too, so that all counts are believed.
+// Without it, the one small count is taken for a missed well.
 test "a chain of impossible counts still gives yields that can be planned with" {
   (old_reads, new_reads) = each((1, 1_000_000_000_000), (1_000_000_000_000, 1))
+  are_all_believed = each(false, true)
   var ledger = four_samples()
   for at in 0..40 {
-    (older, newer, tag) = if at % 2 == 0 { ("a", "b", "CCCC") } else { ("b", "a", "AAAA") }
-    ledger.prepare_afresh(newer, ledger.samples[newer].preparation + 1, library(tag, 20))
-    sequence(edit ledger, "run {at}", [(older, 1, Reads(old_reads)), (newer, 1, Reads(new_reads))])
-  }
-
-  expect yields_of(ledger).all((_, each) => 0.0 < each < F64.infinity())
-}
-
-// With two small counts in each run, the median is small too, and no well is taken to be missed.
-test "a chain of impossible counts that are all believed still gives yields to plan with" {
-  (old_reads, new_reads) = each((1, 1_000_000_000_000), (1_000_000_000_000, 1))
-  var ledger = four_samples()
-  for at in 0..40 {
-    (older, newer, tag) = if at % 2 == 0 { ("a", "b", "CCCC") } else { ("b", "a", "AAAA") }
-    ledger.prepare_afresh(newer, ledger.samples[newer].preparation + 1, library(tag, 20))
-    ledger.prepare_afresh("c", at + 2, library("GGGG", 20))
-    sequence(edit ledger, "run {at}", [
+    (older, newer) = (letters[at % 2], letters[(at + 1) % 2])
+    renew(edit ledger, newer)
+    var rows: List<(Name, PositiveVolume, Reads)> = [
       (older, 1, Reads(old_reads)),
       (newer, 1, Reads(new_reads)),
-      ("c", 1, 1),
-    ])
+    ]
+
+    if are_all_believed {
+      renew(edit ledger, "c")
+      rows.push(("c", 1, 1))
+    }
+
+    sequence(edit ledger, "run {at}", rows)
   }
 
   expect yields_of(ledger).all((_, each) => 0.0 < each < F64.infinity())
@@ -126,17 +121,16 @@ test "the true ratios are found when runs only overlap in a chain" (
   strengths: [Factor; 4],
   depths: [Factor; 3],
 ) {
-  names: List<Name> = ["a", "b", "c", "d"]
   var ledger = four_samples()
   for at, depth in depths {
     sequence(edit ledger, "run {at}", [
-      (names[at], 2, 2 * strengths[at] * depth),
-      (names[at + 1], 3, 3 * strengths[at + 1] * depth),
+      (letters[at], 2, 2 * strengths[at] * depth),
+      (letters[at + 1], 3, 3 * strengths[at + 1] * depth),
     ])
   }
 
   yields = yields_of(ledger)
-  for at, name in names {
+  for at, name in letters[..4] {
     expect is_near(yields[name] / yields["a"], F64(strengths[at]) / F64(strengths[0]))
   }
 }
@@ -156,10 +150,7 @@ test "whichever libraries share runs, and however deep, each yield follows its l
   strengths: [Factor; 6],
   runs: [Pooled; 5],
 ) {
-  names: List<Name> = ["a", "b", "c", "d", "e", "f"]
-  var ledger = four_samples(left: 100)
-  ledger.add_sample("e", 1000, library("ACGT", 100))
-  ledger.add_sample("f", 1000, library("CATG", 100))
+  var ledger = lettered_samples(6, left: 100)
 
   // Libraries are in one group if a chain of runs has read them side by side.
   var groups = List.filled_by(6, place => place), total_reads = 0
@@ -169,7 +160,7 @@ test "whichever libraries share runs, and however deep, each yield follows its l
     good = parts.filter(part => not part.drops_out())
     rows: List<(Name, PositiveVolume, Reads)> = parts.map(
       part => (
-        names[part.place],
+        letters[part.place],
         PositiveVolume(part.volume),
         Reads(
           if part.drops_out() { 0 } else { part.volume * strengths[part.place] * 10.pow(run.depth) }
@@ -193,7 +184,7 @@ test "whichever libraries share runs, and however deep, each yield follows its l
   proportions = sound.map(place => {
     peers = read.filter(peer => groups[peer] == groups[place])
     average = F64(peers.sum(peer => strengths[peer])) / F64(peers.size)
-    yields[names[place]] / (F64(strengths[place]) / average)
+    yields[letters[place]] / (F64(strengths[place]) / average)
   })
 
   expect proportions.all(each => is_near(each, proportions[0]))
@@ -201,7 +192,7 @@ test "whichever libraries share runs, and however deep, each yield follows its l
   // In an average run, the liquid that counts would give the reads that were seen.
   explained = read.sum(place => {
     counted = wells[place].filter(part => not (part.drops_out() and sound.has(place)))
-    F64(counted.sum(part => part.volume)) * yields[names[place]]
+    F64(counted.sum(part => part.volume)) * yields[letters[place]]
   })
 
   expect is_near(explained, F64(total_reads))
@@ -253,10 +244,10 @@ test "a missed well lowers a library's yield only if most of its counts are miss
   expect is_near(yields["c"] / yields["a"], expected)
 }
 
-type Hundredths = Int where 100 <= it <= 999
+type WellHundredths = Int where 100 <= it <= 999
 
 // Counts are spread over many orders of magnitude, and needn't agree from one run to the next.
-data Filled { place: Place, volume: Hundredths, leading: Place, zeros: Place }
+data Filled { place: Place, volume: WellHundredths, leading: Place, zeros: Place }
 
 fn Filled.reads(self) -> Reads { Reads(@leading * 10.pow(@zeros)) }
 
@@ -273,20 +264,17 @@ fn is_under_a_hundredth(well: Filled, plate: [Filled]) -> Bool {
 test "libraries compare the same whether a missed well gave a few reads or none" (
   runs: [[Filled; 5]; 4],
 ) {
-  names: List<Name> = ["a", "b", "c", "d", "e", "f"]
-  var as_read = four_samples(left: 100)
-  as_read.add_sample("e", 1000, library("ACGT", 100))
-  as_read.add_sample("f", 1000, library("CATG", 100))
+  var as_read = lettered_samples(6, left: 100)
   var zeroed = copy as_read, missed = Set<Name>()
   for at, run in runs {
     plate = Map.of(run, well => (well.place, well)).values()
     var rows = plate.map(
-      well => (names[well.place], PositiveVolume(Microliters.units(well.volume)), well.reads())
+      well => (letters[well.place], PositiveVolume(Microliters.units(well.volume)), well.reads())
     )
     sequence(edit as_read, "run {at}", rows)
     for row, well in plate {
       if not is_under_a_hundredth(well, plate) { continue }
-      missed.add(names[well.place])
+      missed.add(letters[well.place])
       rows[row].2 = 0
     }
 
@@ -303,14 +291,14 @@ test "libraries compare the same whether a missed well gave a few reads or none"
 // The median of x, a, b and c is halfway between a's reads per µl and b's. Most of these rates have
 // no exact float.
 test "a count ties two runs from exactly 1% of the median, at any volumes" (
-  volume: Hundredths,
+  volume: WellHundredths,
   multiples: [Factor; 4],
   line: Factor,
 ) {
   is_short = each(false, true)
   volumes = multiples.map(multiple => PositiveVolume(Microliters.units(multiple * volume)))
   var ledger = four_samples(left: 100)
-  ledger.add_sample("x", 1000, library("ACGT", 100))
+  list_sample(edit ledger, "x", 1000, left: 100)
   sequence(edit ledger, "first", [
     ("c", volumes[0], 900_000 * line * multiples[0]),
     ("a", volumes[1], 700 * line * multiples[1]),
