@@ -13,31 +13,58 @@ fn Pool.volumes(self) -> Map<Name, PositiveVolume> {
   Map.of(@portions, portion => (portion.sample, PositiveVolume(portion.volume)))
 }
 
-fn recipes(ledger: Ledger) -> List<Text> {
-  make_plan(ledger).pools
-    .map(pool => pool.portions.map(each => "{each.sample} {each.volume}").join(", "))
+fn Pool.hundredths(self) -> List<Int> { @portions.map(each => each.volume.units) }
+
+fn Plan.recipes(self) -> List<Text> {
+  @pools.map(pool => pool.portions.map(each => "{each.sample} {each.volume}").join(", "))
 }
+
+fn Plan.groups(self) -> List<Text> {
+  @pools.map(pool => pool.portions.map(each => each.sample).join(" "))
+}
+
+// A sample that hasn't been sequenced. Without a tag of its own, it can share a pool with any
+// other.
+data Fresh { target: Int, left: Volume = 1000, tag: Text? = none }
+
+fn fresh(targets: [Int], left: Volume = 1000) -> List<Fresh> {
+  targets.map(target => Fresh { target, left })
+}
+
+// Plans these samples after those in `earlier`. They're named 1, 2 and so on.
+fn plan_for(samples: [Fresh], settings: Settings, earlier: Ledger? = none) -> Plan {
+  var ledger = copy (earlier else Ledger(settings))
+  ledger.change_settings(settings)
+  for at, each in samples {
+    tube = library(each.tag else numbered_tag(at), each.left)
+    ledger.add_sample("{at + 1}", PositiveReads(each.target), tube)
+  }
+
+  make_plan(ledger)
+}
+
+fn with_margin(margin: Margin) -> Settings { Settings { ..usual_settings, margin } }
 
 test "a project with no samples has an empty plan" {
   expect make_plan(Ledger(usual_settings)) == Plan {}
 }
 
 test "the first pool has equal volumes, and may fill a run exactly" {
-  expect recipes(four_samples(target: 2500)) == ["a 1.00, b 1.00, c 1.00, d 1.00"]
-  expect recipes(four_samples(target: 2501)) == ["a 1.00, b 1.00, c 1.00", "d 1.00"]
+  expect make_plan(four_samples(target: 2500)).recipes() == ["a 1.00, b 1.00, c 1.00, d 1.00"]
+  expect make_plan(four_samples(target: 2501)).recipes() == ["a 1.00, b 1.00, c 1.00", "d 1.00"]
 }
 
 test "tags that are too close go in separate pools" {
   var ledger = four_samples()
   ledger.add_sample("near", 1000, library("AACC", 20))
   ledger.add_sample("far", 1000, library("ACGT", 20))
-  expect recipes(ledger) == ["a 1.00, b 1.00, c 1.00, d 1.00, far 1.00", "near 1.00"]
+  expect make_plan(ledger).recipes() == ["a 1.00, b 1.00, c 1.00, d 1.00, far 1.00", "near 1.00"]
 }
 
 test "a top-up goes by shortfall and yield, in the order of the lab's list" {
   var ledger = four_samples()
   sequence(edit ledger, "run", [("a", 2, 500), ("b", 2, 1200), ("c", 2, 200), ("d", 2, 0)])
-  expect recipes(ledger) == ["a 1.00, c 4.00"]
+  expect make_plan(ledger).recipes() == ["a 1.00, c 4.00"]
   plan = make_plan(ledger)
   expect plan.finished == ["b"] and plan.afresh == [Spent { sample: "d", fault: :no_usable_reads }]
 }
@@ -45,7 +72,7 @@ test "a top-up goes by shortfall and yield, in the order of the lab's list" {
 test "a sample that needs more than a run gets a whole one" {
   var ledger = four_samples()
   list_sample(edit ledger, "big", 25_000)
-  expect recipes(ledger) == ["big 1.00", "a 1.00, b 1.00, c 1.00, d 1.00"]
+  expect make_plan(ledger).recipes() == ["big 1.00", "a 1.00, b 1.00, c 1.00, d 1.00"]
   expect make_plan(ledger).oversized == ["big"]
 }
 
@@ -60,7 +87,7 @@ test "a library that would make a pool too deep to count gets a pool of its own"
   ledger.change_settings(Settings { ..usual_settings, run_reads: most, margin: each(0, 100) })
   list_sample(edit ledger, "strong", most)
   sequence(edit ledger, "run", [("a", 1, 1), ("b", 1, 1), ("c", 1, 1), ("strong", 1, most - 1)])
-  expect recipes(ledger) == ["a 1.00, b 1.00, c 1.00, d 1.00", "strong 1.00"]
+  expect make_plan(ledger).recipes() == ["a 1.00, b 1.00, c 1.00, d 1.00", "strong 1.00"]
 }
 
 type Strength = Int where 0 <= it <= 40
@@ -277,13 +304,9 @@ test "fresh libraries whose needs fill a run exactly fit in it, whatever the los
   kept = Percent(each(1..100))
   count = each(1, 3)
   extra = each(0, 1)
-  var ledger = finished_with_losses([kept])
-  ledger.change_settings(Settings { ..usual_settings, run_reads: 1_000_000 * count })
-  for at in 0..count {
-    list_sample(edit ledger, "fresh {at}", 10_000 * kept + extra)
-  }
-
-  plan = make_plan(ledger)
+  samples = fresh(List.filled(count, 10_000 * kept + extra), left: 20)
+  settings = Settings { ..usual_settings, run_reads: 1_000_000 * count }
+  plan = plan_for(samples, settings, earlier: finished_with_losses([kept]))
   expect (plan.pools.size == 1 and plan.oversized.is_empty()) == (extra == 0)
 }
 
@@ -306,12 +329,9 @@ test "two needs that fill a run in a ratio that can be dialed share it, at any m
   steps = [least, least + extra]
   run_reads = PositiveReads(1000 * steps.sum())
   min_volume = Microliters.units(minimum)
-  var ledger = Ledger(Settings { ..usual_settings, run_reads, min_volume, volume_step })
-  for at, count in steps {
-    ledger.add_sample("s{at}", PositiveReads(1000 * count), library(numbered_tag(at), 100))
-  }
-
-  expect make_plan(ledger).pools.map(pool => pool.portions.map(each => each.volume.units))
+  settings = Settings { ..usual_settings, run_reads, min_volume, volume_step }
+  plan = plan_for(fresh(steps.map(count => 1000 * count), left: 100), settings)
+  expect plan.pools.map(pool => pool.hundredths())
     == [steps.map(count => count * volume_step.units)]
 }
 
@@ -321,20 +341,16 @@ test "fresh samples are pooled as if the minimum were the next step up" (
   volume_step: VolumeStep,
   margin: Margin,
 ) {
-  var ledger = Ledger(usual_settings)
-  for at, tube in tubes {
-    ledger.add_sample(
-      "s{at}",
-      tube.target,
-      library(spelled(tube.bases), Microliters.units(tube.volume)),
-    )
-  }
+  samples = tubes.map(tube => Fresh {
+    target: tube.target,
+    left: Microliters.units(tube.volume),
+    tag: spelled(tube.bases),
+  })
 
   var plans = List<Plan>()
   for hundredths in [minimum, steps_to_reach(minimum, volume_step) * volume_step.units] {
     min_volume = PositiveVolume(Microliters.units(hundredths))
-    ledger.change_settings(Settings { ..usual_settings, min_volume, volume_step, margin })
-    plans.push(make_plan(ledger))
+    plans.push(plan_for(samples, Settings { ..usual_settings, min_volume, volume_step, margin }))
   }
 
   expect plans[0].pools == plans[1].pools
@@ -344,38 +360,29 @@ test "fresh samples are pooled as if the minimum were the next step up" (
 test "halfway between two steps goes up, and a read less goes down, whatever the losses" {
   step = each(1, 2, 5, 10, 20, 25, 50, 100)
   kept = Percent(each(7, 29, 99))
+  earlier = finished_with_losses([kept])
+  volume_step = VolumeStep(Microliters.units(step))
+  settings = Settings { ..usual_settings, run_reads: 500_000_000_000, volume_step }
   for below in 100 / step..1000 / step {
+    halfway = (2 * below + 1) * step * 5_000_000
     for (less, steps) in [(0, below + 1), (1, below)] {
-      var ledger = finished_with_losses([kept])
-      volume_step = VolumeStep(Microliters.units(step))
-      ledger.change_settings(Settings { ..usual_settings, run_reads: 500_000_000_000, volume_step })
-      halfway = (2 * below + 1) * step * 5_000_000
-      ledger.add_sample("x", 1_000_000_000, library("AAAA", 20))
-      ledger.add_sample("y", PositiveReads(halfway - less), library("CCCC", 20))
-      expect recipes(ledger) == ["x 1.00, y {Microliters.units(steps * step)}"]
+      plan = plan_for(fresh([1_000_000_000, halfway - less], left: 20), settings, earlier)
+      expect plan.recipes() == ["1 1.00, 2 {Microliters.units(steps * step)}"]
     }
   }
 }
 
-// Plans the bench's samples, each of which is named by its place in the list.
-fn plan_for(bench: Bench, run_reads: Int, margin: Margin = 0) -> Plan {
-  var ledger = Ledger(Settings {
+// Returns the program's plan for what the model of volumes was given.
+fn Bench.plan(self, run_reads: Int, margin: Margin = 0) -> Plan {
+  samples = @orders.map(each => Fresh { target: each.need, left: Microliters.units(each.left) })
+  plan_for(samples, Settings {
     ..usual_settings,
     run_reads: PositiveReads(run_reads),
-    min_volume: Microliters.units(bench.least),
-    volume_step: Microliters.units(bench.step),
+    min_volume: Microliters.units(@least),
+    volume_step: Microliters.units(@step),
     margin,
   })
-
-  for at, each in bench.orders {
-    tube = library(numbered_tag(at), Microliters.units(each.left))
-    ledger.add_sample("{at}", PositiveReads(each.need), tube)
-  }
-
-  make_plan(ledger)
 }
-
-fn Pool.hundredths(self) -> List<Int> { @portions.map(each => each.volume.units) }
 
 type Appetites = List<Target> where 1 <= it.size <= 3
 type Slack = Int where -1 <= it <= 1
@@ -404,7 +411,7 @@ test "a pool takes the least part of its tubes that fits in a run and costs none
   for fitted in 5..=10 {
     for room in [100, 100 + margin] {
       run_reads = (bench.depth_on(fitted) * room).ceil_div(100) + slack
-      pools = plan_for(bench, run_reads, margin).pools
+      pools = bench.plan(run_reads, margin).pools
 
       // Each sample in turn has to find room on half of a tube, or on all of it.
       has_room = filling.all(so_far => min(so_far.depth_on(5), so_far.depth_on(10)) <= run_reads)
@@ -420,16 +427,13 @@ test "a pool takes the least part of its tubes that fits in a run and costs none
 }
 
 // In whole µl, the first two need 9,375 reads on half of a tube, 8,750 on 70% and 9,000 on all.
-fn pools_in_whole_microliters(needs: [Int], run_reads: Int, margin: Margin) -> List<Text> {
-  bench = Bench { orders: needs.map(need => Order { need, left: 800 }), least: 100, step: 100 }
-  plan_for(bench, run_reads, margin).pools
-    .map(pool => pool.portions.map(each => "{each.sample} {each.volume}").join(", "))
-}
-
 test "room and dealing again go by the half or the whole tube, even where a part would do better" {
-  expect pools_in_whole_microliters([7500, 1000], 9200, 5) == ["0 6.00, 1 1.00"]
-  expect pools_in_whole_microliters([7500, 1000], 8999, 0) == ["0 1.00", "1 1.00"]
-  expect pools_in_whole_microliters([7500, 1000, 2000], 9200, 5) == ["0 1.00", "1 1.00, 2 2.00"]
+  (two, three) = (fresh([7500, 1000], left: 8), fresh([7500, 1000, 2000], left: 8))
+  roomy = Settings { ..usual_settings, volume_step: 1, run_reads: 9200, margin: 5 }
+  tight = Settings { ..usual_settings, volume_step: 1, run_reads: 8999 }
+  expect plan_for(two, roomy).recipes() == ["1 6.00, 2 1.00"]
+  expect plan_for(two, tight).recipes() == ["1 1.00", "2 1.00"]
+  expect plan_for(three, roomy).recipes() == ["1 1.00", "2 1.00, 3 2.00"]
 }
 
 type Need = Int where 1000 <= it <= 4000
@@ -453,69 +457,57 @@ test "a pool at the very edge of a run needs no more than its heading asks for, 
     if on_half % 100 != 50 { continue }
 
     run_reads = on_half / 100
-    [pool] = plan_for(bench, run_reads).pools else continue
+    [pool] = bench.plan(run_reads).pools else continue
     settings = Settings { ..usual_settings, run_reads: PositiveReads(run_reads) }
     asked = margins.request_for(pool.depth, settings).to_order
     expect bench.depth(pool.hundredths()) <= asked + 1
   }
 }
 
-// Adds fresh samples, which are named by their places in the list, and returns the pools.
-fn grouping(ledger: Ledger, margin: Margin, samples: [(Text, Int)]) -> List<Text> {
-  var project = copy ledger
-  project.change_settings(Settings { ..usual_settings, margin })
-  for at, (tag, target) in samples {
-    project.add_sample("{at + 1}", PositiveReads(target), library(tag, 1000))
-  }
-
-  make_plan(project).pools.map(pool => pool.portions.map(each => each.sample).join(" "))
-}
-
-// Returns samples with these targets, any of which can share a pool.
-fn unlike(targets: [Int]) -> List<(Text, Int)> {
-  tags: List<Text> = ["AAAA", "CCCC", "GGGG", "TTTT", "ACGT", "CATG"]
-  List.filled_by(targets.size, at => (tags[at], targets[at]))
-}
-
-fn fresh_grouping(margin: Margin, targets: [Int]) -> List<Text> {
-  grouping(Ledger(usual_settings), margin, unlike(targets))
-}
-
 test "samples are dealt again only if a pool of several would have its margin cut" {
-  expect fresh_grouping(25, [4000, 4000, 3000]) == ["1 2", "3"]
-  expect fresh_grouping(26, [4000, 4000, 3000]) == ["1 3", "2"]
+  expect plan_for(fresh([4000, 4000, 3000]), with_margin(25)).groups() == ["1 2", "3"]
+  expect plan_for(fresh([4000, 4000, 3000]), with_margin(26)).groups() == ["1 3", "2"]
 
   // Only the first sample's own pool is cut here.
-  expect fresh_grouping(25, [9500, 4000, 4000, 3000]) == ["1", "2 3", "4"]
+  expect plan_for(fresh([9500, 4000, 4000, 3000]), with_margin(25)).groups() == ["1", "2 3", "4"]
 }
 
 test "a sample that needs a run or more keeps its pool, and they tie in list order" {
-  expect fresh_grouping(30, [10_000, 25_000, 4000, 4000, 3000]) == ["1", "2", "3 5", "4"]
+  expect plan_for(fresh([10_000, 25_000, 4000, 4000, 3000]), with_margin(30)).groups()
+    == ["1", "2", "3 5", "4"]
 }
 
 test "a new grouping that's no shallower isn't kept" {
-  expect fresh_grouping(30, [4000, 4000, 4000, 4000]) == ["1 2", "3 4"]
+  expect plan_for(fresh([4000, 4000, 4000, 4000]), with_margin(30)).groups() == ["1 2", "3 4"]
 }
 
 test "a new grouping isn't kept if a sample finds no room" {
-  expect fresh_grouping(30, [4800, 4800, 3900, 3000, 3000]) == ["1 2", "3 4 5"]
+  expect plan_for(fresh([4800, 4800, 3900, 3000, 3000]), with_margin(30)).groups()
+    == ["1 2", "3 4 5"]
 }
 
 test "a sample is dealt past a pool whose tags are too close to its own" {
-  samples: List<(Text, Int)> = [("AAAA", 5000), ("CCCC", 4000), ("CCGG", 2000), ("TTTT", 1000)]
-  expect grouping(Ledger(usual_settings), 0, samples) == ["1 2 4", "3"]
-  expect grouping(Ledger(usual_settings), 30, samples) == ["1 3", "2 4"]
+  samples = [
+    Fresh { target: 5000, tag: "AAAA" },
+    Fresh { target: 4000, tag: "CCCC" },
+    Fresh { target: 2000, tag: "CCGG" },
+    Fresh { target: 1000, tag: "TTTT" },
+  ]
+
+  expect plan_for(samples, usual_settings).groups() == ["1 2 4", "3"]
+  expect plan_for(samples, with_margin(30)).groups() == ["1 3", "2 4"]
 }
 
 // The last sample meets a pool that needs 5 parts, and one that needs 3 and 2.
 test "equal totals tie, whatever the losses that the needs allow for" {
   kept = Percent(each(1..100))
-  samples = unlike([5, 3, 2, 1].map(parts => parts * (19 * kept).ceil_div(2)))
-  expect grouping(finished_with_losses([kept]), 100, samples) == ["1 4", "2 3"]
+  samples = fresh([5, 3, 2, 1].map(parts => parts * (19 * kept).ceil_div(2)))
+  plan = plan_for(samples, with_margin(100), earlier: finished_with_losses([kept]))
+  expect plan.groups() == ["1 4", "2 3"]
 }
 
 test "fresh samples are grouped as a plain model groups them" (plate: Plate, margin: Margin) {
-  samples = plate.map(each => (spelled(each.bases), each.appetite.target))
-  expect grouping(Ledger(usual_settings), margin, samples)
+  samples = plate.map(each => Fresh { target: each.appetite.target, tag: spelled(each.bases) })
+  expect plan_for(samples, with_margin(margin)).groups()
     == model_grouping(plate, margin).map(pool => pool.sorted().map(at => "{at + 1}").join(" "))
 }
