@@ -16,7 +16,8 @@ README.md explains the words that are used here.
 8. A missed well never changes the ratios of the other libraries' yields, and doesn't lower its own
    library's yield while at least half of that library's counts are good.
 9. A margin never costs me another run: it never adds a pool, asks for more than a run, or changes
-   which samples are pooled. Sparing a tube never costs me a pool or any of my margin.
+   which samples are pooled. Sparing a tube, by taking 60% to 90% of it and not all, never costs me
+   a pool or any of my margin.
 10. A sample is called finished only while its usable reads reach the share of its target that I
     set.
 11. Shelving loses nothing: after unshelving, my totals, tubes and plan are as if I'd never shelved.
